@@ -1,0 +1,22 @@
+# Notes
+
+## Open questions for the owner
+- **What does someone earn who doubles on two instruments?** The spec says that the fee is paid once
+  per service, so they get one fee, at the highest of those instruments' rates.
+- **Is it doubling to play only a second instrument,** such as a flautist on piccolo all evening?
+  Here it isn't. A seat earns the fee only if it lists `doubles` beside its `instrument`.
+- **Where does a substitute sit?** Behind every member of the section, whatever their rank.
+- **When does a week begin?** On Monday at 00:00, by the UTC offset that a service's start is
+  written in. A service counts in the week in which it starts.
+
+## Rules that must always hold
+1. Nobody is booked for two services at the same time, or past their weekly cap.
+2. Nobody is booked for a seat that they can't play, and no seat is given to two people.
+3. Nobody loses their turn to someone behind them in the rotation, and a seat is reported empty
+   only if nobody who's left fits it.
+4. Each section sits in its ranked order.
+5. Whoever doubles is paid the fee exactly once per service, and nobody else is paid it.
+6. A substitute sees only the engagements that they've accepted, whatever identifier they guess.
+7. Only a manager changes players, rates or the schedule, and a member answers only their own calls.
+
+## Other rules
