@@ -1,0 +1,23 @@
+// The rules that every change has to pass before it's saved, whichever route made it.
+part of state
+
+const max_players = 2_000
+
+pub State is saved_state.Stored {
+  fn rules(before: State, after: State, edit tx: Tx) {
+    // A new table won't compile until it's listed here.
+    State { players } = after
+
+    setup_is_unchanged = players.all_changes(before.players, (_, _, _) => false)
+    tx.guard_rule(
+      "only a manager changes players, rates or the schedule",
+      tx.role >= manager_role or setup_is_unchanged,
+    )
+
+    tx.guard_rule(
+      "the players fit their quota",
+      players.size() <= max_players,
+      message: "There can be at most 2,000 players.",
+    )
+  }
+}

@@ -1,0 +1,34 @@
+// Helpers for the tests that run the real server on a simulated network, disk and clock. Each of
+// those starts on Monday 2027-03-01, just after 09:00 UTC.
+import json
+import server/scenarios { TestClient, as_user }
+import ./main
+
+const manager_token = "a-token-for-the-tests-only"
+
+pub fn with_server(scene: fn()) {
+  scenarios.run(main.main, settings: ["MANAGER_TOKENS=maria:{manager_token}"], scene)
+}
+
+pub fn manager() -> TestClient {
+  as_user("maria").with_header("authorization", "Bearer {manager_token}")
+}
+
+pub fn player_json(
+  name: Str,
+  rank: Int,
+  role: Str = "member",
+  section: Str = "flutes",
+  instruments: [Str] = ["flute"],
+  weekly_cap: Int = 8,
+) -> Text {
+  json.object()
+    .put("name", name)
+    .put("role", role)
+    .put("section", section)
+    .put("rank", rank)
+    .put("instruments", instruments)
+    .put("weekly_cap", weekly_cap)
+    .put("phone", "phone of {name}")
+    .finish()
+}
