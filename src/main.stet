@@ -1,6 +1,7 @@
 // An orchestra's service call rota. NOTES.md lists the rules that must always hold, and README.md
 // says how each of them is checked.
 
+import codec
 import cores
 import settings
 import system
@@ -16,8 +17,16 @@ fn add_routes(edit router: http.Router<Text>) {
   router.health("/healthz", () => true)
 }
 
+// Managers' tokens come from a setting, and players' are issued by a manager.
 fn sign_in(managers: config.Tokens, request: http.SignInRequest) -> auth.SignIn<Text> {
-  auth.by_proof(auth.verify_token(request.bearer(), managers), manager_role)
+  if auth.verify_token(request.bearer(), managers) is some(proof) {
+    return auth.by_proof(proof, manager_role)
+  }
+
+  auth.by_hash(request.bearer(), hash => {
+    player_id = database.state().token_holder(codec.hex(hash)) else return :unknown
+    :found(player_id, 0)
+  })
 }
 
 pub fn main() {

@@ -4,11 +4,18 @@ part of state
 const max_players = 2_000
 
 pub State is saved_state.Stored {
+  // A token may be revoked after its request was let in.
+  fn check_caller(self, user: saved_state.AppUser, _now: Moment) {
+    hash = user.key_hash else return
+    if @tokens.get(user.id) != hash { fail error.new(401, code: "token_revoked") }
+  }
+
   fn rules(before: State, after: State, edit tx: Tx) {
     // A new table won't compile until it's listed here.
-    State { players } = after
+    State { players, tokens } = after
 
     setup_is_unchanged = players.all_changes(before.players, (_, _, _) => false)
+      and tokens.all_changes(before.tokens, (_, _, _) => false)
     tx.guard_rule(
       "only a manager changes players, rates or the schedule",
       tx.role >= manager_role or setup_is_unchanged,

@@ -32,3 +32,13 @@ pub fn player_json(
     .put("phone", "phone of {name}")
     .finish()
 }
+
+pub data Person { id: Text, client: TestClient }
+
+// Adds a player, and signs them in.
+pub fn hire(details: Str) -> Person {
+  added = manager().post("/players", details)
+  id = added.text_at("id")
+  issued = manager().post("/players/{id}/token", "")
+  Person { id, client: as_user(added.text_at("name")).with_login(issued) }
+}

@@ -1,13 +1,27 @@
 // The stored data. Its tables are private, so a route can only reach them through this module's
 // parts, which ask who is calling.
-part changes, rules
+part access, changes, rules
 
 import codec
+import error
+import server/http { SignedIn, Staff }
 import server/saved_state { Tx }
 import server/store
 import ./player { Player }
 
-pub type State { players: store.Table<Text, Player> = store.Table() }
+pub data TokenIndexes { hash: store.Index<Text> }
+
+pub TokenIndexes is store.Indexes<Text, Text> {
+  fn add_keys(edit self, _player_id: Text, hash: Text) { @hash.add_unique(hash) }
+}
+
+pub type State {
+  players: store.Table<Text, Player> = store.Table(),
+
+  // The hash of each player's token, by their id.
+  tokens: store.Table<Text, Text, store.InMemory, TokenIndexes> = store.Table(),
+}
+
 pub State is store.Tables
 
 pub const database = saved_state.Database<State>.new()

@@ -1,5 +1,5 @@
-import server/scenarios { anonymous }
-import ../scenes { manager, player_json, with_server }
+import server/scenarios { anonymous, as_user }
+import ../scenes { hire, manager, player_json, with_server }
 
 with scenarios
 
@@ -25,5 +25,51 @@ test "a player's details are checked" {
       refused = manager().post("/players", body)
       expect refused.status() == 400 and refused.text_at("field") == field
     }
+  })
+}
+
+test "players are listed by section and rank, for managers only" {
+  with_server(() => {
+    _ = hire(player_json("Sam", 1, role: "substitute"))
+    bo = hire(player_json("Bo", 2))
+    _ = hire(player_json("Ann", 1))
+    _ = hire(player_json("Cy", 3, section: "cellos"))
+
+    listed = manager().get("/players")
+    expect [0, 1, 2, 3].map(i => listed.text_at("players.{i}.name")) == ["Cy", "Ann", "Bo", "Sam"]
+    expect bo.client.get("/players").status() == 403
+  })
+}
+
+test "a player sees their own details and nobody else's" {
+  with_server(() => {
+    (ann, bo) = (hire(player_json("Ann", 1)), hire(player_json("Bo", 2)))
+    expect ann.client.get("/me").text_at("id") == ann.id
+    expect ann.client.get("/players/{bo.id}").status() == 404
+    expect manager().get("/players/{bo.id}").text_at("phone") == "phone of Bo"
+  })
+}
+
+test "only a manager changes a player, and what they leave out is kept" {
+  with_server(() => {
+    ann = hire(player_json("Ann", 2))
+    expect ann.client.patch("/players/{ann.id}", `{"rank":1}`).status() == 403
+    expect manager().patch("/players/{ann.id}", `{"rank":0}`).status() == 400
+    expect manager().patch("/players/{ann.id}", `{"weekly_cap":3}`).status() == 200
+
+    own = ann.client.get("/me")
+    expect own.int_at("weekly_cap") == 3 and own.int_at("rank") == 2
+  })
+}
+
+test "a token ends when it's replaced or revoked" {
+  with_server(() => {
+    ann = hire(player_json("Ann", 1))
+    renewed = as_user("Ann").with_login(manager().post("/players/{ann.id}/token", ""))
+    expect ann.client.get("/me").status() == 401 and renewed.get("/me").status() == 200
+
+    expect manager().delete("/players/{ann.id}/token").status() == 204
+    expect renewed.get("/me").status() == 401
+    expect manager().post("/players/nobody/token", "").status() == 404
   })
 }

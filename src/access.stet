@@ -1,0 +1,46 @@
+// Who may see what. Whatever a caller may not see is reported exactly as if it didn't exist.
+part of state
+
+// Who is asking. Only this module can make one, so a route can't ask as someone else.
+pub check Viewer { id: Text, standing: Standing }
+
+type Standing = manager | member | substitute
+
+// A player's role is looked up on each request, so a change to it applies at once.
+pub fn State.viewer(self, caller: SignedIn<Text>) -> Viewer {
+  claim result.id == caller.id
+  claim (result.standing is :manager) == (caller.role >= manager_role)
+  claim (result.standing is :member)
+    == (caller.role < manager_role and @players.get(caller.id)?.role == :member)
+
+  if caller.role >= manager_role { return Viewer { id: caller.id, standing: :manager } }
+
+  own = @players.get(caller.id) else panic("only a player has a token, and none is ever removed")
+  standing: Standing = match own.role {
+    :member => :member
+    :substitute => :substitute
+  }
+
+  Viewer { id: caller.id, standing }
+}
+
+pub fn State.token_holder(self, hash: Str) -> Text? {
+  (player_id, _) = try @tokens.find(it => it.hash, hash)
+  player_id
+}
+
+// A player's details, calls and fees are for them and the managers.
+fn Viewer.may_see_affairs_of(self, player_id: Str) -> Bool {
+  @standing is :manager or @id == player_id
+}
+
+pub fn State.player(self, viewer: Viewer, id: Str) -> Player? {
+  claim result
+    == if viewer.standing is :manager or viewer.id == id { @players.get(id) } else { none }
+
+  if viewer.may_see_affairs_of(id) { @players.get(id) } else { none }
+}
+
+pub fn State.all_players(self, _manager: Staff<Text>) -> List<(Text, Player)> {
+  @players.all().to_list()
+}
