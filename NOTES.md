@@ -20,3 +20,5 @@
 7. Only a manager changes players, rates or the schedule, and a member answers only their own calls.
 
 ## Other rules
+- A service has to start in the future, and lasts 24 hours at most.
+- Instruments and sections are named in lower case, and any other spelling is refused.

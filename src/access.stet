@@ -44,3 +44,24 @@ pub fn State.player(self, viewer: Viewer, id: Str) -> Player? {
 pub fn State.all_players(self, _manager: Staff<Text>) -> List<(Text, Player)> {
   @players.all().to_list()
 }
+
+pub fn State.service(self, viewer: Viewer, id: Str) -> Service? {
+  if viewer.standing is :substitute { none } else { @services.get(id) }
+}
+
+// One page of the services that the viewer may see, in order of time.
+pub fn State.schedule_page(
+  self,
+  viewer: Viewer,
+  period: Period,
+  cursor: Str,
+  limit: Int,
+) -> store.Page<(Text, Service)> {
+  if viewer.standing is :substitute { return store.Page {} }
+
+  @services
+    .all_by(it => it.start)
+    .from(period.from.day_number())
+    .through(period.to.day_number())
+    .page(cursor, limit, (id, found) => (id, found))
+}

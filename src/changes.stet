@@ -23,3 +23,11 @@ pub fn State.revoke_token(edit self, player_id: Str) {
   if not @players.has(player_id) { fail error.not_found() }
   @tokens.remove(player_id)
 }
+
+pub fn State.schedule(edit self, id: Str, take new: Service, now: Moment) {
+  if new.slot.has_begun(now) {
+    fail error.with_field(error.bad_request("a service has to start in the future"), "starts")
+  }
+
+  @services.insert(id, new)
+}

@@ -10,10 +10,12 @@ import server/config
 import server/http
 import server/saved_state
 import ./routes/players
+import ./routes/services
 import ./state { database, manager_role }
 
 fn add_routes(edit router: http.Router<Text>) {
   players.add_routes(edit router)
+  services.add_routes(edit router)
   router.health("/healthz", () => true)
 }
 

@@ -12,10 +12,11 @@ pub State is saved_state.Stored {
 
   fn rules(before: State, after: State, edit tx: Tx) {
     // A new table won't compile until it's listed here.
-    State { players, tokens } = after
+    State { players, tokens, services } = after
 
     setup_is_unchanged = players.all_changes(before.players, (_, _, _) => false)
       and tokens.all_changes(before.tokens, (_, _, _) => false)
+      and services.all_changes(before.services, (_, _, _) => false)
     tx.guard_rule(
       "only a manager changes players, rates or the schedule",
       tx.role >= manager_role or setup_is_unchanged,

@@ -42,3 +42,24 @@ pub fn hire(details: Str) -> Person {
   issued = manager().post("/players/{id}/token", "")
   Person { id, client: as_user(added.text_at("name")).with_login(issued) }
 }
+
+pub fn service_json(starts: Str, ends: Str, title: Str = "Brahms 2") -> Text {
+  json.object()
+    .put("title", title)
+    .put("kind", "concert")
+    .put("venue", "Town Hall")
+    .put("starts", starts)
+    .put("ends", ends)
+    .finish()
+}
+
+// Schedules three hours on that day of March 2027, and returns the service's id.
+pub fn schedule(day: Int, hour: Int = 19, title: Str = "Brahms 2") -> Text {
+  date = "2027-03-{day.zero_pad(2)}"
+  body = service_json(
+    "{date}T{hour.zero_pad(2)}:00:00Z",
+    "{date}T{(hour + 3).zero_pad(2)}:00:00Z",
+    title,
+  )
+  manager().post("/services", body).text_at("id")
+}

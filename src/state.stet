@@ -8,6 +8,8 @@ import server/http { SignedIn, Staff }
 import server/saved_state { Tx }
 import server/store
 import ./player { Player }
+import ./service { Service }
+import ./slot { Period }
 
 pub data TokenIndexes { hash: store.Index<Text> }
 
@@ -15,11 +17,21 @@ pub TokenIndexes is store.Indexes<Text, Text> {
   fn add_keys(edit self, _player_id: Text, hash: Text) { @hash.add_unique(hash) }
 }
 
+pub data ServiceIndexes { start: store.Index<(Int, Moment)> }
+
+pub ServiceIndexes is store.Indexes<Text, Service> {
+  fn add_keys(edit self, _id: Text, service: Service) {
+    @start.add((service.slot.day(), service.slot.starts))
+  }
+}
+
 pub type State {
   players: store.Table<Text, Player> = store.Table(),
 
   // The hash of each player's token, by their id.
   tokens: store.Table<Text, Text, store.InMemory, TokenIndexes> = store.Table(),
+
+  services: store.Table<Text, Service, store.InMemory, ServiceIndexes> = store.Table(),
 }
 
 pub State is store.Tables

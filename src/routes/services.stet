@@ -1,0 +1,45 @@
+// The routes for the schedule of rehearsals and concerts.
+import error
+import json { Json }
+import server/http { Created, Reply, Request, Response, SignedIn, Staff }
+import server/verbs { Verbs }
+import ../player { Name }
+import ../service { Kind, Service }
+import ../state { database, new_id }
+import ./times { Dates, Paging }
+import ./views { service_view, ServiceView }
+
+pub fn add_routes(edit router: http.Router<Text>) {
+  router.write("POST /services", schedule)
+  router.read("GET /services", list)
+  router.read("GET /services/:id", show)
+}
+
+data NewService is Json { title: Name, kind: Kind, venue: Name, starts: Text, ends: Text }
+
+fn schedule(manager: Staff<Text>, request: Request, new: NewService) -> Response {
+  id = new_id()
+  slot = times.read_slot(new.starts, new.ends)
+  scheduled = Service { title: new.title, kind: new.kind, venue: new.venue, slot }
+  database.write(request, manager, (state, tx) => {
+    state.schedule(id, scheduled, tx.now)
+    Created(service_view(id, scheduled)).respond()
+  })
+}
+
+data Schedule is Json { services: List<ServiceView>, next: Text? }
+
+fn list(caller: SignedIn<Text>, request: Request, dates: Dates, paging: Paging) -> Schedule {
+  period = dates.period()
+  database.read(request, state => {
+    page = state.schedule_page(state.viewer(caller), period, paging.cursor, paging.limit)
+    Schedule { services: page.items.map(((id, found)) => service_view(id, found)), next: page.next }
+  })
+}
+
+fn show(caller: SignedIn<Text>, request: Request, id: Str) -> ServiceView {
+  database.read(
+    request,
+    state => service_view(id, error.found(state.service(state.viewer(caller), id))),
+  )
+}
