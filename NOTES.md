@@ -22,3 +22,5 @@
 ## Other rules
 - A service has to start in the future, and lasts 24 hours at most.
 - Instruments and sections are named in lower case, and any other spelling is refused.
+- A seat's doubling fee is fixed when the seat is entered. A later change of rates doesn't alter it,
+  and a seat is refused if one of its doubles has no rate.

@@ -65,3 +65,10 @@ pub fn State.schedule_page(
     .through(period.to.day_number())
     .page(cursor, limit, (id, found) => (id, found))
 }
+
+pub fn State.all_rates(self, _manager: Staff<Text>) -> Map<Text, Rate> { @rates.all().to_map() }
+
+// A service's seats, by number.
+pub fn State.seats_of(self, _manager: Staff<Text>, service_id: Str) -> List<(Int, Seat)> {
+  @seats.all().under(service_id).to_list().map((((_, number), each)) => (number, each))
+}

@@ -31,3 +31,47 @@ pub fn State.schedule(edit self, id: Str, take new: Service, now: Moment) {
 
   @services.insert(id, new)
 }
+
+pub fn State.set_rate(edit self, instrument: Label, rate: Rate) { @rates.put(instrument, rate) }
+
+// What has been played is a record, so its seats are fixed once it begins.
+fn State.upcoming_service(self, id: Str, now: Moment) -> Service {
+  found = error.found(@services.get(id))
+  if found.slot.has_begun(now) { fail error.conflict("the service has begun", code: "begun") }
+  found
+}
+
+const max_seats = 300
+
+pub type SeatCount = Int where 1 <= it <= max_seats
+
+// A need for `count` players, who each play the same instruments.
+pub data Need { section: Label, instrument: Label, doubles: Doubles = [], count: SeatCount = 1 }
+
+// Each seat's fee is fixed here, so a later change of rates doesn't alter what a player was
+// offered.
+pub fn State.add_seats(edit self, service_id: Str, needs: [Need], now: Moment) {
+  var changed = @upcoming_service(service_id, now)
+  if @seats.count_under(service_id) + needs.sum(need => Int(need.count)) > max_seats {
+    fail error.conflict("a service has at most {max_seats} seats", code: "too_many_seats")
+  }
+
+  rates = @rates.all().to_map()
+  for Need { section, instrument, doubles, count } in needs {
+    error.check(not doubles.has(instrument), "a seat can't double on its own instrument")
+    doubling_fee = seat.doubling_fee(doubles, rates)
+      else fail error.conflict("set a rate for each doubled instrument first", code: "no_rate")
+
+    for _ in 0..count {
+      changed.seats_added += 1
+      @seats.insert((service_id, changed.seats_added), Seat {
+        section,
+        instrument,
+        doubles,
+        doubling_fee,
+      })
+    }
+  }
+
+  @services.put(service_id, changed)
+}

@@ -9,13 +9,17 @@ import server/auth
 import server/config
 import server/http
 import server/saved_state
+import ./routes/fees
 import ./routes/players
+import ./routes/rosters
 import ./routes/services
 import ./state { database, manager_role }
 
 fn add_routes(edit router: http.Router<Text>) {
   players.add_routes(edit router)
   services.add_routes(edit router)
+  rosters.add_routes(edit router)
+  fees.add_routes(edit router)
   router.health("/healthz", () => true)
 }
 

@@ -2,6 +2,7 @@
 part of state
 
 const max_players = 2_000
+const max_rates = 1_000
 
 pub State is saved_state.Stored {
   // A token may be revoked after its request was let in.
@@ -12,11 +13,13 @@ pub State is saved_state.Stored {
 
   fn rules(before: State, after: State, edit tx: Tx) {
     // A new table won't compile until it's listed here.
-    State { players, tokens, services } = after
+    State { players, tokens, services, seats, rates } = after
 
     setup_is_unchanged = players.all_changes(before.players, (_, _, _) => false)
       and tokens.all_changes(before.tokens, (_, _, _) => false)
       and services.all_changes(before.services, (_, _, _) => false)
+      and seats.all_changes(before.seats, (_, _, _) => false)
+      and rates.all_changes(before.rates, (_, _, _) => false)
     tx.guard_rule(
       "only a manager changes players, rates or the schedule",
       tx.role >= manager_role or setup_is_unchanged,
@@ -26,6 +29,12 @@ pub State is saved_state.Stored {
       "the players fit their quota",
       players.size() <= max_players,
       message: "There can be at most 2,000 players.",
+    )
+
+    tx.guard_rule(
+      "the rates fit their quota",
+      rates.size() <= max_rates,
+      message: "There can be at most 1,000 rates.",
     )
   }
 }

@@ -1,7 +1,7 @@
 // Helpers for the tests that run the real server on a simulated network, disk and clock. Each of
 // those starts on Monday 2027-03-01, just after 09:00 UTC.
 import json
-import server/scenarios { TestClient, as_user }
+import server/scenarios { Reply, TestClient, as_user }
 import ./main
 
 const manager_token = "a-token-for-the-tests-only"
@@ -62,4 +62,20 @@ pub fn schedule(day: Int, hour: Int = 19, title: Str = "Brahms 2") -> Text {
     title,
   )
   manager().post("/services", body).text_at("id")
+}
+
+pub fn set_rate(instrument: Str, rate: Str) {
+  body = `{"instrument":"` + instrument + `","rate":` + rate + "}"
+  expect manager().post("/rates", body).status() == 200
+}
+
+// Asks for `count` more flautists.
+pub fn need_flutes(service_id: Str, count: Int = 1, doubles: [Str] = []) -> Reply {
+  need = json.object()
+    .put("section", "flutes")
+    .put("instrument", "flute")
+    .put("doubles", doubles)
+    .put("count", count)
+    .finish()
+  manager().post("/services/{service_id}/seats", "\{\"needs\":[{need}]}")
 }

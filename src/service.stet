@@ -4,4 +4,5 @@ import ./slot { Slot }
 
 pub type Kind = rehearsal | concert
 
-pub data Service { title: Name, kind: Kind, venue: Name, slot: Slot }
+// `seats_added` numbers its seats, so that a number is never used twice.
+pub data Service { title: Name, kind: Kind, venue: Name, slot: Slot, seats_added: Int = 0 }

@@ -7,7 +7,8 @@ import error
 import server/http { SignedIn, Staff }
 import server/saved_state { Tx }
 import server/store
-import ./player { Player }
+import ./player { Label, Player }
+import ./seat { Doubles, Rate, Seat }
 import ./service { Service }
 import ./slot { Period }
 
@@ -32,6 +33,8 @@ pub type State {
   tokens: store.Table<Text, Text, store.InMemory, TokenIndexes> = store.Table(),
 
   services: store.Table<Text, Service, store.InMemory, ServiceIndexes> = store.Table(),
+  seats: store.Table<(Text, Int), Seat> = store.Table(),  // by service and number
+  rates: store.Table<Text, Rate> = store.Table(),         // for doubling, by instrument
 }
 
 pub State is store.Tables

@@ -1,0 +1,42 @@
+// A seat at a service: what's played in it, and what that earns for doubling.
+import json { Json }
+import ./player { Label, Player }
+
+pub type Money = Decimal(2)
+pub type Rate = Money where 0 <= it <= 1_000_000
+
+pub type Doubles = List<Label> where it.size <= 8, "must list at most 8 instruments"
+
+// `doubles` are played as well as `instrument`. There's one fee for them all.
+pub data Seat { section: Label, instrument: Label, doubles: Doubles, doubling_fee: Rate }
+  where doubles.size > 0 or doubling_fee == 0
+
+pub Seat is Json
+
+pub fn Seat.is_doubling(self) -> Bool { not @doubles.is_empty() }
+
+pub fn Seat.is_playable_by(self, musician: Player) -> Bool {
+  claim result
+    == (musician.instruments.has(@instrument)
+      and every double in @doubles { musician.instruments.has(double) })
+
+  musician.instruments.has(@instrument) and @doubles.all(double => musician.instruments.has(double))
+}
+
+// The highest of the doubles' rates, 0 if there are no doubles, or none if one has no rate.
+pub fn doubling_fee(doubles: [Label], rates: Map<Text, Rate>) -> Rate? {
+  claim (result is not none) == every double in doubles { rates.has(double) }
+  claim if doubles.is_empty() { result is some(fee) and fee == 0 }
+  claim if result is some(fee) {
+    every double in doubles { rates.get(double) is some(rate) and rate <= fee }
+  }
+
+  // Several rates are never added up.
+  claim if result is some(fee) and not doubles.is_empty() {
+    any double in doubles { rates.get(double) == some(fee) }
+  }
+
+  var highest: Rate = 0
+  for double in doubles { highest = max(highest, try rates.get(double)) }
+  highest
+}
