@@ -1,0 +1,106 @@
+// Gives seats to a queue of players. Taking one seat at a time isn't enough: it could put the only
+// piccolo player in a plain flute seat, and then report the piccolo seat empty. So each player in
+// turn gets a seat if those ahead of them can be moved around to make room.
+import ./player { Player }
+import ./seat { Seat }
+
+// For each seat, the place in the queue of the player who has it.
+pub type Holders = List<Size?>
+
+pub fn fits(musician: Player, wanted: Seat) -> Bool {
+  musician.section == wanted.section and wanted.is_playable_by(musician)
+}
+
+// Each seat's holder is one of the first `count` players, fits that seat, and has no other.
+spec fn is_sound(holders: [Size?], queue: [Player], seats: [Seat], count: Int) -> Bool {
+  holders.size == seats.size and count <= queue.size and every at in 0..seats.size {
+    if holders[at] is some(place) {
+      place < count
+        and fits(queue[place], seats[at])
+        and every other in 0..seats.size { other == at or holders[other] != some(place) }
+    }
+  }
+}
+
+spec fn are_filled(marked: [Bool], holders: [Size?]) -> Bool {
+  marked.size == holders.size and every at in 0..marked.size {
+    if marked[at] { holders[at] is not none }
+  }
+}
+
+pub fn fill(queue: [Player], seats: [Seat]) -> Holders {
+  claim is_sound(result, queue, seats, queue.size)
+
+  // Someone is left out only if every seat that they fit went to a player ahead of them.
+  claim every place in 0..queue.size {
+    result.has(some(place)) or every at in 0..seats.size {
+      if fits(queue[place], seats[at]) { result[at] is some(holder) and holder < place }
+    }
+  }
+
+  var holders = Holders.filled(seats.size, none)
+
+  // The seats that a search has failed to free. No later search could free them either.
+  var settled = List.filled(seats.size, false)
+  for place in 0..queue.size {
+    invariant is_sound(holders, queue, seats, place) and are_filled(settled, holders)
+    invariant every earlier in 0..place {
+      holders.has(some(earlier)) or every at in 0..seats.size {
+        if fits(queue[earlier], seats[at]) {
+          settled[at] and holders[at] is some(holder) and holder < earlier
+        }
+      }
+    }
+
+    var tried = copy settled
+    if not find_seat(place, queue, seats, edit holders, edit tried, place + 1) { settled = tried }
+  }
+
+  holders
+}
+
+// Seats the player at `place`, by moving others to other seats if need be. It leaves alone the
+// seats that are marked in `tried`, and changes no holder if it returns false.
+fn find_seat(
+  place: Size,
+  queue: [Player],
+  seats: [Seat],
+  edit holders: Holders,
+  edit tried: List<Bool>,
+  count: Size,
+) -> Bool {
+  proved require is_sound(holders, queue, seats, count) and are_filled(tried, holders)
+  proved require place < count and not holders.has(some(place))
+  claim is_sound(holders, queue, seats, count) and are_filled(tried, holders)
+  claim every at in 0..seats.size {
+    if (old tried)[at] { tried[at] and holders[at] == (old holders)[at] }
+  }
+
+  claim if result {
+    holders.has(some(place))
+      and every holder in old holders { holder is none or holders.has(holder) }
+  } else {
+    holders == old holders and every at in 0..seats.size {
+      if fits(queue[place], seats[at]) { tried[at] }
+    }
+  }
+
+  for at in 0..seats.size {
+    if holders[at] is none and fits(queue[place], seats[at]) {
+      holders[at] = place
+      return true
+    }
+  }
+
+  for at in 0..seats.size {
+    if tried[at] or not fits(queue[place], seats[at]) { continue }
+
+    moved = holders[at] else panic("the first loop takes any empty seat that fits")
+    tried[at] = true
+    holders[at] = place
+    if find_seat(moved, queue, seats, edit holders, edit tried, count) { return true }
+    holders[at] = moved
+  }
+
+  false
+}
