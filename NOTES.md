@@ -24,3 +24,8 @@
 - Instruments and sections are named in lower case, and any other spelling is refused.
 - A seat's doubling fee is fixed when the seat is entered. A later change of rates doesn't alter it,
   and a seat is refused if one of its doubles has no rate.
+- The next in turn is whoever was called longest ago, in the order that calls were made and not that
+  of the services. New members go first, by rank. Someone who's skipped keeps their place.
+- An unanswered call holds its seat, and counts toward the cap.
+- Lowering a cap or taking away an instrument doesn't undo the calls that were already made.
+- Chairs follow the players' present ranks, even on a past roster. Equal ranks sit by name.

@@ -68,7 +68,22 @@ pub fn State.schedule_page(
 
 pub fn State.all_rates(self, _manager: Staff<Text>) -> Map<Text, Rate> { @rates.all().to_map() }
 
-// A service's seats, by number.
-pub fn State.seats_of(self, _manager: Staff<Text>, service_id: Str) -> List<(Int, Seat)> {
-  @seats.all().under(service_id).to_list().map((((_, number), each)) => (number, each))
+pub fn State.roster(self, viewer: Viewer, service_id: Str) -> Roster? {
+  _ = try @service(viewer, service_id)
+  @roster_of(service_id)
+}
+
+pub fn State.whole_roster(self, _manager: Staff<Text>, service_id: Str) -> Roster {
+  @roster_of(service_id)
+}
+
+fn State.roster_of(self, service_id: Str) -> Roster {
+  var occupants = List<Occupant>()
+  for ((_, id), made) in @calls.all().under(service_id).to_list() {
+    if not made.is_booked() { continue }
+    details = @players.get(id) else panic("no player is ever removed")
+    occupants.push(Occupant { id, player: details, call: made })
+  }
+
+  roster.arrange(@seats_of(service_id), occupants)
 }

@@ -13,7 +13,7 @@ pub State is saved_state.Stored {
 
   fn rules(before: State, after: State, edit tx: Tx) {
     // A new table won't compile until it's listed here.
-    State { players, tokens, services, seats, rates } = after
+    State { players, tokens, services, seats, rates, calls, latest_turn: _ } = after
 
     setup_is_unchanged = players.all_changes(before.players, (_, _, _) => false)
       and tokens.all_changes(before.tokens, (_, _, _) => false)
@@ -23,6 +23,38 @@ pub State is saved_state.Stored {
     tx.guard_rule(
       "only a manager changes players, rates or the schedule",
       tx.role >= manager_role or setup_is_unchanged,
+    )
+
+    // These look only at new bookings, since a manager may lower a cap or take away an instrument
+    // without undoing the calls that were already made.
+    tx.guard_rule(
+      "nobody is booked for two services at the same time",
+      all_new_bookings(before, after, (_, player_id, made) => {
+        after.diary(player_id, made.slot).count(booked => booked.overlaps(made.slot)) == 1
+      }),
+    )
+
+    tx.guard_rule(
+      "nobody is booked past their weekly cap",
+      all_new_bookings(before, after, (_, player_id, made) => {
+        players.get(player_id) is some(booked)
+          and calls.count_by(it => it.week, (player_id, made.slot.week())) <= booked.weekly_cap
+      }),
+    )
+
+    tx.guard_rule(
+      "nobody is booked for a seat that they can't play",
+      all_new_bookings(before, after, (_, player_id, made) => {
+        players.get(player_id) is some(booked) and made.seat.is_playable_by(booked)
+      }),
+    )
+
+    tx.guard_rule(
+      "a booking has its service's time, and its seat's instruments and fee",
+      all_new_bookings(before, after, (service_id, _, made) => {
+        services.get(service_id)?.slot == made.slot
+          and seats.get((service_id, made.seat_number)) == made.seat
+      }),
     )
 
     tx.guard_rule(
@@ -37,4 +69,15 @@ pub State is saved_state.Stored {
       message: "There can be at most 1,000 rates.",
     )
   }
+}
+
+// Tests each call that the change has booked, with the ids of its service and its player. Accepting
+// a call doesn't book it again.
+fn all_new_bookings(before: State, after: State, rule: fn(Str, Str, Call) -> Bool) -> Bool {
+  after.calls.all_changes(before.calls, ((service_id, player_id), earlier, current) => {
+    made = current else return true
+    is_answer =
+      earlier is some(was) and was.is_booked() and Call { ..was, status: made.status } == made
+    is_answer or not made.is_booked() or rule(service_id, player_id, made)
+  })
 }

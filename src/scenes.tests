@@ -79,3 +79,18 @@ pub fn need_flutes(service_id: Str, count: Int = 1, doubles: [Str] = []) -> Repl
     .finish()
   manager().post("/services/{service_id}/seats", "\{\"needs\":[{need}]}")
 }
+
+// The names in a roster's first section, from the front.
+pub fn seated(roster: Reply) -> List<Text> {
+  List.filled_by(
+    roster.int_at("sections.0.chairs.size"),
+    i => roster.text_at("sections.0.chairs.{i}.name"),
+  )
+}
+
+pub fn roster_of(service_id: Str) -> Reply { manager().get("/services/{service_id}/roster") }
+
+// Adds members who play the flute, ranked in that order.
+pub fn hire_flutes(names: [Str]) -> List<Person> {
+  List.filled_by(names.size, i => hire(player_json(names[i], i + 1)))
+}

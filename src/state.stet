@@ -1,16 +1,19 @@
 // The stored data. Its tables are private, so a route can only reach them through this module's
 // parts, which ask who is calling.
-part access, changes, rules
+part access, booking, changes, rules
 
 import codec
 import error
 import server/http { SignedIn, Staff }
 import server/saved_state { Tx }
 import server/store
+import ./call { Call }
 import ./player { Label, Player }
+import ./roster { Occupant, Roster }
+import ./rotation { Candidate }
 import ./seat { Doubles, Rate, Seat }
 import ./service { Service }
-import ./slot { Period }
+import ./slot { Period, Slot }
 
 pub data TokenIndexes { hash: store.Index<Text> }
 
@@ -26,6 +29,23 @@ pub ServiceIndexes is store.Indexes<Text, Service> {
   }
 }
 
+pub data CallIndexes {
+  seat: store.Index<(Text, Int)>,  // booked calls, by service and seat number
+  week: store.Index<(Text, Int)>,  // booked calls, by player and week
+  turn: store.Index<(Text, Int)>,  // all calls, by player and turn
+}
+
+pub CallIndexes is store.Indexes<(Text, Text), Call> {
+  fn add_keys(edit self, key: (Text, Text), made: Call) {
+    (service_id, player_id) = key
+    @turn.add((player_id, made.turn))
+    if made.is_booked() {
+      @seat.add_unique((service_id, made.seat_number))  // so no seat is given to two people
+      @week.add((player_id, made.slot.week()))
+    }
+  }
+}
+
 pub type State {
   players: store.Table<Text, Player> = store.Table(),
 
@@ -35,6 +55,10 @@ pub type State {
   services: store.Table<Text, Service, store.InMemory, ServiceIndexes> = store.Table(),
   seats: store.Table<(Text, Int), Seat> = store.Table(),  // by service and number
   rates: store.Table<Text, Rate> = store.Table(),         // for doubling, by instrument
+
+  // By service and player, so nobody has two calls, or two fees, for one service.
+  calls: store.Table<(Text, Text), Call, store.InMemory, CallIndexes> = store.Table(),
+  latest_turn: Int = 0,
 }
 
 pub State is store.Tables

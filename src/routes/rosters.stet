@@ -1,20 +1,34 @@
 // The routes for a service's seats, and for filling them.
+import error
 import json { Json }
-import server/http { Request, Response, Staff }
+import server/http { Request, Response, SignedIn, Staff }
 import server/verbs { Verbs }
-import ../seat { Seat }
+import ../roster { Roster }
 import ../state { database, Need }
 
 pub fn add_routes(edit router: http.Router<Text>) {
+  router.read("GET /services/:id/roster", show)
   router.write("POST /services/:id/seats", add_seats)
+  router.write("POST /services/:id/rotation", rotate)
+}
+
+fn show(caller: SignedIn<Text>, request: Request, id: Str) -> Roster {
+  database.read(request, state => error.found(state.roster(state.viewer(caller), id)))
 }
 
 data Needs is Json { needs: List<Need> }
-data Seats is Json { seats: List<(Int, Seat)> }
 
 fn add_seats(manager: Staff<Text>, request: Request, id: Str, sent: Needs) -> Response {
   database.write(request, manager, (state, tx) => {
     state.add_seats(id, sent.needs, tx.now)
-    http.json_of(200, Seats { seats: state.seats_of(manager, id) })
+    state.rotate(id, tx.now)
+    http.json_of(200, state.whole_roster(manager, id))
+  })
+}
+
+fn rotate(manager: Staff<Text>, request: Request, id: Str) -> Response {
+  database.write(request, manager, (state, tx) => {
+    state.rotate(id, tx.now)
+    http.json_of(200, state.whole_roster(manager, id))
   })
 }

@@ -1,5 +1,9 @@
+import tasks
 import server/scenarios { move_clock }
-import ../scenes { need_flutes, schedule, set_rate, with_server }
+import ../scenes {
+  hire, hire_flutes, manager, need_flutes, player_json, roster_of, schedule, seated, service_json,
+  set_rate, with_server,
+}
 
 with scenarios
 
@@ -12,8 +16,8 @@ test "a seat's doubling fee is fixed when the seat is entered" {
     _ = need_flutes(concert, doubles: ["piccolo"])
     set_rate("piccolo", "40")
     seats = need_flutes(concert, doubles: ["piccolo"])
-    expect seats.json_at("seats.0.1.doubling_fee") == "35.50"
-    expect seats.json_at("seats.1.1.doubling_fee") == "40.00"
+    expect seats.json_at("empty_seats.0.doubling_fee") == "35.50"
+    expect seats.json_at("empty_seats.1.doubling_fee") == "40.00"
   })
 }
 
@@ -29,5 +33,55 @@ test "needs that make no sense are refused" {
 
     move_clock(24h * 5)
     expect need_flutes(concert).text_at("error") == "begun"
+  })
+}
+
+test "work rotates through a section, and those chosen sit by rank" {
+  with_server(() => {
+    _ = hire_flutes(["Cy", "Bo", "Ann"])
+    rosters = [2, 3, 4, 5].map(day => seated(need_flutes(schedule(day), 2)).join(" "))
+    expect rosters == ["Cy Bo", "Cy Ann", "Bo Ann", "Cy Bo"]
+  })
+}
+
+test "a seat that nobody fits is reported empty, until the rotation can fill it" {
+  with_server(() => {
+    ann = hire(player_json("Ann", 1, weekly_cap: 1))
+    expect seated(need_flutes(schedule(2))) == ["Ann"]
+
+    sunday = schedule(7)
+    expect need_flutes(sunday).int_at("empty_seats.size") == 1
+    expect seated(need_flutes(schedule(8))) == ["Ann"]
+
+    _ = manager().patch("/players/{ann.id}", `{"weekly_cap":2}`)
+    filled = manager().post("/services/{sunday}/rotation", "")
+    expect seated(filled) == ["Ann"] and filled.int_at("empty_seats.size") == 0
+  })
+}
+
+test "a service that runs into the next week still clashes" {
+  with_server(() => {
+    _ = hire_flutes(["Ann"])
+    rosters = [
+      ("2027-03-07T22:00:00Z", "2027-03-08T01:00:00Z"),
+      ("2027-03-08T00:30:00Z", "2027-03-08T03:00:00Z"),
+      ("2027-03-15T00:30:00Z", "2027-03-15T03:00:00Z"),
+      ("2027-03-14T22:00:00Z", "2027-03-15T01:00:00Z"),
+    ].map(
+      ((starts, ends)) => need_flutes(
+        manager().post("/services", service_json(starts, ends)).text_at("id")
+      )
+    )
+
+    expect rosters.map(each => seated(each).size) == [1, 0, 1, 0]
+  })
+}
+
+test "managers who fill services at the same time never book a player twice" {
+  with_server(() => {
+    _ = hire_flutes(["Ann", "Bo"])
+    clashing = [schedule(5), schedule(5), schedule(5)]
+    _ = simulate(only: [], () => tasks.map_index(3, i => need_flutes(clashing[i])))
+    expect clashing.flat_map(id => seated(roster_of(id))).sorted() == ["Ann", "Bo"]
   })
 }

@@ -1,0 +1,59 @@
+// How calls are made and answered.
+part of state
+
+// Calls members to whichever of the service's seats are empty.
+pub fn State.rotate(edit self, service_id: Str, now: Moment) {
+  when = @upcoming_service(service_id, now).slot
+  empty = @seats_of(service_id).filter(((number, _)) => not @is_taken(service_id, number))
+  @call_members(service_id, when, empty)
+}
+
+fn State.call_members(edit self, service_id: Str, when: Slot, empty: [(Int, Seat)]) {
+  // Someone who already has a call for this service isn't called again, even if they declined it.
+  candidates = @players.all()
+    .to_list()
+    .filter(((id, _)) => not @calls.has((service_id, id)))
+    .map(((id, details)) => @candidate(id, details, when))
+
+  made = rotation.plan(candidates, when, empty.map(((_, wanted)) => wanted))
+  for at, holder in made.holders {
+    place = holder else continue
+    (seat_number, wanted) = empty[at]
+
+    // Those who are called together go to the back of the queue in the order that they stood in.
+    turn = @latest_turn + 1 + place
+    @calls.insert((service_id, made.queue[place].id), Call {
+      seat_number,
+      seat: wanted,
+      slot: when,
+      status: :called,
+      turn,
+    })
+  }
+
+  @latest_turn += made.queue.size
+}
+
+fn State.candidate(self, id: Str, details: Player, when: Slot) -> Candidate {
+  latest = @calls.all_by(it => it.turn).under(id).reversed().limit(1).values()
+  Candidate { id, player: details, diary: @diary(id, when), last_turn: latest.first()?.turn else 0 }
+}
+
+// The player's bookings in that week and the ones on either side. No others can overlap it, as
+// `slot.overlaps_are_near` proves.
+fn State.diary(self, player_id: Str, when: Slot) -> List<Slot> {
+  @calls
+    .all_by(it => it.week)
+    .from((player_id, when.week() - 1))
+    .through((player_id, when.week() + 1))
+    .map(row => row.value().slot)
+}
+
+// A service's seats, with their numbers.
+fn State.seats_of(self, service_id: Str) -> List<(Int, Seat)> {
+  @seats.all().under(service_id).to_list().map((((_, number), each)) => (number, each))
+}
+
+fn State.is_taken(self, service_id: Str, seat_number: Int) -> Bool {
+  @calls.count_by(it => it.seat, (service_id, seat_number)) > 0
+}
