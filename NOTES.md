@@ -29,3 +29,7 @@
 - An unanswered call holds its seat, and counts toward the cap.
 - Lowering a cap or taking away an instrument doesn't undo the calls that were already made.
 - Chairs follow the players' present ranks, even on a past roster. Equal ranks sit by name.
+- Declining uses up a turn, and is final for that service. The seat goes at once to the next member
+  who fits it. Players who were already called are never moved to other seats.
+- A member may answer, or decline what they'd accepted, until the service begins. A manager may
+  record an answer for anyone at any time.

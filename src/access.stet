@@ -87,3 +87,52 @@ fn State.roster_of(self, service_id: Str) -> Roster {
 
   roster.arrange(@seats_of(service_id), occupants)
 }
+
+// A member answers their own calls until the service begins. A manager can record anyone's answer
+// at any time, as when someone phones in sick or doesn't turn up.
+fn State.call_to_answer(
+  self,
+  viewer: Viewer,
+  service_id: Str,
+  player_id: Str,
+  now: Moment,
+) -> Call {
+  claim succeeds
+    == (@calls.get((service_id, player_id)) is some(made)
+      and (viewer.standing is :manager
+        or (viewer.standing is :member and viewer.id == player_id and now < made.slot.starts)))
+  claim if succeeds { @calls.get((service_id, player_id)) == result }
+
+  if viewer.standing is :substitute { fail error.forbidden("a substitute answers by phone") }
+  if not viewer.may_see_affairs_of(player_id) { fail error.not_found() }
+
+  found = error.found(@calls.get((service_id, player_id)))
+  if viewer.standing is :member { check_upcoming(found.slot, now) }
+  found
+}
+
+pub data Engagement { service_id: Text, service: Service, call: Call }
+
+// One page of a player's calls, in order of time.
+pub fn State.calls_page(
+  self,
+  viewer: Viewer,
+  player_id: Str,
+  period: Period,
+  cursor: Str,
+  limit: Int,
+) -> store.Page<Engagement>? {
+  _ = try @player(viewer, player_id)
+  if viewer.standing is :substitute { return store.Page<Engagement> {} }
+
+  @calls
+    .all_by(it => it.start)
+    .from((player_id, period.from.day_number()))
+    .through((player_id, period.to.day_number()))
+    .page(cursor, limit, ((service_id, _), made) => @engagement(service_id, made))
+}
+
+fn State.engagement(self, service_id: Str, made: Call) -> Engagement {
+  found = @services.get(service_id) else panic("a call never outlasts its service")
+  Engagement { service_id, service: found, call: made }
+}

@@ -8,6 +8,26 @@ pub fn State.rotate(edit self, service_id: Str, now: Moment) {
   @call_members(service_id, when, empty)
 }
 
+pub fn State.accept(edit self, viewer: Viewer, service_id: Str, player_id: Str, now: Moment) {
+  made = @call_to_answer(viewer, service_id, player_id, now)
+  if not made.is_booked() {
+    fail error.conflict("the call has been declined", code: "declined")
+  }
+
+  @calls.put((service_id, player_id), Call { ..made, status: :accepted })
+}
+
+// The player has used their turn, and their seat goes to the next in the rotation.
+pub fn State.decline(edit self, viewer: Viewer, service_id: Str, player_id: Str, now: Moment) {
+  made = @call_to_answer(viewer, service_id, player_id, now)
+  if not made.is_booked() { return }
+
+  @calls.put((service_id, player_id), Call { ..made, status: :declined })
+  if not made.slot.has_begun(now) {
+    @call_members(service_id, made.slot, [(made.seat_number, made.seat)])
+  }
+}
+
 fn State.call_members(edit self, service_id: Str, when: Slot, empty: [(Int, Seat)]) {
   // Someone who already has a call for this service isn't called again, even if they declined it.
   candidates = @players.all()

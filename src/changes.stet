@@ -37,8 +37,12 @@ pub fn State.set_rate(edit self, instrument: Label, rate: Rate) { @rates.put(ins
 // What has been played is a record, so its seats are fixed once it begins.
 fn State.upcoming_service(self, id: Str, now: Moment) -> Service {
   found = error.found(@services.get(id))
-  if found.slot.has_begun(now) { fail error.conflict("the service has begun", code: "begun") }
+  check_upcoming(found.slot, now)
   found
+}
+
+fn check_upcoming(when: Slot, now: Moment) {
+  if when.has_begun(now) { fail error.conflict("the service has begun", code: "begun") }
 }
 
 const max_seats = 300

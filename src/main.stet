@@ -9,6 +9,7 @@ import server/auth
 import server/config
 import server/http
 import server/saved_state
+import ./routes/calls
 import ./routes/fees
 import ./routes/players
 import ./routes/rosters
@@ -19,6 +20,7 @@ fn add_routes(edit router: http.Router<Text>) {
   players.add_routes(edit router)
   services.add_routes(edit router)
   rosters.add_routes(edit router)
+  calls.add_routes(edit router)
   fees.add_routes(edit router)
   router.health("/healthz", () => true)
 }
@@ -41,7 +43,11 @@ pub fn main() {
   port = settings.port("PORT") else 8080
   managers = config.tokens_from_env("MANAGER_TOKENS")
 
-  http_config = http.Config { max_body: 65_536, staff_role: manager_role, logged_params: ["id"] }
+  http_config = http.Config {
+    max_body: 65_536,
+    staff_role: manager_role,
+    logged_params: ["id", "player"],
+  }
 
   // Check the settings first, since opening the data may upgrade it, and that can't be undone.
   http_config.validate(host)

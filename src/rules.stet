@@ -25,6 +25,20 @@ pub State is saved_state.Stored {
       tx.role >= manager_role or setup_is_unchanged,
     )
 
+    // A member who declines also causes someone else to be called, who hasn't answered yet.
+    only_own_answers = calls.all_changes(before.calls, ((_, player_id), earlier, current) => {
+      match (earlier, current) {
+        (some(_), some(_)) => player_id == tx.user_id
+        (none, some(made)) => made.status is :called
+        (_, none) => false
+      }
+    })
+
+    tx.guard_rule(
+      "a member answers only their own calls",
+      tx.role >= manager_role or only_own_answers,
+    )
+
     // These look only at new bookings, since a manager may lower a cap or take away an instrument
     // without undoing the calls that were already made.
     tx.guard_rule(

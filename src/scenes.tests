@@ -94,3 +94,8 @@ pub fn roster_of(service_id: Str) -> Reply { manager().get("/services/{service_i
 pub fn hire_flutes(names: [Str]) -> List<Person> {
   List.filled_by(names.size, i => hire(player_json(names[i], i + 1)))
 }
+
+// Sends "accept" or "decline" for the person's own call, and returns the status.
+pub fn answer(person: Person, service_id: Str, word: Str) -> Int {
+  person.client.post("/services/{service_id}/calls/{person.id}/{word}", "").status()
+}

@@ -30,15 +30,17 @@ pub ServiceIndexes is store.Indexes<Text, Service> {
 }
 
 pub data CallIndexes {
-  seat: store.Index<(Text, Int)>,  // booked calls, by service and seat number
-  week: store.Index<(Text, Int)>,  // booked calls, by player and week
-  turn: store.Index<(Text, Int)>,  // all calls, by player and turn
+  seat: store.Index<(Text, Int)>,           // booked calls, by service and seat number
+  week: store.Index<(Text, Int)>,           // booked calls, by player and week
+  turn: store.Index<(Text, Int)>,           // all calls, by player and turn
+  start: store.Index<(Text, Int, Moment)>,  // all calls, by player, day and time
 }
 
 pub CallIndexes is store.Indexes<(Text, Text), Call> {
   fn add_keys(edit self, key: (Text, Text), made: Call) {
     (service_id, player_id) = key
     @turn.add((player_id, made.turn))
+    @start.add((player_id, made.slot.day(), made.slot.starts))
     if made.is_booked() {
       @seat.add_unique((service_id, made.seat_number))  // so no seat is given to two people
       @week.add((player_id, made.slot.week()))

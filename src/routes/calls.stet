@@ -1,0 +1,58 @@
+// The routes for seeing calls and answering them.
+import error
+import format { Flat }
+import json { Json }
+import server/http { Request, Response, SignedIn }
+import server/verbs { Verbs }
+import ../call { Status }
+import ../seat { Seat }
+import ../state { database, Engagement }
+import ./times { Dates, Paging }
+import ./views { service_view, ServiceView }
+
+pub fn add_routes(edit router: http.Router<Text>) {
+  router.read("GET /players/:id/calls", list)
+  router.write("POST /services/:id/calls/:player/accept", accept)
+  router.write("POST /services/:id/calls/:player/decline", decline)
+}
+
+data CallView { service: ServiceView, status: Status, seat: Int, part: Flat<Seat> }
+data CallList is Json { calls: List<CallView>, next: Text? }
+
+fn view(engagement: Engagement) -> CallView {
+  CallView {
+    service: service_view(engagement.service_id, engagement.service),
+    status: engagement.call.status,
+    seat: engagement.call.seat_number,
+    part: Flat(engagement.call.seat),
+  }
+}
+
+fn list(
+  caller: SignedIn<Text>,
+  request: Request,
+  id: Str,
+  dates: Dates,
+  paging: Paging,
+) -> CallList {
+  period = dates.period()
+  database.read(request, state => {
+    page =
+      error.found(state.calls_page(state.viewer(caller), id, period, paging.cursor, paging.limit))
+    CallList { calls: page.items.map(each => view(each)), next: page.next }
+  })
+}
+
+fn accept(caller: SignedIn<Text>, request: Request, id: Str, player: Str) -> Response {
+  database.write(request, caller, (state, tx) => {
+    state.accept(state.viewer(caller), id, player, tx.now)
+    http.empty(204)
+  })
+}
+
+fn decline(caller: SignedIn<Text>, request: Request, id: Str, player: Str) -> Response {
+  database.write(request, caller, (state, tx) => {
+    state.decline(state.viewer(caller), id, player, tx.now)
+    http.empty(204)
+  })
+}

@@ -1,0 +1,81 @@
+import tasks
+import server/scenarios { move_clock }
+import ../scenes {
+  answer, hire_flutes, manager, need_flutes, roster_of, schedule, seated, with_server,
+}
+
+with scenarios
+
+test "a member sees their call and accepts it" {
+  with_server(() => {
+    ann = hire_flutes(["Ann"])[0]
+    concert = schedule(5)
+    _ = need_flutes(concert)
+    listed = ann.client.get("/players/{ann.id}/calls")
+    expect listed.text_at("calls.0.service.id") == concert
+      and listed.text_at("calls.0.status") == "called"
+    expect ann.client.get("/players/{ann.id}/calls?from=2027-03-06").int_at("calls.size") == 0
+
+    expect answer(ann, concert, "accept") == 204
+    expect roster_of(concert).text_at("sections.0.chairs.0.status") == "accepted"
+  })
+}
+
+test "declining passes the seat on, and uses up the turn" {
+  with_server(() => {
+    flutes = hire_flutes(["Ann", "Bo", "Cy"])
+    concert = schedule(5)
+    _ = need_flutes(concert)
+    for _ in 0..2 { expect answer(flutes[0], concert, "decline") == 204 }
+    expect seated(roster_of(concert)) == ["Bo"]
+    expect answer(flutes[0], concert, "accept") == 409
+
+    expect [8, 9].flat_map(day => seated(need_flutes(schedule(day)))) == ["Cy", "Ann"]
+  })
+}
+
+test "someone who declined isn't called again for that service, but is free for another" {
+  with_server(() => {
+    ann = hire_flutes(["Ann"])[0]
+    concert = schedule(5)
+    _ = need_flutes(concert)
+    _ = answer(ann, concert, "decline")
+    expect manager().post("/services/{concert}/rotation", "").int_at("empty_seats.size") == 1
+    expect seated(need_flutes(schedule(5))) == ["Ann"]
+  })
+}
+
+test "a member can't see or answer someone else's call" {
+  with_server(() => {
+    [ann, bo] = hire_flutes(["Ann", "Bo"]) else panic("two were hired")
+    concert = schedule(5)
+    _ = need_flutes(concert)
+    expect bo.client.get("/players/{ann.id}/calls").status() == 404
+    expect bo.client.post("/services/{concert}/calls/{ann.id}/decline", "").status() == 404
+    expect answer(bo, concert, "accept") == 404
+  })
+}
+
+test "once a service begins only a manager records an answer, and nobody else is called" {
+  with_server(() => {
+    ann = hire_flutes(["Ann", "Bo"])[0]
+    concert = schedule(1, hour: 10)
+    _ = need_flutes(concert)
+    move_clock(1h)
+    expect answer(ann, concert, "accept") == 409 and answer(ann, concert, "decline") == 409
+
+    expect manager().post("/services/{concert}/calls/{ann.id}/decline", "").status() == 204
+    expect roster_of(concert).int_at("empty_seats.size") == 1
+  })
+}
+
+test "two members who decline at once aren't replaced by the same person" {
+  with_server(() => {
+    flutes = hire_flutes(["Ann", "Bo", "Cy"])
+    concert = schedule(5)
+    _ = need_flutes(concert, 2)
+    statuses =
+      simulate(only: [], () => tasks.map_index(2, i => answer(flutes[i], concert, "decline")))
+    expect statuses == [204, 204] and seated(roster_of(concert)) == ["Cy"]
+  })
+}
