@@ -33,3 +33,5 @@
   who fits it. Players who were already called are never moved to other seats.
 - A member may answer, or decline what they'd accepted, until the service begins. A manager may
   record an answer for anyone at any time.
+- A substitute may fill a seat in any section if they play its instruments, and has a weekly cap too.
+  Their answers go through a manager. On a roster they see only their own chair.

@@ -45,8 +45,20 @@ pub fn State.all_players(self, _manager: Staff<Text>) -> List<(Text, Player)> {
   @players.all().to_list()
 }
 
+// Everything that's shown about one service goes through this.
 pub fn State.service(self, viewer: Viewer, id: Str) -> Service? {
-  if viewer.standing is :substitute { none } else { @services.get(id) }
+  claim if viewer.standing is :substitute and @calls.get((id, viewer.id))?.status != :accepted {
+    result is none
+  } else {
+    result == @services.get(id)
+  }
+
+  if viewer.standing is :substitute {
+    own = try @calls.get((id, viewer.id))
+    if own.status is not :accepted { return none }
+  }
+
+  @services.get(id)
 }
 
 // One page of the services that the viewer may see, in order of time.
@@ -57,7 +69,14 @@ pub fn State.schedule_page(
   cursor: Str,
   limit: Int,
 ) -> store.Page<(Text, Service)> {
-  if viewer.standing is :substitute { return store.Page {} }
+  if viewer.standing is :substitute {
+    own = @calls_page(viewer, viewer.id, period, cursor, limit)
+      else panic("a substitute is a player")
+    return store.Page {
+      items: own.items.map(each => (each.service_id, each.service)),
+      next: own.next,
+    }
+  }
 
   @services
     .all_by(it => it.start)
@@ -68,9 +87,18 @@ pub fn State.schedule_page(
 
 pub fn State.all_rates(self, _manager: Staff<Text>) -> Map<Text, Rate> { @rates.all().to_map() }
 
+// A substitute is shown only their own chair, since the others are other people's engagements.
 pub fn State.roster(self, viewer: Viewer, service_id: Str) -> Roster? {
+  claim (result is none) == (@service(viewer, service_id) is none)
+  claim if viewer.standing is :substitute and result is some(shown) {
+    every each in shown.sections {
+      every chair in each.chairs { chair.player == viewer.id }
+    }
+  }
+
   _ = try @service(viewer, service_id)
-  @roster_of(service_id)
+  whole = @roster_of(service_id)
+  if viewer.standing is :substitute { whole.only_chair_of(viewer.id) } else { whole }
 }
 
 pub fn State.whole_roster(self, _manager: Staff<Text>, service_id: Str) -> Roster {
@@ -123,11 +151,16 @@ pub fn State.calls_page(
   limit: Int,
 ) -> store.Page<Engagement>? {
   _ = try @player(viewer, player_id)
-  if viewer.standing is :substitute { return store.Page<Engagement> {} }
 
-  @calls
-    .all_by(it => it.start)
-    .from((player_id, period.from.day_number()))
+  // A substitute's list has an index of its own, so that not even its cursor comes from a call that
+  // they haven't accepted.
+  rows = if viewer.standing is :substitute {
+    @calls.all_by(it => it.accepted)
+  } else {
+    @calls.all_by(it => it.start)
+  }
+
+  rows.from((player_id, period.from.day_number()))
     .through((player_id, period.to.day_number()))
     .page(cursor, limit, ((service_id, _), made) => @engagement(service_id, made))
 }
@@ -135,4 +168,17 @@ pub fn State.calls_page(
 fn State.engagement(self, service_id: Str, made: Call) -> Engagement {
   found = @services.get(service_id) else panic("a call never outlasts its service")
   Engagement { service_id, service: found, call: made }
+}
+
+// The substitutes who could take a seat, in the order to phone them.
+pub fn State.substitutes_for(
+  self,
+  manager: Staff<Text>,
+  service_id: Str,
+  seat_number: Int,
+) -> List<(Text, Player)> {
+  (when, wanted) = @seat_at(service_id, seat_number)
+  @all_players(manager)
+    .filter(((id, details)) => @substitute_refusal(id, details, when, wanted) is none)
+    .sorted_by(((_, details)) => (details.section != wanted.section, details.rank))
 }

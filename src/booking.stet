@@ -28,6 +28,54 @@ pub fn State.decline(edit self, viewer: Viewer, service_id: Str, player_id: Str,
   }
 }
 
+// Records that a substitute has said yes on the phone. That may be after the service has begun.
+pub fn State.book_substitute(edit self, service_id: Str, seat_number: Int, player_id: Str) {
+  (when, wanted) = @seat_at(service_id, seat_number)
+  details = @players.get(player_id)
+    else fail error.with_field(error.bad_request("there's no such player"), "player")
+  if @is_taken(service_id, seat_number) {
+    fail error.conflict("the seat is taken", code: "seat_taken")
+  }
+
+  if @substitute_refusal(player_id, details, when, wanted) is some(refusal) { fail refusal }
+
+  @latest_turn += 1
+  @calls.put((service_id, player_id), Call {
+    seat_number,
+    seat: wanted,
+    slot: when,
+    status: :accepted,
+    turn: @latest_turn,
+  })
+}
+
+// A substitute may play in any section, as a violinist does with the firsts or the seconds. Someone
+// who already has a seat at this service is busy.
+fn State.substitute_refusal(
+  self,
+  id: Str,
+  details: Player,
+  when: Slot,
+  wanted: Seat,
+) -> error.Error? {
+  if details.role is not :substitute {
+    return error.conflict("members are called by the rotation", code: "not_a_substitute")
+  }
+
+  if not wanted.is_playable_by(details) {
+    return error.conflict("they don't play all of the seat's instruments", code: "unqualified")
+  }
+
+  match try @candidate(id, details, when).obstacle(when) {
+    :busy => error.conflict("they're booked at that time", code: "busy")
+    :at_weekly_cap => error.conflict("they've reached their weekly cap", code: "at_weekly_cap")
+  }
+}
+
+fn State.seat_at(self, service_id: Str, seat_number: Int) -> (Slot, Seat) {
+  (error.found(@services.get(service_id)).slot, error.found(@seats.get((service_id, seat_number))))
+}
+
 fn State.call_members(edit self, service_id: Str, when: Slot, empty: [(Int, Seat)]) {
   // Someone who already has a call for this service isn't called again, even if they declined it.
   candidates = @players.all()

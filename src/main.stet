@@ -14,6 +14,7 @@ import ./routes/fees
 import ./routes/players
 import ./routes/rosters
 import ./routes/services
+import ./routes/substitutes
 import ./state { database, manager_role }
 
 fn add_routes(edit router: http.Router<Text>) {
@@ -21,6 +22,7 @@ fn add_routes(edit router: http.Router<Text>) {
   services.add_routes(edit router)
   rosters.add_routes(edit router)
   calls.add_routes(edit router)
+  substitutes.add_routes(edit router)
   fees.add_routes(edit router)
   router.health("/healthz", () => true)
 }

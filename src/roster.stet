@@ -80,3 +80,15 @@ fn Occupant.in_chair(self, chair: Int) -> Chair {
     part: Flat(@call.seat),
   }
 }
+
+pub fn Roster.only_chair_of(self, player_id: Str) -> Roster {
+  claim every each in result.sections {
+    every chair in each.chairs { chair.player == player_id }
+  }
+
+  sections = @sections
+    .map(each => Section { ..each, chairs: each.chairs.filter(chair => chair.player == player_id) })
+    .filter(each => not each.chairs.is_empty())
+
+  Roster { sections, empty_seats: [] }
+}

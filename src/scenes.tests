@@ -99,3 +99,21 @@ pub fn hire_flutes(names: [Str]) -> List<Person> {
 pub fn answer(person: Person, service_id: Str, word: Str) -> Int {
   person.client.post("/services/{service_id}/calls/{person.id}/{word}", "").status()
 }
+
+pub fn hire_substitute(
+  name: Str,
+  rank: Int = 1,
+  instruments: [Str] = ["flute"],
+  weekly_cap: Int = 8,
+) -> Person {
+  hire(
+    player_json(name, rank, role: "substitute", instruments: instruments, weekly_cap: weekly_cap)
+  )
+}
+
+pub fn phone(person: Person, service_id: Str, seat: Int = 1) -> Reply {
+  manager().post(
+    "/services/{service_id}/seats/{seat}/substitute",
+    json.object().put("player", person.id).finish(),
+  )
+}

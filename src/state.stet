@@ -30,10 +30,11 @@ pub ServiceIndexes is store.Indexes<Text, Service> {
 }
 
 pub data CallIndexes {
-  seat: store.Index<(Text, Int)>,           // booked calls, by service and seat number
-  week: store.Index<(Text, Int)>,           // booked calls, by player and week
-  turn: store.Index<(Text, Int)>,           // all calls, by player and turn
-  start: store.Index<(Text, Int, Moment)>,  // all calls, by player, day and time
+  seat: store.Index<(Text, Int)>,              // booked calls, by service and seat number
+  week: store.Index<(Text, Int)>,              // booked calls, by player and week
+  turn: store.Index<(Text, Int)>,              // all calls, by player and turn
+  start: store.Index<(Text, Int, Moment)>,     // all calls, by player, day and time
+  accepted: store.Index<(Text, Int, Moment)>,  // accepted calls, in the same order
 }
 
 pub CallIndexes is store.Indexes<(Text, Text), Call> {
@@ -41,6 +42,10 @@ pub CallIndexes is store.Indexes<(Text, Text), Call> {
     (service_id, player_id) = key
     @turn.add((player_id, made.turn))
     @start.add((player_id, made.slot.day(), made.slot.starts))
+    if made.status is :accepted {
+      @accepted.add((player_id, made.slot.day(), made.slot.starts))
+    }
+
     if made.is_booked() {
       @seat.add_unique((service_id, made.seat_number))  // so no seat is given to two people
       @week.add((player_id, made.slot.week()))
