@@ -35,3 +35,5 @@
   record an answer for anyone at any time.
 - A substitute may fill a seat in any section if they play its instruments, and has a weekly cap too.
   Their answers go through a manager. On a roster they see only their own chair.
+- A fee is owed once an accepted service has begun. The service reports what's owed for a range of
+  dates, in one currency with two decimal places, and doesn't record payments.

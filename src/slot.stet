@@ -39,5 +39,3 @@ pub proof fn overlaps_are_near(a: Slot, b: Slot) {
 
 // The days from `from` to `to`, including both.
 pub data Period { from: time.Date, to: time.Date }
-
-pub fn Period.has(self, slot: Slot) -> Bool { @from.day_number() <= slot.day() <= @to.day_number() }

@@ -14,6 +14,7 @@ import ./rotation { Candidate }
 import ./seat { Doubles, Rate, Seat }
 import ./service { Service }
 import ./slot { Period, Slot }
+import ./statement { Statement }
 
 pub data TokenIndexes { hash: store.Index<Text> }
 

@@ -1,14 +1,19 @@
 // The routes for doubling rates and fees.
+import error
 import json { Json }
-import server/http { Request, Response, Staff }
+import server/http { Request, Response, SignedIn, Staff }
 import server/verbs { Verbs }
 import ../player { Label }
-import ../seat { Rate }
+import ../seat { Money, Rate }
 import ../state { database }
+import ../statement { Statement }
+import ./times { Dates }
 
 pub fn add_routes(edit router: http.Router<Text>) {
   router.write("POST /rates", save_rate)
   router.read("GET /rates", list_rates)
+  router.read("GET /players/:id/fees", show_statement)
+  router.read("GET /fees", show_payroll)
 }
 
 data InstrumentRate is Json { instrument: Label, rate: Rate }
@@ -24,4 +29,36 @@ data RateList is Json { rates: Map<Text, Rate> }
 
 fn list_rates(manager: Staff<Text>, request: Request) -> RateList {
   database.read(request, state => RateList { rates: state.all_rates(manager) })
+}
+
+fn show_statement(caller: SignedIn<Text>, request: Request, id: Str, dates: Dates) -> Statement {
+  (period, now) = (dates.period(), Clock.now())
+  database.read(
+    request,
+    state => error.found(state.statement(state.viewer(caller), id, period, now)),
+  )
+}
+
+data Payee { player: Text, name: Text, services: Int, total: Money }
+data Payroll is Json { players: List<Payee>, total: Money }
+
+fn show_payroll(manager: Staff<Text>, request: Request, dates: Dates) -> Payroll {
+  (period, now) = (dates.period(), Clock.now())
+  database.read(request, state => {
+    var players = List<Payee>()
+    for (id, details, earned) in state.payroll(manager, period, now) {
+      if earned.fees.is_empty() { continue }
+      players.push(Payee {
+        player: id,
+        name: details.name,
+        services: earned.fees.size,
+        total: earned.total,
+      })
+    }
+
+    Payroll {
+      players: players.sorted_by(each => each.name[..]),
+      total: players.sum(each => each.total),
+    }
+  })
 }

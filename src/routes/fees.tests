@@ -1,5 +1,8 @@
-import server/scenarios
-import ../scenes { manager, set_rate, with_server }
+import server/scenarios { move_clock }
+import ../scenes {
+  answer, hire, hire_substitute, manager, need_flutes, Person, phone, player_json, schedule,
+  set_rate, with_server,
+}
 
 with scenarios
 
@@ -9,5 +12,53 @@ test "a rate is an exact amount that isn't negative" {
     expect manager().post("/rates", `{"instrument":"piccolo","rate":-1}`).status() == 400
     expect manager().post("/rates", `{"instrument":"piccolo","rate":1.005}`).status() == 400
     expect manager().get("/rates").body == `{"rates":{"cor anglais":42.50}}`
+  })
+}
+
+const all_flutes: [Str] = ["flute", "piccolo", "alto flute"]
+
+fn total_for(person: Person, query: Str = "") -> Text {
+  person.client.get("/players/{person.id}/fees{query}").json_at("total")
+}
+
+test "doubling is paid once per service, however many instruments or acceptances there are" {
+  with_server(() => {
+    ann = hire(player_json("Ann", 1, instruments: all_flutes))
+    set_rate("piccolo", "35.50")
+    set_rate("alto flute", "40")
+    (two_doubles, one_double, plain) = (schedule(2), schedule(3), schedule(4))
+    _ = need_flutes(two_doubles, doubles: ["piccolo", "alto flute"])
+    _ = need_flutes(one_double, doubles: ["piccolo"])
+    _ = need_flutes(plain)
+    for id in [two_doubles, two_doubles, one_double, plain] {
+      expect answer(ann, id, "accept") == 204
+    }
+
+    set_rate("piccolo", "99")
+    expect total_for(ann) == "0.00"
+    move_clock(24h * 7)
+    expect total_for(ann) == "75.50"
+    expect total_for(ann, "?to=2027-03-02") == "40.00"
+      and total_for(ann, "?from=2027-03-03") == "35.50"
+    expect manager().get("/fees").int_at("players.0.services") == 2
+  })
+}
+
+test "the fee goes to whoever took the seat, and not to those who declined or never answered" {
+  with_server(() => {
+    ann = hire(player_json("Ann", 1, instruments: all_flutes))
+    sam = hire_substitute("Sam", instruments: all_flutes)
+    set_rate("piccolo", "30")
+    (dropped, unanswered) = (schedule(2), schedule(3))
+    for id in [dropped, unanswered] { _ = need_flutes(id, doubles: ["piccolo"]) }
+    _ = (answer(ann, dropped, "accept"), answer(ann, dropped, "decline"), phone(sam, dropped))
+
+    move_clock(24h * 7)
+    expect total_for(ann) == "0.00" and total_for(sam) == "30.00"
+    expect sam.client.get("/players/{ann.id}/fees").status() == 404
+
+    payroll = manager().get("/fees")
+    expect payroll.int_at("players.size") == 1 and payroll.json_at("total") == "30.00"
+    expect sam.client.get("/fees").status() == 403
   })
 }
