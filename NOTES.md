@@ -37,3 +37,5 @@
   Their answers go through a manager. On a roster they see only their own chair.
 - A fee is owed once an accepted service has begun. The service reports what's owed for a range of
   dates, in one currency with two decimal places, and doesn't record payments.
+- Canceling a service or removing a seat gives the players their turns back. Once a service has
+  begun it can't be canceled, its seats are fixed, and the rotation calls nobody to it.

@@ -79,3 +79,19 @@ pub fn State.add_seats(edit self, service_id: Str, needs: [Need], now: Moment) {
 
   @services.put(service_id, changed)
 }
+
+// Its calls go too, so everyone who was called has their time and their turn back.
+pub fn State.cancel(edit self, service_id: Str, now: Moment) {
+  _ = @upcoming_service(service_id, now)
+  _ = @calls.remove_range(:under(service_id))
+  _ = @seats.remove_range(:under(service_id))
+  @services.remove(service_id)
+}
+
+// Whoever had the seat has their time and their turn back.
+pub fn State.remove_seat(edit self, service_id: Str, seat_number: Int, now: Moment) {
+  _ = @upcoming_service(service_id, now)
+  if not @seats.has((service_id, seat_number)) { fail error.not_found() }
+  if @calls.find(it => it.seat, (service_id, seat_number)) is some((key, _)) { @calls.remove(key) }
+  @seats.remove((service_id, seat_number))
+}

@@ -71,6 +71,17 @@ pub State is saved_state.Stored {
       }),
     )
 
+    // A call repeats its seat and its slot, so those can't be changed from under it.
+    seats_stay = seats.all_changes(before.seats, (key, _, current) => {
+      not before.seats.has(key) or (current is none and calls.count_by(it => it.seat, key) == 0)
+    })
+
+    services_stay = services.all_changes(before.services, (id, earlier, current) => {
+      earlier is none or current?.slot == earlier?.slot or calls.count_under(id) == 0
+    })
+
+    tx.guard_rule("a booking's seat and service stay as they were", seats_stay and services_stay)
+
     tx.guard_rule(
       "the players fit their quota",
       players.size() <= max_players,

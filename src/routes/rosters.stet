@@ -9,6 +9,7 @@ import ../state { database, Need }
 pub fn add_routes(edit router: http.Router<Text>) {
   router.read("GET /services/:id/roster", show)
   router.write("POST /services/:id/seats", add_seats)
+  router.write("DELETE /services/:id/seats/:seat", remove_seat)
   router.write("POST /services/:id/rotation", rotate)
 }
 
@@ -22,6 +23,13 @@ fn add_seats(manager: Staff<Text>, request: Request, id: Str, sent: Needs) -> Re
   database.write(request, manager, (state, tx) => {
     state.add_seats(id, sent.needs, tx.now)
     state.rotate(id, tx.now)
+    http.json_of(200, state.whole_roster(manager, id))
+  })
+}
+
+fn remove_seat(manager: Staff<Text>, request: Request, id: Str, seat: Int) -> Response {
+  database.write(request, manager, (state, tx) => {
+    state.remove_seat(id, seat, tx.now)
     http.json_of(200, state.whole_roster(manager, id))
   })
 }

@@ -85,3 +85,16 @@ test "managers who fill services at the same time never book a player twice" {
     expect clashing.flat_map(id => seated(roster_of(id))).sorted() == ["Ann", "Bo"]
   })
 }
+
+test "removing a seat releases its player, and its number isn't used again" {
+  with_server(() => {
+    _ = hire_flutes(["Ann", "Bo", "Cy"])
+    concert = schedule(5)
+    _ = need_flutes(concert, 2)
+    expect seated(manager().delete("/services/{concert}/seats/2")) == ["Ann"]
+
+    again = need_flutes(concert)
+    expect seated(again) == ["Ann", "Bo"] and again.int_at("sections.0.chairs.1.seat") == 3
+    expect manager().delete("/services/{concert}/seats/2").status() == 404
+  })
+}

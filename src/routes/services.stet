@@ -13,6 +13,7 @@ pub fn add_routes(edit router: http.Router<Text>) {
   router.write("POST /services", schedule)
   router.read("GET /services", list)
   router.read("GET /services/:id", show)
+  router.write("DELETE /services/:id", cancel)
 }
 
 data NewService is Json { title: Name, kind: Kind, venue: Name, starts: Text, ends: Text }
@@ -42,4 +43,11 @@ fn show(caller: SignedIn<Text>, request: Request, id: Str) -> ServiceView {
     request,
     state => service_view(id, error.found(state.service(state.viewer(caller), id))),
   )
+}
+
+fn cancel(manager: Staff<Text>, request: Request, id: Str) -> Response {
+  database.write(request, manager, (state, tx) => {
+    state.cancel(id, tx.now)
+    http.empty(204)
+  })
 }

@@ -1,5 +1,7 @@
-import server/scenarios
-import ../scenes { hire, manager, player_json, service_json, with_server }
+import server/scenarios { move_clock }
+import ../scenes {
+  hire, hire_flutes, need_flutes, seated, manager, player_json, service_json, with_server,
+}
 
 with scenarios
 
@@ -46,5 +48,29 @@ test "an end that's past the year 9999 by the local clock is written in UTC" {
   with_server(() => {
     body = service_json("9999-12-31T23:00:00+05:00", "9999-12-31T22:00:00Z")
     expect manager().post("/services", body).text_at("ends") == "9999-12-31T22:00:00Z"
+  })
+}
+
+test "canceling a service gives its players their time and their turn back" {
+  with_server(() => {
+    ann = hire_flutes(["Ann", "Bo"])[0]
+    concert = scenes.schedule(5)
+    expect seated(need_flutes(concert)) == ["Ann"]
+    expect ann.client.delete("/services/{concert}").status() == 403
+    expect manager().delete("/services/{concert}").status() == 204
+
+    expect ann.client.get("/services/{concert}").status() == 404
+    expect ann.client.get("/players/{ann.id}/calls").int_at("calls.size") == 0
+    expect seated(need_flutes(scenes.schedule(5))) == ["Ann"]
+  })
+}
+
+test "a service that has begun can't be canceled or lose a seat" {
+  with_server(() => {
+    concert = scenes.schedule(1, hour: 10)
+    _ = need_flutes(concert)
+    move_clock(1h)
+    expect manager().delete("/services/{concert}").text_at("error") == "begun"
+    expect manager().delete("/services/{concert}/seats/1").text_at("error") == "begun"
   })
 }
