@@ -45,9 +45,13 @@ pub fn State.all_players(self, _manager: Staff<Text>) -> List<(Text, Player)> {
   @players.all().to_list()
 }
 
-// Everything that's shown about one service goes through this.
+spec fn State.has_accepted(self, player_id: Str, service_id: Str) -> Bool {
+  @calls.row((service_id, player_id))?.status == :accepted
+}
+
+// Returns none if the viewer may not see this service.
 pub fn State.service(self, viewer: Viewer, id: Str) -> Service? {
-  claim if viewer.standing is :substitute and @calls.get((id, viewer.id))?.status != :accepted {
+  claim if viewer.standing is :substitute and not @has_accepted(viewer.id, id) {
     result is none
   } else {
     result == @services.get(id)
@@ -69,6 +73,10 @@ pub fn State.schedule_page(
   cursor: Str,
   limit: Int,
 ) -> store.Page<(Text, Service)> {
+  claim if succeeds and viewer.standing is :substitute {
+    every item in result.items { @has_accepted(viewer.id, item.0) }
+  }
+
   if viewer.standing is :substitute {
     own = @calls_page(viewer, viewer.id, period, cursor, limit)
       else panic("a substitute is a player")
@@ -150,6 +158,11 @@ pub fn State.calls_page(
   cursor: Str,
   limit: Int,
 ) -> store.Page<Engagement>? {
+  claim if succeeds and viewer.standing is :substitute and result is some(page) {
+    player_id == viewer.id
+      and every item in page.items { @has_accepted(viewer.id, item.service_id) }
+  }
+
   _ = try @player(viewer, player_id)
 
   // A substitute's list has an index of its own, so that not even its cursor comes from a call that
@@ -162,12 +175,11 @@ pub fn State.calls_page(
 
   rows.from((player_id, period.from.day_number()))
     .through((player_id, period.to.day_number()))
-    .page(cursor, limit, ((service_id, _), made) => @engagement(service_id, made))
+    .page(cursor, limit, ((service_id, _), made) => @engagement(viewer, service_id, made))
 }
 
-fn State.engagement(self, service_id: Str, made: Call) -> Engagement {
-  found = @services.get(service_id) else panic("a call never outlasts its service")
-  Engagement { service_id, service: found, call: made }
+fn State.engagement(self, viewer: Viewer, service_id: Str, made: Call) -> Engagement? {
+  Engagement { service_id, service: try @service(viewer, service_id), call: made }
 }
 
 // The substitutes who could take a seat, in the order to phone them.
@@ -190,6 +202,8 @@ pub fn State.statement(
   period: Period,
   now: Moment,
 ) -> Statement? {
+  claim if result is not none { viewer.standing is :manager or viewer.id == player_id }
+
   _ = try @player(viewer, player_id)
   @statement_of(player_id, period, now)
 }

@@ -61,6 +61,7 @@ pub fn fill(queue: [Player], seats: [Seat]) -> Holders {
 
 // Seats the player at `place`, by moving others to other seats if need be. It leaves alone the
 // seats that are marked in `tried`, and changes no holder if it returns false.
+// allow(may-not-terminate): each level marks another seat, so it goes no deeper than there are seats.
 fn find_seat(
   place: Size,
   queue: [Player],

@@ -110,3 +110,20 @@ test "a member who becomes a substitute stops seeing a call that they haven't ac
     expect ann.client.get("/players/{ann.id}/calls").body == `{"calls":[]}`
   })
 }
+
+test "someone else's cursor doesn't take a substitute outside their own list" {
+  with_server(() => {
+    (sam, tia) = (hire_substitute("Sam"), hire_substitute("Tia"))
+    for day in 2..=4 {
+      _ = (phone(sam, with_one_seat(day)), phone(tia, with_one_seat(day)))
+    }
+
+    for (own, other) in [(sam, tia), (tia, sam)] {
+      cursor = other.client.get("/services?limit=1").text_at("next")
+      guessed = own.client.get("/services?cursor={cursor}")
+      theirs = other.client.get("/services")
+      expect guessed.status() == 200
+      expect [0, 1, 2].all(i => not guessed.contains(theirs.text_at("services.{i}.id")))
+    }
+  })
+}
