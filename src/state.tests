@@ -1,0 +1,99 @@
+// These tests break each rule in rules.stet on purpose. The routes never do, so nothing else would
+// notice if a rule were weakened or removed.
+
+const flute = Seat { section: "flutes", instrument: "flute", doubles: [], doubling_fee: 0 }
+
+fn at(start: Duration) -> Slot {
+  Slot { starts: Moment.epoch() + start, ends: Moment.epoch() + start + 3h, offset: 0 }
+}
+
+// Writes a call for seat 1, with none of the checks that a route makes.
+fn force_call(edit state: State, service_id: Str, player_id: Str, status: call.Status = :called) {
+  when = state.services.get(service_id)?.slot else panic("there's no such service")
+  state.calls.put((service_id, player_id), Call {
+    seat_number: 1,
+    seat: flute,
+    slot: when,
+    status,
+    turn: 1,
+  })
+}
+
+// Ann, whose cap is 2, is called for the morning. Bo plays the oboe.
+fn one_call() -> State {
+  var state = State {}
+  ann = Player {
+    name: "Ann",
+    role: :member,
+    section: "flutes",
+    rank: 1,
+    instruments: ["flute"],
+    weekly_cap: 2,
+  }
+
+  state.add_player("ann", ann)
+  state.add_player("bo", Player { ..ann, name: "Bo", instruments: ["oboe"] })
+  for (id, start) in [("morning", 9h), ("noon", 11h), ("afternoon", 14h), ("evening", 19h)] {
+    state.services.insert(id, Service {
+      title: "Brahms 2",
+      kind: :rehearsal,
+      venue: "Hall",
+      slot: at(start),
+    })
+
+    state.seats.insert((id, 1), flute)
+  }
+
+  force_call(edit state, "morning", "ann")
+  state
+}
+
+// The rule that's broken if `user_id` makes this edit to `one_call()`, or "" if none is.
+fn broken_rule(user_id: Str, make_edit: fn(edit State)) -> Text {
+  before = one_call()
+  role = if user_id == "manager" { manager_role } else { 0 }
+  var after = copy before, tx = saved_state.fake_tx(user_id, Moment.epoch(), role)
+  make_edit(edit after)
+  saved_state.run_rules(before, after, edit tx)
+  if tx.broken_rule is some(broken) { "{broken.text()}" } else { "" }
+}
+
+test "nobody is booked twice at once, past their cap, or for what they can't play" {
+  expect broken_rule("manager", state => force_call(edit state, "evening", "ann")) == ""
+  expect broken_rule("manager", state => force_call(edit state, "noon", "ann"))
+    .contains("same time")
+  expect broken_rule("manager", state => force_call(edit state, "noon", "bo"))
+    .contains("can't play")
+  expect broken_rule("manager", state => {
+    force_call(edit state, "afternoon", "ann")
+    force_call(edit state, "evening", "ann")
+  }).contains("weekly cap")
+}
+
+test "a booking and its seat can't drift apart" {
+  expect broken_rule("ann", state => {
+    _ = state.calls.update(("morning", "ann"), made => {
+      made.seat = Seat { ..flute, doubles: ["flute"], doubling_fee: 5 }
+    })
+  }).contains("instruments and fee")
+
+  expect broken_rule("manager", state => state.seats.remove(("morning", 1))).contains("stay")
+  expect broken_rule("manager", state => state.services.remove("morning")).contains("stay")
+}
+
+test "a player can only answer their own call" {
+  expect broken_rule("ann", state => force_call(edit state, "morning", "ann", :accepted)) == ""
+  expect broken_rule("bo", state => force_call(edit state, "morning", "ann", :accepted))
+    .contains("own calls")
+  expect broken_rule("ann", state => force_call(edit state, "evening", "ann", :accepted))
+    .contains("own calls")
+  expect broken_rule("ann", state => state.calls.remove(("morning", "ann"))).contains("own calls")
+}
+
+test "only a manager changes players, rates or the schedule" {
+  expect broken_rule("ann", state => state.players.remove("bo")).contains("only a manager")
+  expect broken_rule("ann", state => state.set_token("bo", "hash")).contains("only a manager")
+  expect broken_rule("ann", state => state.set_rate("piccolo", 9)).contains("only a manager")
+  expect broken_rule("ann", state => state.services.remove("noon")).contains("only a manager")
+  expect broken_rule("ann", state => state.seats.remove(("noon", 1))).contains("only a manager")
+}
