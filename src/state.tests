@@ -97,3 +97,83 @@ test "only a manager changes players, rates or the schedule" {
   expect broken_rule("ann", state => state.services.remove("noon")).contains("only a manager")
   expect broken_rule("ann", state => state.seats.remove(("noon", 1))).contains("only a manager")
 }
+
+// ## A plain model of one section's rota
+// It keeps a list of every call in the order that they were made, and shares no code with the rota.
+
+type Day = Int where 0 <= it <= 8     // from a Monday
+type Hour = Int where 20 <= it <= 26  // so that some services run into the next day or week
+type Few = Int where 0 <= it <= 3
+type Step = schedule(day: Day, hour: Hour, more_seats: Few) | decline(Few, Few) | cancel(Few)
+
+data ModelCall { service: Int, player: Int, start_hour: Int, is_declined: Bool = false }
+data Model { caps: [Few; 4], calls: List<ModelCall> = [] }
+
+fn Model.call_next(edit self, service: Int, start_hour: Int) {
+  able = [0, 1, 2, 3].filter(who => {
+    own = @calls.filter(each => each.player == who)
+    booked = own.filter(each => not each.is_declined)
+    not own.any(each => each.service == service)
+      and booked.all(each => (each.start_hour - start_hour).abs() >= 3)
+      and booked.count(each => each.start_hour / 168 == start_hour / 168) < @caps[who]
+  })
+
+  next = able.min_by(who => @calls.find_last_where(each => each.player == who) else -1) else return
+  @calls.push(ModelCall { service, player: next, start_hour })
+}
+
+test "the rota calls the same players as the plain model" (caps: [Few; 4], steps: List<Step>) {
+  var state = State {}, model = Model { caps }, upcoming = List<Int>()
+  for who, weekly_cap in caps {
+    state.add_player("{who}", Player {
+      name: "Ann",
+      role: :member,
+      section: "flutes",
+      rank: who + 1,
+      instruments: ["flute"],
+      weekly_cap,
+    })
+  }
+
+  (now, manager) = (Moment.epoch(), Viewer { id: "maria", standing: :manager })
+  for number, step in steps {
+    match step {
+      :schedule(day, hour, more_seats) => {
+        start_hour = day * 24 + hour
+        when = at(96h + 1h * start_hour)  // The epoch is a Thursday.
+        state.schedule(
+          "{number}",
+          Service { title: "Brahms 2", kind: :concert, venue: "Hall", slot: when },
+          now,
+        )
+        state.add_seats(
+          "{number}",
+          [Need { section: "flutes", instrument: "flute", count: 1 + more_seats }],
+          now,
+        )
+        state.rotate("{number}", now)
+        upcoming.push(number)
+        for _ in 0..=more_seats { model.call_next(number, start_hour) }
+      }
+      :decline(which, who) => {
+        id = upcoming.get(which) else continue
+        found = model.calls.find_where(
+          each => each.service == id and each.player == who and not each.is_declined
+        ) else continue
+        state.decline(manager, "{id}", "{who}", now)
+        model.calls[found].is_declined = true
+        model.call_next(id, model.calls[found].start_hour)
+      }
+      :cancel(which) => {
+        if which >= upcoming.size { continue }
+        id = upcoming.remove(which)
+        state.cancel("{id}", now)
+        model.calls.retain(each => each.service != id)
+      }
+    }
+
+    stored = state.calls.all().to_list().map(((key, made)) => (key, not made.is_booked()))
+    expect stored
+      == model.calls.map(each => (("{each.service}", "{each.player}"), each.is_declined)).sorted()
+  }
+}
