@@ -1,0 +1,118 @@
+#!/usr/bin/env python3
+"""Runs the built server at its limits, on real sockets and files, and kills it partway through."""
+import datetime
+import http.client
+import json
+import os
+import subprocess
+import time
+
+MANAGER_TOKEN = "a-token-for-this-script-only"
+MAX_PLAYERS, MAX_SEATS, MAX_RATES = 2000, 300, 1000
+SERVICES = int(os.environ.get("SERVICES", "20"))
+
+# The names are as long as they may be and differ only at the end, so they're slow to compare.
+INSTRUMENTS = [f"{number:x>40}" for number in range(24)]
+
+
+def start():
+    environment = {**os.environ, "MANAGER_TOKENS": f"maria:{MANAGER_TOKEN}"}
+    process = subprocess.Popen(
+        [os.environ["PROGRAM"]], env=environment, stdout=subprocess.PIPE, stderr=subprocess.DEVNULL
+    )
+    assert process.stdout.readline(), "the server didn't start"
+    return process, http.client.HTTPConnection("127.0.0.1", int(os.environ["PORT"]), timeout=60)
+
+
+def send(method, path, body=None, status=200, token=MANAGER_TOKEN):
+    headers = {"authorization": f"Bearer {token}", "content-type": "application/json"}
+    began = time.monotonic()
+    connection.request(method, path, None if body is None else json.dumps(body), headers)
+    reply = connection.getresponse()
+    text = reply.read()
+    route = " ".join([method] + [part for part in path.split("/") if part.isalpha()])
+    slowest[route] = max(slowest.get(route, 0), time.monotonic() - began)
+    assert reply.status == status, (method, path, reply.status, text[:200])
+    return json.loads(text) if text else None
+
+
+def player(number):
+    return {
+        "name": f"{number:n>200}",
+        "role": "substitute" if number % 10 == 0 else "member",
+        "section": "everyone",
+        "rank": MAX_PLAYERS - number + 1,
+        "instruments": INSTRUMENTS[number % 8 :][:16],
+        "weekly_cap": 100,
+    }
+
+
+def schedule(starts):
+    ends = starts + datetime.timedelta(hours=1)
+    times = {"starts": starts.isoformat(), "ends": ends.isoformat()}
+    added = send("POST", "/services", {"title": "Mahler 8", "kind": "concert", "venue": "Hall", **times}, 201)
+    return f"/services/{added['id']}"
+
+
+def need(first, count):
+    """Nine instruments. Nobody plays the last instrument, so a `first` of 15 stays empty."""
+    instrument, *doubles = INSTRUMENTS[first : first + 9]
+    return {"section": "everyone", "instrument": instrument, "doubles": doubles, "count": count}
+
+
+def check_limits():
+    for number in range(MAX_PLAYERS):
+        send("POST", "/players", player(number), 201)
+    send("POST", "/players", player(MAX_PLAYERS), 409)
+    assert len(send("GET", "/players")["players"]) == MAX_PLAYERS
+
+    for name in INSTRUMENTS + [f"other {number}" for number in range(MAX_RATES - len(INSTRUMENTS))]:
+        send("POST", "/rates", {"instrument": name, "rate": 1_000_000})
+    send("POST", "/rates", {"instrument": "one too many", "rate": 1}, 409)
+    assert len(send("GET", "/rates")["rates"]) == MAX_RATES
+
+
+def fill_services():
+    # The seats that most can play come first, so that players have to be moved to make room.
+    needs = [need(first, 20) for first in (7, 8, 6, 9, 5, 10, 4, 11, 3, 12, 2, 13, 1, 14, 15)]
+    monday = datetime.datetime(2999, 1, 7, tzinfo=datetime.timezone.utc)
+    for number in range(SERVICES):
+        service = schedule(monday + datetime.timedelta(hours=number))
+        roster = send("POST", f"{service}/seats", {"needs": needs})
+        ranks = [chair["rank"] for chair in roster["sections"][0]["chairs"]]
+        assert len(ranks) == MAX_SEATS - 20 and ranks == sorted(ranks)
+        assert len(roster["empty_seats"]) == 20
+        for chair in roster["sections"][0]["chairs"]:
+            send("POST", f"{service}/calls/{chair['player']}/accept", status=204)
+    return service, send("GET", f"{service}/roster")
+
+
+slowest = {}
+server, connection = start()
+try:
+    check_limits()
+    service, roster = fill_services()
+
+    # The roster is really on the disk.
+    server.kill()
+    server.wait()
+    server, connection = start()
+    assert send("GET", f"{service}/roster") == roster
+    assert send("POST", f"{service}/rotation") == roster
+    assert send("GET", f"{service}/seats/{MAX_SEATS}/substitutes") == {"substitutes": []}
+
+    first = roster["sections"][0]["chairs"][0]["player"]
+    token = send("POST", f"/players/{first}/token", status=201)["token"]
+    assert send("GET", f"/players/{first}/calls", token=token)["calls"]
+    send("POST", f"{service}/calls/{first}/decline", status=204, token=token)
+    assert len(send("GET", f"{service}/roster")["empty_seats"]) == 20
+    assert send("GET", "/fees")["total"] == 0
+    send("DELETE", service, status=204)
+
+    server.terminate()
+    assert server.wait(10) == 0, "the server didn't stop cleanly"
+finally:
+    server.kill()
+
+for route, seconds in slowest.items():
+    print(f"{seconds * 1000:6.0f} ms  {route}")
