@@ -39,3 +39,4 @@
   dates, in one currency with two decimal places, and doesn't record payments.
 - Canceling a service or removing a seat gives the players their turns back. Once a service has
   begun it can't be canceled, its seats are fixed, and the rotation calls nobody to it.
+- Seats with doubles are offered first, so that those left for substitutes tend to be plain ones.

@@ -5,7 +5,9 @@ part of state
 pub fn State.rotate(edit self, service_id: Str, now: Moment) {
   when = @upcoming_service(service_id, now).slot
   empty = @seats_of(service_id).filter(((number, _)) => not @is_taken(service_id, number))
-  @call_members(service_id, when, empty)
+
+  // Seats with doubles are offered first, since it's harder to find a substitute for those.
+  @call_members(service_id, when, empty.sorted_by(((_, wanted)) => -wanted.doubles.size))
 }
 
 pub fn State.accept(edit self, viewer: Viewer, service_id: Str, player_id: Str, now: Moment) {

@@ -98,3 +98,13 @@ test "removing a seat releases its player, and its number isn't used again" {
     expect manager().delete("/services/{concert}/seats/2").status() == 404
   })
 }
+
+test "when players are short, the seat that's left for a substitute is the plain one" {
+  with_server(() => {
+    concert = schedule(5)
+    set_rate("piccolo", "30")
+    _ = (need_flutes(concert), need_flutes(concert, doubles: ["piccolo"]))
+    _ = hire(player_json("Ann", 1, instruments: ["flute", "piccolo"]))
+    expect manager().post("/services/{concert}/rotation", "").int_at("empty_seats.0.seat") == 1
+  })
+}
