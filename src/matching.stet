@@ -8,6 +8,9 @@ import ./seat { Seat }
 pub type Holders = List<Size?>
 
 pub fn fits(musician: Player, wanted: Seat) -> Bool {
+  // The claims below and the code both call this, so only this claim would notice a slip in it.
+  claim result == (musician.section == wanted.section and wanted.is_playable_by(musician))
+
   musician.section == wanted.section and wanted.is_playable_by(musician)
 }
 
