@@ -46,6 +46,7 @@ pub fn fill(queue: [Player], seats: [Seat]) -> Holders {
   // The seats that a search has failed to free. No later search could free them either.
   var settled = List.filled(seats.size, false)
   for place in 0..queue.size {
+    // The players so far are seated soundly, and those who were left out can't be let in later.
     invariant is_sound(holders, queue, seats, place) and are_filled(settled, holders)
     invariant every earlier in 0..place {
       holders.has(some(earlier)) or every at in 0..seats.size {
