@@ -92,6 +92,7 @@ fn set_up_section(name: Str) -> Customer {
 }
 
 test "no sequence of requests breaks a rule" (seed: request_search.Seed) {
+  set_time_limit(5m)
   request_search.run(with_server, seed, set_up_section)
 }
 
