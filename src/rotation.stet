@@ -30,6 +30,18 @@ spec fn has_room(candidate: Candidate, wanted: Slot) -> Bool {
       <= candidate.player.weekly_cap
 }
 
+// `first` was called longer ago, or else neither has been called and `second` doesn't outrank them.
+spec fn may_go_before(first: Candidate, second: Candidate) -> Bool {
+  first.last_turn < second.last_turn
+    or (first.last_turn == second.last_turn and first.player.rank <= second.player.rank)
+}
+
+pub spec fn are_different_people(candidates: [Candidate]) -> Bool {
+  every later in 0..candidates.size, earlier in 0..later {
+    candidates[earlier].id != candidates[later].id
+  }
+}
+
 // The members who can take this service, with the next in turn first. Of those who have never been
 // called, the higher ranked goes first.
 fn line_up(candidates: [Candidate], wanted: Slot) -> List<Candidate> {
@@ -42,8 +54,10 @@ fn line_up(candidates: [Candidate], wanted: Slot) -> List<Candidate> {
   }
 
   claim every later in 0..result.size, earlier in 0..later {
-    result[earlier].last_turn <= result[later].last_turn
+    may_go_before(result[earlier], result[later])
   }
+
+  claim if are_different_people(candidates) { are_different_people(result) }
 
   candidates
     .filter(each => each.player.role is :member and each.obstacle(wanted) is none)
@@ -72,11 +86,25 @@ pub fn plan(candidates: [Candidate], wanted: Slot, seats: [Seat]) -> Plan {
     if each.player.role is :member and has_room(each, wanted) { result.queue.has(each) }
   }
 
-  // If they're left out, no seat that they fit is empty, or went to someone called more recently.
+  // Nobody gets two seats.
+  claim if are_different_people(candidates) {
+    every at in 0..seats.size, other in 0..at {
+      if result.holders[at] is some(place) and result.holders[other] is some(other_place) {
+        result.queue[place].id != result.queue[other_place].id
+      }
+    }
+  }
+
+  // The queue is in order of turn, and then of rank.
+  claim every later in 0..result.queue.size, earlier in 0..later {
+    may_go_before(result.queue[earlier], result.queue[later])
+  }
+
+  // If someone in it is left out, no seat that they fit is empty, or went to anyone behind them.
   claim every place in 0..result.queue.size, at in 0..seats.size {
     if not result.holders.has(some(place)) and fits(result.queue[place].player, seats[at]) {
       result.holders[at] is some(holder)
-        and result.queue[holder].last_turn <= result.queue[place].last_turn
+        and may_go_before(result.queue[holder], result.queue[place])
     }
   }
 
