@@ -28,21 +28,43 @@ pub Roster is Json
 pub fn arrange(seats: [(Int, Seat)], occupants: [Occupant]) -> Roster {
   claim every each in result.sections { is_in_ranked_order(each.chairs) }
 
-  var names = List<Text>(), empty_seats = List<EmptySeat>()
+  // Each section that has a seat is listed once.
+  claim every (_, wanted) in seats { result.sections.any(each => each.section == wanted.section) }
+  claim every later in 0..result.sections.size, earlier in 0..later {
+    result.sections[earlier].section != result.sections[later].section
+  }
+
+  // It has one chair for each of its occupants, with their true details, and no other.
+  claim every each in result.sections {
+    seats_just(each.chairs, occupants.filter(who => who.call.seat.section == each.section))
+  }
+
+  // The empty seats are just those that nobody has.
+  claim result.empty_seats.map(each => (each.seat, each.part.value))
+    == seats.filter(((number, _)) => occupants.all(who => who.call.seat_number != number))
+
+  sections = section_names(seats).map(name => Section {
+    section: name,
+    chairs: seat_by_rank(occupants.filter(each => each.call.seat.section == name)),
+  })
+
+  var empty_seats = List<EmptySeat>()
   for (number, wanted) in seats {
-    names.push_unique(wanted.section)
     if not occupants.any(each => each.call.seat_number == number) {
       empty_seats.push(EmptySeat { seat: number, part: Flat(wanted) })
     }
   }
 
-  var sections = List<Section>()
-  for name in names {
-    chairs = seat_by_rank(occupants.filter(each => each.call.seat.section == name))
-    sections.push(Section { section: name, chairs })
-  }
-
   Roster { sections, empty_seats }
+}
+
+fn section_names(seats: [(Int, Seat)]) -> List<Text> {
+  claim every (_, wanted) in seats { result.has(wanted.section) }
+  claim every later in 0..result.size, earlier in 0..later { result[earlier] != result[later] }
+
+  var names = List<Text>()
+  for (_, wanted) in seats { names.push_unique(wanted.section) }
+  names
 }
 
 // Members sit ahead of substitutes, and otherwise nobody sits ahead of someone who outranks them.
@@ -58,9 +80,25 @@ spec fn is_in_ranked_order(chairs: [Chair]) -> Bool {
   }
 }
 
+pub spec fn Chair.shows(self, who: Occupant) -> Bool {
+  @player == who.id
+    and @name == who.player.name
+    and @role == who.player.role
+    and @rank == who.player.rank
+    and @status == who.call.status
+    and @seat == who.call.seat_number
+    and @part.value == who.call.seat
+}
+
+spec fn seats_just(chairs: [Chair], occupants: [Occupant]) -> Bool {
+  chairs.size == occupants.size
+    and (every who in occupants { chairs.any(chair => chair.shows(who)) })
+    and every chair in chairs { occupants.any(who => chair.shows(who)) }
+}
+
 // Players of equal rank sit in the order of their names.
 fn seat_by_rank(occupants: [Occupant]) -> List<Chair> {
-  claim is_in_ranked_order(result) and result.size == occupants.size
+  claim is_in_ranked_order(result) and seats_just(result, occupants)
 
   ranked = occupants.sorted_by(
     each => (each.player.role is :substitute, each.player.rank, each.player.name[..])
