@@ -105,25 +105,82 @@ fn State.call_members(edit self, service_id: Str, when: Slot, empty: [(Int, Seat
 }
 
 fn State.candidate(self, id: Str, details: Player, when: Slot) -> Candidate {
-  latest = @calls.all_by(it => it.turn).under(id).reversed().limit(1).values()
-  Candidate { id, player: details, diary: @diary(id, when), last_turn: latest.first()?.turn else 0 }
+  claim result.id == id and result.player == details and result.last_turn == @last_turn(id)
+  claim rotation.has_room(result, when) == @has_room(id, details, when)
+
+  Candidate { id, player: details, diary: @diary(id, when), last_turn: @find_last_turn(id) }
 }
 
-// The player's bookings in that week and the ones on either side. No others can overlap it, as
-// `slot.overlaps_are_near` proves.
+fn State.find_last_turn(self, player_id: Str) -> Int {
+  claim result == @last_turn(player_id)
+
+  latest = @calls.all_by(it => it.turn).under(player_id).reversed().limit(1).to_list()
+  prove every (key, made) in latest { @calls.row(key) == made and key.1 == player_id }
+  prove every service_id: Text {
+    if @calls.row((service_id, player_id)) is some(made) {
+      latest.size > 0 and made.turn <= latest[0].1.turn
+    }
+  }
+
+  (_, made) = latest.first() else return 0
+  made.turn
+}
+
+// The player's bookings in that week and the ones on either side. No others can overlap it.
 fn State.diary(self, player_id: Str, when: Slot) -> List<Slot> {
-  @calls
-    .all_by(it => it.week)
-    .from((player_id, when.week() - 1))
-    .through((player_id, when.week() + 1))
-    .map(row => row.value().slot)
+  claim (every booked in result { are_apart(booked, when) }) == @is_free(player_id, when)
+  claim result.count(booked => booked.week() == when.week()) == @workload(player_id, when.week())
+
+  week = when.week()
+  prove every other: Slot {
+    are_apart(other, when) or week - 1 <= other.week() <= week + 1
+  } by {
+    slot.overlaps_are_near(when, other)
+  }
+
+  (earlier, during, later) =
+    (@slots_in(player_id, week - 1), @slots_in(player_id, week), @slots_in(player_id, week + 1))
+  prove earlier.count(booked => booked.week() == when.week()) == 0
+  prove later.count(booked => booked.week() == when.week()) == 0
+  prove during.count(booked => booked.week() == when.week()) == during.size
+  earlier + during + later
+}
+
+fn State.slots_in(self, player_id: Str, week: Int) -> List<Slot> {
+  claim result.size == @workload(player_id, week)
+  claim every key: (Text, Text) {
+    @calls.rows_with(it => it.week, (player_id, week)).has(key)
+      == (key.1 == player_id and @booking(key.0, key.1) is some(made) and made.slot.week() == week)
+  }
+
+  claim every booked in result {
+    booked.week() == week
+      and any service_id: Text { @booking(service_id, player_id)?.slot == booked }
+  }
+
+  claim every service_id: Text {
+    if @booking(service_id, player_id) is some(made) and made.slot.week() == week {
+      result.has(made.slot)
+    }
+  }
+
+  @calls.all_with_key(it => it.week, (player_id, week)).values().map(made => made.slot)
 }
 
 // A service's seats, with their numbers.
 fn State.seats_of(self, service_id: Str) -> List<(Int, Seat)> {
+  claim every (number, wanted) in result { @seats.row((service_id, number)) == wanted }
+  claim every number: Int {
+    if @seats.row((service_id, number)) is some(wanted) { result.has((number, wanted)) }
+  }
+
+  claim every later in 0..result.size, earlier in 0..later { result[earlier].0 != result[later].0 }
+
   @seats.all().under(service_id).to_list().map((((_, number), each)) => (number, each))
 }
 
 fn State.is_taken(self, service_id: Str, seat_number: Int) -> Bool {
+  claim result == @is_occupied(service_id, seat_number)
+
   @calls.count_by(it => it.seat, (service_id, seat_number)) > 0
 }

@@ -24,7 +24,7 @@ pub fn Candidate.obstacle(self, wanted: Slot) -> Obstacle? {
 }
 
 // With one more service, they wouldn't be in two places at once, or be over their cap.
-spec fn has_room(candidate: Candidate, wanted: Slot) -> Bool {
+pub spec fn has_room(candidate: Candidate, wanted: Slot) -> Bool {
   (every booked in candidate.diary { booked.ends <= wanted.starts or wanted.ends <= booked.starts })
     and candidate.diary.count(booked => booked.week() == wanted.week()) + 1
       <= candidate.player.weekly_cap
