@@ -3,6 +3,38 @@ part of state
 
 // Calls members to whichever of the service's seats are empty.
 pub fn State.rotate(edit self, service_id: Str, now: Moment) {
+  claim succeeds == (@services.row(service_id) is some(found) and now < found.slot.starts)
+  claim @only_adds_calls(old self, service_id)
+  claim every id: Text {
+    if @new_call(old self, service_id, id) is some(made) {
+      @services.row(service_id) is some(found)
+        and @seats.row((service_id, made.seat_number)) == made.seat
+        and not (old self).is_occupied(service_id, made.seat_number)
+        and @is_proper_call(old self, service_id, id, found.slot)
+    }
+  }
+
+  claim @new_calls_share_no_seat(old self, service_id)
+
+  // Every empty seat is offered.
+  claim if succeeds and @services.row(service_id) is some(found) {
+    every number: Int {
+      if @seats.row((service_id, number)) is some(wanted)
+          and not (old self).is_occupied(service_id, number) {
+        @passes_nobody_over(old self, service_id, found.slot, number, wanted)
+      }
+    }
+  }
+
+  // So nobody fits a seat that it leaves empty.
+  claim if succeeds and @services.row(service_id) is some(found) {
+    every number: Int, id: Text {
+      if @seats.row((service_id, number)) is some(wanted) and not @is_occupied(service_id, number) {
+        not @could_call(service_id, id, found.slot, wanted)
+      }
+    }
+  }
+
   when = @upcoming_service(service_id, now).slot
   empty = @seats_of(service_id).filter(((number, _)) => not @is_taken(service_id, number))
 
@@ -21,10 +53,54 @@ pub fn State.accept(edit self, viewer: Viewer, service_id: Str, player_id: Str, 
 
 // The player has used their turn, and their seat goes to the next in the rotation.
 pub fn State.decline(edit self, viewer: Viewer, service_id: Str, player_id: Str, now: Moment) {
+  claim succeeds == ((old self).call_to_answer(viewer, service_id, player_id, now) succeeds)
+  claim if succeeds {
+    (old @calls).row((service_id, player_id)) is some(made)
+      and @calls.row((service_id, player_id)) == Call { ..made, status: :declined }
+  }
+
+  claim @has_setup_of(old self)
+  claim every key: (Text, Text) {
+    key == (service_id, player_id)
+      or identical(@calls.row(key), (old @calls).row(key))
+      or (key.0 == service_id and (old @calls).row(key) is none)
+  }
+
+  // Only the seat that they gave up is offered, and only until the service begins.
+  claim every id: Text {
+    if @new_call(old self, service_id, id) is some(next) {
+      (old self).booking(service_id, player_id) is some(made)
+        and now < made.slot.starts
+        and next.seat_number == made.seat_number
+        and next.seat == made.seat
+        and @is_proper_call(old self, service_id, id, made.slot)
+    }
+  }
+
+  claim @new_calls_share_no_seat(old self, service_id)
+  claim if succeeds
+      and (old self).booking(service_id, player_id) is some(made)
+      and now < made.slot.starts {
+    @passes_nobody_over(old self, service_id, made.slot, made.seat_number, made.seat)
+  }
+
   made = @call_to_answer(viewer, service_id, player_id, now)
   if not made.is_booked() { return }
 
+  spec was = self
   @calls.put((service_id, player_id), Call { ..made, status: :declined })
+
+  // Everyone else stands as they did.
+  prove every id: Text {
+    id == player_id or @workload(id, made.slot.week()) == was.workload(id, made.slot.week())
+  }
+
+  prove every id: Text { id == player_id or @last_turn(id) == was.last_turn(id) }
+  prove every id: Text {
+    @could_call(service_id, id, made.slot, made.seat)
+      == was.could_call(service_id, id, made.slot, made.seat)
+  }
+
   if not made.slot.has_begun(now) {
     @call_members(service_id, made.slot, [(made.seat_number, made.seat)])
   }
@@ -79,20 +155,78 @@ fn State.seat_at(self, service_id: Str, seat_number: Int) -> (Slot, Seat) {
 }
 
 fn State.call_members(edit self, service_id: Str, when: Slot, empty: [(Int, Seat)]) {
-  // Someone who already has a call for this service isn't called again, even if they declined it.
-  candidates = @players.all()
+  claim @only_adds_calls(old self, service_id)
+  claim every id: Text {
+    if @new_call(old self, service_id, id) is some(made) {
+      empty.has((made.seat_number, made.seat)) and @is_proper_call(old self, service_id, id, when)
+    }
+  }
+
+  // Calling one player never frees another.
+  claim every id: Text, wanted: Seat {
+    if @could_call(service_id, id, when, wanted) {
+      (old self).could_call(service_id, id, when, wanted)
+    }
+  }
+
+  // Those who are called together go to the back of the queue in the order that they stood in.
+  claim every first: Text, second: Text {
+    if @new_call(old self, service_id, first) is some(a)
+        and @new_call(old self, service_id, second) is some(b)
+        and first != second {
+      a.turn != b.turn and (a.turn > b.turn or (old self).may_go_before(first, second))
+    }
+  }
+
+  claim if have_different_numbers(empty) { @new_calls_share_no_seat(old self, service_id) }
+  claim every (number, wanted) in empty {
+    @passes_nobody_over(old self, service_id, when, number, wanted)
+  }
+
+  made = rotation.plan(@candidates(service_id, when), when, empty.map(((_, wanted)) => wanted))
+  @save_calls(service_id, when, empty, made)
+}
+
+// Someone who already has a call for this service isn't called again, even if they declined it.
+fn State.candidates(self, service_id: Str, when: Slot) -> List<Candidate> {
+  claim rotation.are_different_people(result)
+  claim every each in result {
+    @players.row(each.id) == each.player
+      and @calls.row((service_id, each.id)) is none
+      and each.last_turn == @last_turn(each.id)
+      and rotation.has_room(each, when) == @has_room(each.id, each.player, when)
+  }
+
+  claim every id: Text {
+    if @players.row(id) is not none and @calls.row((service_id, id)) is none {
+      result.any(each => each.id == id)
+    }
+  }
+
+  @players.all()
     .to_list()
     .filter(((id, _)) => not @calls.has((service_id, id)))
     .map(((id, details)) => @candidate(id, details, when))
+}
 
-  made = rotation.plan(candidates, when, empty.map(((_, wanted)) => wanted))
-  for at, holder in made.holders {
+fn State.save_calls(
+  edit self,
+  service_id: Str,
+  when: Slot,
+  empty: [(Int, Seat)],
+  plan: rotation.Plan,
+) {
+  claim @has_saved(old self, service_id, when, empty, plan, plan.holders.size)
+  claim @latest_turn == old @latest_turn + plan.queue.size
+
+  for at, holder in plan.holders {
+    invariant @has_saved(old self, service_id, when, empty, plan, at)
+    invariant @latest_turn == old @latest_turn
+
     place = holder else continue
     (seat_number, wanted) = empty[at]
-
-    // Those who are called together go to the back of the queue in the order that they stood in.
     turn = @latest_turn + 1 + place
-    @calls.insert((service_id, made.queue[place].id), Call {
+    @calls.insert((service_id, plan.queue[place].id), Call {
       seat_number,
       seat: wanted,
       slot: when,
@@ -101,7 +235,7 @@ fn State.call_members(edit self, service_id: Str, when: Slot, empty: [(Int, Seat
     })
   }
 
-  @latest_turn += made.queue.size
+  @latest_turn += plan.queue.size
 }
 
 fn State.candidate(self, id: Str, details: Player, when: Slot) -> Candidate {
@@ -174,7 +308,7 @@ fn State.seats_of(self, service_id: Str) -> List<(Int, Seat)> {
     if @seats.row((service_id, number)) is some(wanted) { result.has((number, wanted)) }
   }
 
-  claim every later in 0..result.size, earlier in 0..later { result[earlier].0 != result[later].0 }
+  claim have_different_numbers(result)
 
   @seats.all().under(service_id).to_list().map((((_, number), each)) => (number, each))
 }

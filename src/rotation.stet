@@ -31,7 +31,7 @@ pub spec fn has_room(candidate: Candidate, wanted: Slot) -> Bool {
 }
 
 // `first` was called longer ago, or else neither has been called and `second` doesn't outrank them.
-spec fn may_go_before(first: Candidate, second: Candidate) -> Bool {
+pub spec fn may_go_before(first: Candidate, second: Candidate) -> Bool {
   first.last_turn < second.last_turn
     or (first.last_turn == second.last_turn and first.player.rank <= second.player.rank)
 }

@@ -8,6 +8,7 @@ import server/http { SignedIn, Staff }
 import server/saved_state { Tx }
 import server/store
 import ./call { Call }
+import ./matching { fits }
 import ./player { Label, Player }
 import ./roster { Occupant, Roster }
 import ./rotation { Candidate }

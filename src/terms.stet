@@ -53,3 +53,128 @@ spec fn highest(turns: [Int]) -> Int {
 spec fn State.is_occupied(self, service_id: Str, seat_number: Int) -> Bool {
   any player_id: Text { @booking(service_id, player_id)?.seat_number == seat_number }
 }
+
+// A member who fits the seat, has room for the service, and hasn't yet been called to it.
+spec fn State.could_call(self, service_id: Str, player_id: Str, when: Slot, wanted: Seat) -> Bool {
+  @players.row(player_id) is some(details)
+    and details.role is :member
+    and fits(details, wanted)
+    and @calls.row((service_id, player_id)) is none
+    and @has_room(player_id, details, when)
+}
+
+// `first` was called longer ago, or else their turns are equal and `second` doesn't outrank them.
+spec fn State.may_go_before(self, first: Str, second: Str) -> Bool {
+  @players.row(first) is some(a)
+    and @players.row(second) is some(b)
+    and (@last_turn(first) < @last_turn(second)
+      or (@last_turn(first) == @last_turn(second) and a.rank <= b.rank))
+}
+
+// The player's call for that service, if they had none in `was`.
+spec fn State.new_call(self, was: State, service_id: Str, player_id: Str) -> Call? {
+  if was.calls.row((service_id, player_id)) is none {
+    @calls.row((service_id, player_id))
+  } else {
+    none
+  }
+}
+
+spec fn State.has_setup_of(self, was: State) -> Bool {
+  identical(self, State { ..was, calls: @calls, latest_turn: @latest_turn })
+}
+
+// Nothing has changed but that there are new calls for this service.
+spec fn State.only_adds_calls(self, was: State, service_id: Str) -> Bool {
+  @has_setup_of(was) and every key: (Text, Text) {
+    identical(@calls.row(key), was.calls.row(key))
+      or (key.0 == service_id and was.calls.row(key) is none)
+  }
+}
+
+// The player could be called for the seat that they've been given, and is still within their cap.
+// They've yet to answer, and have gone to the back of the queue.
+spec fn State.is_proper_call(
+  self,
+  was: State,
+  service_id: Str,
+  player_id: Str,
+  when: Slot,
+) -> Bool {
+  @calls.row((service_id, player_id)) is some(made)
+    and made.status is :called
+    and made.slot == when
+    and was.could_call(service_id, player_id, when, made.seat)
+    and was.players.row(player_id) is some(details)
+    and @workload(player_id, when.week()) <= details.weekly_cap
+    and was.latest_turn < made.turn <= @latest_turn
+}
+
+// Rule 3 in NOTES.md, for one seat that was offered. If someone could have been called for it and
+// still has no call, then it isn't empty, and it didn't go to anyone behind them.
+spec fn State.passes_nobody_over(
+  self,
+  was: State,
+  service_id: Str,
+  when: Slot,
+  seat_number: Int,
+  wanted: Seat,
+) -> Bool {
+  every left_out: Text {
+    if was.could_call(service_id, left_out, when, wanted)
+        and @calls.row((service_id, left_out)) is none {
+      any chosen: Text {
+        @new_call(was, service_id, chosen)?.seat_number == seat_number
+          and was.may_go_before(chosen, left_out)
+      }
+    }
+  }
+}
+
+spec fn State.new_calls_share_no_seat(self, was: State, service_id: Str) -> Bool {
+  every first: Text, second: Text {
+    if @new_call(was, service_id, first) is some(a)
+        and @new_call(was, service_id, second) is some(b) {
+      first == second or a.seat_number != b.seat_number
+    }
+  }
+}
+
+spec fn have_different_numbers(seats: [(Int, Seat)]) -> Bool {
+  every later in 0..seats.size, earlier in 0..later { seats[earlier].0 != seats[later].0 }
+}
+
+// The new calls are just those that the plan makes for its first `count` seats.
+spec fn State.has_saved(
+  self,
+  was: State,
+  service_id: Str,
+  when: Slot,
+  empty: [(Int, Seat)],
+  plan: rotation.Plan,
+  count: Int,
+) -> Bool {
+  are_all_saved = every at in 0..count {
+    if plan.holders.get(at) is some(some(place)) {
+      plan.queue.get(place) is some(chosen)
+        and @new_call(was, service_id, chosen.id) is some(made)
+        and made.status is :called
+        and made.slot == when
+        and empty.get(at) == (made.seat_number, made.seat)
+        and made.turn == was.latest_turn + 1 + place
+    }
+  }
+
+  are_all_planned = every id: Text {
+    @new_call(was, service_id, id) is none or any at in 0..count {
+      plan.holders.get(at) is some(some(place)) and plan.queue.get(place)?.id == id
+    }
+  }
+
+  are_all_counted = every id: Text {
+    more = @workload(id, when.week()) - was.workload(id, when.week())
+    if @new_call(was, service_id, id) is none { more == 0 } else { more <= 1 }
+  }
+
+  @only_adds_calls(was, service_id) and are_all_saved and are_all_planned and are_all_counted
+}
