@@ -12,8 +12,11 @@
 ## Rules that must always hold
 1. Nobody is booked for two services at the same time, or past their weekly cap.
 2. Nobody is booked for a seat that they can't play, and no seat is given to two people.
-3. Nobody loses their turn to someone behind them in the rotation, and a seat is reported empty
-   only if nobody who's left fits it.
+3. Each run of the rotation offers all of a service's empty seats, and each decline before the
+   service begins offers the seat that was given up. At that moment, nobody loses their turn to
+   someone behind them, and an offered seat is left empty only if nobody who's left fits it. A seat
+   that someone comes to fit later, as when another service is canceled, stays empty until the
+   rotation is run again.
 4. Each section sits in its ranked order.
 5. Whoever doubles is paid the fee exactly once per service, and nobody else is paid it.
 6. A substitute sees only the engagements that they've accepted, whatever identifier they guess.

@@ -104,8 +104,14 @@ test "only a manager changes players, rates or the schedule" {
 type Day = Int where 0 <= it <= 8     // from a Monday
 type Hour = Int where 20 <= it <= 26  // so that some services run into the next day or week
 type Few = Int where 0 <= it <= 3
-type Step = schedule(day: Day, hour: Hour, more_seats: Few) | decline(Few, Few) | cancel(Few)
 
+type Step =
+  | schedule(day: Day, hour: Hour, more_seats: Few)
+  | decline(Few, Few)
+  | cancel(Few)
+  | rotate_again(Few)
+
+data ModelService { id: Int, start_hour: Int, seats: Int }
 data ModelCall { service: Int, player: Int, start_hour: Int, is_declined: Bool = false }
 data Model { caps: [Few; 4], calls: List<ModelCall> = [] }
 
@@ -123,7 +129,7 @@ fn Model.call_next(edit self, service: Int, start_hour: Int) {
 }
 
 test "the rota calls the same players as the plain model" (caps: [Few; 4], steps: List<Step>) {
-  var state = State {}, model = Model { caps }, upcoming = List<Int>()
+  var state = State {}, model = Model { caps }, upcoming = List<ModelService>()
   for who, weekly_cap in caps {
     state.add_player("{who}", Player {
       name: "Ann",
@@ -152,11 +158,11 @@ test "the rota calls the same players as the plain model" (caps: [Few; 4], steps
           now,
         )
         state.rotate("{number}", now)
-        upcoming.push(number)
+        upcoming.push(ModelService { id: number, start_hour, seats: 1 + more_seats })
         for _ in 0..=more_seats { model.call_next(number, start_hour) }
       }
       :decline(which, who) => {
-        id = upcoming.get(which) else continue
+        id = upcoming.get(which)?.id else continue
         found = model.calls.find_where(
           each => each.service == id and each.player == who and not each.is_declined
         ) else continue
@@ -166,9 +172,15 @@ test "the rota calls the same players as the plain model" (caps: [Few; 4], steps
       }
       :cancel(which) => {
         if which >= upcoming.size { continue }
-        id = upcoming.remove(which)
+        id = upcoming.remove(which).id
         state.cancel("{id}", now)
         model.calls.retain(each => each.service != id)
+      }
+      :rotate_again(which) => {
+        ModelService { id, start_hour, seats } = upcoming.get(which) else continue
+        state.rotate("{id}", now)
+        taken = model.calls.count(each => each.service == id and not each.is_declined)
+        for _ in taken..seats { model.call_next(id, start_hour) }
       }
     }
 

@@ -45,6 +45,20 @@ test "someone who declined isn't called again for that service, but is free for 
   })
 }
 
+test "a decline offers just that seat, to whoever fits it by then" {
+  with_server(() => {
+    cy = hire_flutes(["Ann", "Bo", "Cy"])[2]
+    (first, clashing) = (schedule(5), schedule(5))
+    expect seated(need_flutes(first, 2)) == ["Ann", "Bo"]
+    expect seated(need_flutes(clashing, 2)) == ["Cy"]
+
+    expect manager().delete("/services/{first}").status() == 204
+    expect answer(cy, clashing, "decline") == 204
+    expect seated(roster_of(clashing)) == ["Ann"]
+    expect roster_of(clashing).int_at("empty_seats.0.seat") == 2
+  })
+}
+
 test "a member can't see or answer someone else's call" {
   with_server(() => {
     [ann, bo] = hire_flutes(["Ann", "Bo"]) else panic("two were hired")

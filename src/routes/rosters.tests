@@ -59,6 +59,20 @@ test "a seat that nobody fits is reported empty, until the rotation can fill it"
   })
 }
 
+test "a player who's freed by a cancellation is only called when the rotation is run again" {
+  with_server(() => {
+    _ = hire_flutes(["Ann"])
+    (first, clashing) = (schedule(5), schedule(5))
+    expect seated(need_flutes(first)) == ["Ann"] and seated(need_flutes(clashing)).is_empty()
+
+    expect manager().delete("/services/{first}").status() == 204
+    expect roster_of(clashing).int_at("empty_seats.size") == 1
+
+    filled = manager().post("/services/{clashing}/rotation", "")
+    expect seated(filled) == ["Ann"] and filled.int_at("empty_seats.size") == 0
+  })
+}
+
 test "a service that runs into the next week still clashes" {
   with_server(() => {
     _ = hire_flutes(["Ann"])
