@@ -6,22 +6,36 @@ pub check Viewer { id: Text, standing: Standing }
 
 type Standing = manager | member | substitute
 
-// A player's role is looked up on each request, so a change to it applies at once.
 pub fn State.viewer(self, caller: SignedIn<Text>) -> Viewer {
-  claim result.id == caller.id
-  claim (result.standing is :manager) == (caller.role >= manager_role)
-  claim (result.standing is :member)
-    == (caller.role < manager_role and @players.get(caller.id)?.role == :member)
+  claim @is_viewer_for(result, caller.id, caller.role)
 
-  if caller.role >= manager_role { return Viewer { id: caller.id, standing: :manager } }
+  @viewer_for(caller.id, caller.role)
+}
 
-  own = @players.get(caller.id) else panic("only a player has a token, and none is ever removed")
+// Whoever a change is made for, as the rules will see them.
+pub fn State.author(self, tx: Tx) -> Viewer {
+  claim @is_viewer_for(result, tx.user_id, tx.role)
+
+  @viewer_for(tx.user_id, tx.role)
+}
+
+spec fn State.is_viewer_for(self, viewer: Viewer, id: Str, role: Int) -> Bool {
+  viewer.id == id
+    and (viewer.standing is :manager) == (role >= manager_role)
+    and (viewer.standing is :member) == (role < manager_role and @players.row(id)?.role == :member)
+}
+
+// A player's role is looked up on each request, so a change to it applies at once.
+fn State.viewer_for(self, id: Str, role: Int) -> Viewer {
+  if role >= manager_role { return Viewer { id, standing: :manager } }
+
+  own = @players.get(id) else panic("only a player has a token, and none is ever removed")
   standing: Standing = match own.role {
     :member => :member
     :substitute => :substitute
   }
 
-  Viewer { id: caller.id, standing }
+  Viewer { id, standing }
 }
 
 pub fn State.token_holder(self, hash: Str) -> Text? {

@@ -20,24 +20,29 @@ pub State is saved_state.Stored {
       and services.all_changes(before.services, (_, _, _) => false)
       and seats.all_changes(before.seats, (_, _, _) => false)
       and rates.all_changes(before.rates, (_, _, _) => false)
-    tx.guard_rule(
+    kept_setup = tx.keeps_rule(
       "only a manager changes players, rates or the schedule",
       tx.role >= manager_role or setup_is_unchanged,
     )
+    proved require kept_setup
 
     // A member who declines also causes someone else to be called, who hasn't answered yet.
     only_own_answers = calls.all_changes(before.calls, ((_, player_id), earlier, current) => {
       match (earlier, current) {
-        (some(_), some(_)) => player_id == tx.user_id
+        (some(was), some(made)) =>
+          player_id == tx.user_id and is_answer(was, made) and tx.now < was.slot.starts
         (none, some(made)) => made.status is :called
         (_, none) => false
       }
     })
 
-    tx.guard_rule(
-      "a member answers only their own calls",
-      tx.role >= manager_role or only_own_answers,
+    is_member = before.players.get(tx.user_id)?.role == :member
+    calls_are_unchanged = calls.all_changes(before.calls, (_, _, _) => false)
+    kept_own_answers = tx.keeps_rule(
+      "a member answers only their own calls, until the service begins",
+      tx.role >= manager_role or if is_member { only_own_answers } else { calls_are_unchanged },
     )
+    proved require kept_own_answers
 
     // These look only at new bookings, since a manager may lower a cap or take away an instrument
     // without undoing the calls that were already made.
@@ -101,8 +106,13 @@ pub State is saved_state.Stored {
 fn all_new_bookings(before: State, after: State, rule: fn(Str, Str, Call) -> Bool) -> Bool {
   after.calls.all_changes(before.calls, ((service_id, player_id), earlier, current) => {
     made = current else return true
-    is_answer =
-      earlier is some(was) and was.is_booked() and Call { ..was, status: made.status } == made
-    is_answer or not made.is_booked() or rule(service_id, player_id, made)
+    (earlier is some(was) and is_answer(was, made))
+      or not made.is_booked()
+      or rule(service_id, player_id, made)
   })
+}
+
+// Only the status has changed, and not that of a call which was declined.
+fn is_answer(was: Call, made: Call) -> Bool {
+  was.is_booked() and Call { ..was, status: made.status } == made
 }

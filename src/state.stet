@@ -4,7 +4,7 @@ part access, booking, changes, rules, terms
 
 import codec
 import error
-import server/http { SignedIn, Staff }
+import server/http { Request, Response, SignedIn, Staff }
 import server/saved_state { Tx }
 import server/store
 import ./call { Call }
@@ -76,6 +76,18 @@ pub const database = saved_state.Database<State>.new()
 
 // The role that sign-in gives a manager. Every player's is 0.
 pub const manager_role = 1
+
+// A proof can't tell from a route's `Staff` that its change is made for a manager, so this says so.
+pub inline fn write_as_manager(
+  request: Request,
+  manager: Staff<Text>,
+  change: fn(edit State, Tx) -> Response fails error.Error,
+) -> Response {
+  database.write(request, manager, (state, tx) => {
+    if tx.role < manager_role { panic("main lets only a manager in as staff") }
+    change(edit state, tx)
+  })
+}
 
 // Ids are random, since the gaps between counted ones would tell a substitute about other services.
 pub fn new_id() -> Text { codec.hex(Random.bytes(16)) }

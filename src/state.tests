@@ -48,11 +48,15 @@ fn one_call() -> State {
   state
 }
 
-// The rule that's broken if `user_id` makes this edit to `one_call()`, or "" if none is.
-fn broken_rule(user_id: Str, make_edit: fn(edit State)) -> Text {
-  before = one_call()
+// The rule that's broken if `user_id` makes this edit to `before`, or "" if none is.
+fn broken_rule(
+  user_id: Str,
+  before: State = one_call(),
+  now: Moment = Moment.epoch(),
+  make_edit: fn(edit State),
+) -> Text {
   role = if user_id == "manager" { manager_role } else { 0 }
-  var after = copy before, tx = saved_state.fake_tx(user_id, Moment.epoch(), role)
+  var after = copy before, tx = saved_state.fake_tx(user_id, now, role)
   make_edit(edit after)
   saved_state.run_rules(before, after, edit tx)
   if tx.broken_rule is some(broken) { "{broken.text()}" } else { "" }
@@ -71,7 +75,7 @@ test "nobody is booked twice at once, past their cap, or for what they can't pla
 }
 
 test "a booking and its seat can't drift apart" {
-  expect broken_rule("ann", state => {
+  expect broken_rule("manager", state => {
     _ = state.calls.update(("morning", "ann"), made => {
       made.seat = Seat { ..flute, doubles: ["flute"], doubling_fee: 5 }
     })
@@ -88,6 +92,33 @@ test "a player can only answer their own call" {
   expect broken_rule("ann", state => force_call(edit state, "evening", "ann", :accepted))
     .contains("own calls")
   expect broken_rule("ann", state => state.calls.remove(("morning", "ann"))).contains("own calls")
+}
+
+fn accept_morning(edit state: State) { force_call(edit state, "morning", "ann", :accepted) }
+
+test "an answer changes only the status, comes in time, and doesn't undo a decline" {
+  expect broken_rule("ann", state => {
+    _ = state.calls.update(("morning", "ann"), made => made.turn = 0)
+  }).contains("own calls")
+
+  expect broken_rule("ann", state => {
+    _ = state.calls.update(("morning", "ann"), made => {
+      made.seat = Seat { ..flute, doubles: ["flute"], doubling_fee: 5 }
+    })
+  }).contains("own calls")
+
+  expect broken_rule("ann", now: at(9h).starts, accept_morning).contains("own calls")
+  expect broken_rule("manager", now: at(9h).starts, accept_morning) == ""
+
+  var declined = one_call()
+  force_call(edit declined, "morning", "ann", :declined)
+  expect broken_rule("ann", declined, accept_morning).contains("own calls")
+}
+
+test "a substitute changes no call, even their own" {
+  var before = one_call()
+  _ = before.players.update("ann", details => details.role = :substitute)
+  expect broken_rule("ann", before, accept_morning).contains("own calls")
 }
 
 test "only a manager changes players, rates or the schedule" {

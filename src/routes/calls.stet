@@ -45,14 +45,14 @@ fn list(
 
 fn accept(caller: SignedIn<Text>, request: Request, id: Str, player: Str) -> Response {
   database.write(request, caller, (state, tx) => {
-    state.accept(state.viewer(caller), id, player, tx.now)
+    state.accept(state.author(tx), id, player, tx.now)
     http.empty(204)
   })
 }
 
 fn decline(caller: SignedIn<Text>, request: Request, id: Str, player: Str) -> Response {
   database.write(request, caller, (state, tx) => {
-    state.decline(state.viewer(caller), id, player, tx.now)
+    state.decline(state.author(tx), id, player, tx.now)
     http.empty(204)
   })
 }

@@ -5,7 +5,7 @@ import server/http { Request, Response, SignedIn, Staff }
 import server/verbs { Verbs }
 import ../player { Label }
 import ../seat { Money, Rate }
-import ../state { database }
+import ../state { database, write_as_manager }
 import ../statement { Statement }
 import ./times { Dates }
 
@@ -19,7 +19,7 @@ pub fn add_routes(edit router: http.Router<Text>) {
 data InstrumentRate is Json { instrument: Label, rate: Rate }
 
 fn save_rate(manager: Staff<Text>, request: Request, new: InstrumentRate) -> Response {
-  database.write(request, manager, (state, _) => {
+  write_as_manager(request, manager, (state, _) => {
     state.set_rate(new.instrument, new.rate)
     http.json_of(200, new)
   })

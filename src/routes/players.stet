@@ -7,7 +7,7 @@ import server/auth
 import server/http { Created, Patch, Reply, Request, Response, SignedIn, Staff }
 import server/verbs { Verbs }
 import ../player { Player }
-import ../state { database, new_id }
+import ../state { database, new_id, write_as_manager }
 
 pub fn add_routes(edit router: http.Router<Text>) {
   // allow(mass-assignment): a manager sets every one of a player's details.
@@ -26,7 +26,7 @@ fn view(id: Str, details: Player) -> PlayerView { PlayerView { id, details: form
 
 fn add(manager: Staff<Text>, request: Request, new: Player) -> Response {
   id = new_id()
-  database.write(request, manager, (state, _) => {
+  write_as_manager(request, manager, (state, _) => {
     state.add_player(id, new)
     Created(view(id, new)).respond()
   })
@@ -52,21 +52,21 @@ fn show_own(caller: SignedIn<Text>, request: Request) -> PlayerView {
 
 // allow(mass-assignment): a manager may change any of a player's details.
 fn change(manager: Staff<Text>, request: Request, id: Str, patch: Patch<Player>) -> Response {
-  database.write(request, manager, (state, _) => {
+  write_as_manager(request, manager, (state, _) => {
     http.json_of(200, view(id, state.change_player(id, current => patch.applied_to(current))))
   })
 }
 
 fn issue_token(manager: Staff<Text>, request: Request, id: Str) -> Response {
   token = auth.new_token()
-  database.write(request, manager, (state, _) => {
+  write_as_manager(request, manager, (state, _) => {
     state.set_token(id, codec.hex(token.hash))
     http.json(201, json.object().put("player", id).finish()).with_token("token", token)
   })
 }
 
 fn revoke_token(manager: Staff<Text>, request: Request, id: Str) -> Response {
-  database.write(request, manager, (state, _) => {
+  write_as_manager(request, manager, (state, _) => {
     state.revoke_token(id)
     http.empty(204)
   })

@@ -4,7 +4,7 @@ import json { Json }
 import server/http { Request, Response, SignedIn, Staff }
 import server/verbs { Verbs }
 import ../roster { Roster }
-import ../state { database, Need }
+import ../state { database, Need, write_as_manager }
 
 pub fn add_routes(edit router: http.Router<Text>) {
   router.read("GET /services/:id/roster", show)
@@ -20,7 +20,7 @@ fn show(caller: SignedIn<Text>, request: Request, id: Str) -> Roster {
 data Needs is Json { needs: List<Need> }
 
 fn add_seats(manager: Staff<Text>, request: Request, id: Str, sent: Needs) -> Response {
-  database.write(request, manager, (state, tx) => {
+  write_as_manager(request, manager, (state, tx) => {
     state.add_seats(id, sent.needs, tx.now)
     state.rotate(id, tx.now)
     http.json_of(200, state.whole_roster(manager, id))
@@ -28,14 +28,14 @@ fn add_seats(manager: Staff<Text>, request: Request, id: Str, sent: Needs) -> Re
 }
 
 fn remove_seat(manager: Staff<Text>, request: Request, id: Str, seat: Int) -> Response {
-  database.write(request, manager, (state, tx) => {
+  write_as_manager(request, manager, (state, tx) => {
     state.remove_seat(id, seat, tx.now)
     http.json_of(200, state.whole_roster(manager, id))
   })
 }
 
 fn rotate(manager: Staff<Text>, request: Request, id: Str) -> Response {
-  database.write(request, manager, (state, tx) => {
+  write_as_manager(request, manager, (state, tx) => {
     state.rotate(id, tx.now)
     http.json_of(200, state.whole_roster(manager, id))
   })

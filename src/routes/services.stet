@@ -5,7 +5,7 @@ import server/http { Created, Reply, Request, Response, SignedIn, Staff }
 import server/verbs { Verbs }
 import ../player { Name }
 import ../service { Kind, Service }
-import ../state { database, new_id }
+import ../state { database, new_id, write_as_manager }
 import ./times { Dates, Paging }
 import ./views { service_view, ServiceView }
 
@@ -22,7 +22,7 @@ fn schedule(manager: Staff<Text>, request: Request, new: NewService) -> Response
   id = new_id()
   slot = times.read_slot(new.starts, new.ends)
   scheduled = Service { title: new.title, kind: new.kind, venue: new.venue, slot }
-  database.write(request, manager, (state, tx) => {
+  write_as_manager(request, manager, (state, tx) => {
     state.schedule(id, scheduled, tx.now)
     Created(service_view(id, scheduled)).respond()
   })
@@ -46,7 +46,7 @@ fn show(caller: SignedIn<Text>, request: Request, id: Str) -> ServiceView {
 }
 
 fn cancel(manager: Staff<Text>, request: Request, id: Str) -> Response {
-  database.write(request, manager, (state, tx) => {
+  write_as_manager(request, manager, (state, tx) => {
     state.cancel(id, tx.now)
     http.empty(204)
   })

@@ -2,7 +2,7 @@
 import json { Json }
 import server/http { Request, Response, Staff }
 import server/verbs { Verbs }
-import ../state { database }
+import ../state { database, write_as_manager }
 
 pub fn add_routes(edit router: http.Router<Text>) {
   router.read("GET /services/:id/seats/:seat/substitutes", list)
@@ -28,7 +28,7 @@ fn list(manager: Staff<Text>, request: Request, id: Str, seat: Int) -> PhoneList
 data Acceptance is Json { player: Text }
 
 fn book(manager: Staff<Text>, request: Request, id: Str, seat: Int, sent: Acceptance) -> Response {
-  database.write(request, manager, (state, _) => {
+  write_as_manager(request, manager, (state, _) => {
     state.book_substitute(id, seat, sent.player)
     http.json_of(200, state.whole_roster(manager, id))
   })
