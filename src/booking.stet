@@ -4,7 +4,7 @@ part of state
 // Calls members to whichever of the service's seats are empty.
 pub fn State.rotate(edit self, service_id: Str, now: Moment) {
   claim succeeds == (@services.row(service_id) is some(found) and now < found.slot.starts)
-  claim @only_adds_calls(old self, service_id)
+  claim @only_adds_calls(old self, service_id) and @latest_turn >= old @latest_turn
   claim every id: Text {
     if @new_call(old self, service_id, id) is some(made) {
       @services.row(service_id) is some(found)
@@ -59,7 +59,7 @@ pub fn State.decline(edit self, viewer: Viewer, service_id: Str, player_id: Str,
       and @calls.row((service_id, player_id)) == Call { ..made, status: :declined }
   }
 
-  claim @has_setup_of(old self)
+  claim @has_setup_of(old self) and @latest_turn >= old @latest_turn
   claim every key: (Text, Text) {
     key == (service_id, player_id)
       or identical(@calls.row(key), (old @calls).row(key))
@@ -155,7 +155,7 @@ fn State.seat_at(self, service_id: Str, seat_number: Int) -> (Slot, Seat) {
 }
 
 fn State.call_members(edit self, service_id: Str, when: Slot, empty: [(Int, Seat)]) {
-  claim @only_adds_calls(old self, service_id)
+  claim @only_adds_calls(old self, service_id) and @latest_turn >= old @latest_turn
   claim every id: Text {
     if @new_call(old self, service_id, id) is some(made) {
       empty.has((made.seat_number, made.seat)) and @is_proper_call(old self, service_id, id, when)

@@ -46,34 +46,39 @@ pub State is saved_state.Stored {
 
     // These look only at new bookings, since a manager may lower a cap or take away an instrument
     // without undoing the calls that were already made.
-    tx.guard_rule(
+    kept_apart = tx.keeps_rule(
       "nobody is booked for two services at the same time",
-      all_new_bookings(before, after, (_, player_id, made) => {
-        after.diary(player_id, made.slot).count(booked => booked.overlaps(made.slot)) == 1
+      all_new_bookings(before, after, (service_id, player_id, made) => {
+        not after.has_clash(service_id, player_id, made.slot)
       }),
     )
+    proved require kept_apart
 
-    tx.guard_rule(
+    kept_cap = tx.keeps_rule(
       "nobody is booked past their weekly cap",
       all_new_bookings(before, after, (_, player_id, made) => {
         players.get(player_id) is some(booked)
           and calls.count_by(it => it.week, (player_id, made.slot.week())) <= booked.weekly_cap
       }),
     )
+    proved require kept_cap
 
-    tx.guard_rule(
+    kept_qualified = tx.keeps_rule(
       "nobody is booked for a seat that they can't play",
       all_new_bookings(before, after, (_, player_id, made) => {
         players.get(player_id) is some(booked) and made.seat.is_playable_by(booked)
       }),
     )
+    proved require kept_qualified
+
+    copies_match = all_new_bookings(before, after, (service_id, _, made) => {
+      services.get(service_id)?.slot == made.slot
+        and seats.get((service_id, made.seat_number)) == made.seat
+    })
 
     tx.guard_rule(
       "a booking has its service's time, and its seat's instruments and fee",
-      all_new_bookings(before, after, (service_id, _, made) => {
-        services.get(service_id)?.slot == made.slot
-          and seats.get((service_id, made.seat_number)) == made.seat
-      }),
+      copies_match,
     )
 
     // A call repeats its seat and its slot, so those can't be changed from under it.
@@ -85,7 +90,9 @@ pub State is saved_state.Stored {
       earlier is none or current?.slot == earlier?.slot or calls.count_under(id) == 0
     })
 
-    tx.guard_rule("a booking's seat and service stay as they were", seats_stay and services_stay)
+    kept_originals =
+      tx.keeps_rule("a booking's seat and service stay as they were", seats_stay and services_stay)
+    proved require kept_originals
 
     tx.guard_rule(
       "the players fit their quota",
@@ -98,12 +105,64 @@ pub State is saved_state.Stored {
       rates.size() <= max_rates,
       message: "There can be at most 1,000 rates.",
     )
+
+    // Only the tests that break a rule on purpose skip these.
+    if not tx.skips_proof {
+      proved require if before.is_valid() { copies_match }
+      proved require if before.is_valid() { after.has_true_copies() }
+      proved require if before.is_valid() { after.has_no_double_booking() }
+      proved require if before.is_valid() { after.has_no_shared_seat() }
+      proved require if before.is_valid() { after.has_no_future_turn() }
+    }
+  }
+}
+
+// What's true of all of the rows, and not just of those that a change writes.
+spec fn State.is_valid(self) -> Bool {
+  @has_true_copies()
+    and @has_no_double_booking()
+    and @has_no_shared_seat()
+    and @has_no_future_turn()
+}
+
+pub proof fn new_state_is_valid() { claim State {}.is_valid() }
+
+// Each booking is for a real service and seat, and has their time, instruments and fee.
+spec fn State.has_true_copies(self) -> Bool {
+  every service_id: Text, player_id: Text {
+    if @booking(service_id, player_id) is some(made) {
+      @services.row(service_id)?.slot == made.slot
+        and @seats.row((service_id, made.seat_number)) == made.seat
+    }
+  }
+}
+
+spec fn State.has_no_double_booking(self) -> Bool {
+  every player_id: Text, first: Text, second: Text {
+    if @booking(first, player_id) is some(a) and @booking(second, player_id) is some(b) {
+      first == second or are_apart(a.slot, b.slot)
+    }
+  }
+}
+
+spec fn State.has_no_shared_seat(self) -> Bool {
+  every service_id: Text, first: Text, second: Text {
+    if @booking(service_id, first) is some(a) and @booking(service_id, second) is some(b) {
+      first == second or a.seat_number != b.seat_number
+    }
+  }
+}
+
+// So whoever is called next goes behind everyone who has been called before.
+spec fn State.has_no_future_turn(self) -> Bool {
+  @latest_turn >= 0 and every key: (Text, Text) {
+    if @calls.row(key) is some(made) { 0 < made.turn <= @latest_turn }
   }
 }
 
 // Tests each call that the change has booked, with the ids of its service and its player. Accepting
 // a call doesn't book it again.
-fn all_new_bookings(before: State, after: State, rule: fn(Str, Str, Call) -> Bool) -> Bool {
+inline fn all_new_bookings(before: State, after: State, rule: fn(Str, Str, Call) -> Bool) -> Bool {
   after.calls.all_changes(before.calls, ((service_id, player_id), earlier, current) => {
     made = current else return true
     (earlier is some(was) and is_answer(was, made))
@@ -115,4 +174,38 @@ fn all_new_bookings(before: State, after: State, rule: fn(Str, Str, Call) -> Boo
 // Only the status has changed, and not that of a call which was declined.
 fn is_answer(was: Call, made: Call) -> Bool {
   was.is_booked() and Call { ..was, status: made.status } == made
+}
+
+// Whether the player is booked at that time for any service but this one.
+fn State.has_clash(self, service_id: Str, player_id: Str, when: Slot) -> Bool {
+  claim result == any other_id: Text {
+    other_id != service_id
+      and @booking(other_id, player_id) is some(other)
+      and not are_apart(other.slot, when)
+  }
+
+  week = when.week()
+  prove every other: Slot {
+    are_apart(other, when) or week - 1 <= other.week() <= week + 1
+  } by {
+    slot.overlaps_are_near(when, other)
+  }
+
+  @has_clash_in(week - 1, service_id, player_id, when)
+    or @has_clash_in(week, service_id, player_id, when)
+    or @has_clash_in(week + 1, service_id, player_id, when)
+}
+
+fn State.has_clash_in(self, week: Int, service_id: Str, player_id: Str, when: Slot) -> Bool {
+  claim result == any other_id: Text {
+    other_id != service_id
+      and @booking(other_id, player_id) is some(other)
+      and other.slot.week() == week
+      and not are_apart(other.slot, when)
+  }
+
+  @calls
+    .all_with_key(it => it.week, (player_id, week))
+    .to_list()
+    .any((((other_id, _), other)) => other_id != service_id and other.slot.overlaps(when))
 }
