@@ -208,34 +208,3 @@ pub fn State.substitutes_for(
     .filter(((id, details)) => @substitute_refusal(id, details, when, wanted) is none)
     .sorted_by(((_, details)) => (details.section != wanted.section, details.rank))
 }
-
-pub fn State.statement(
-  self,
-  viewer: Viewer,
-  player_id: Str,
-  period: Period,
-  now: Moment,
-) -> Statement? {
-  claim if result is not none { viewer.standing is :manager or viewer.id == player_id }
-
-  _ = try @player(viewer, player_id)
-  @statement_of(player_id, period, now)
-}
-
-pub fn State.payroll(
-  self,
-  manager: Staff<Text>,
-  period: Period,
-  now: Moment,
-) -> List<(Text, Player, Statement)> {
-  @all_players(manager).map(((id, details)) => (id, details, @statement_of(id, period, now)))
-}
-
-fn State.statement_of(self, player_id: Str, period: Period, now: Moment) -> Statement {
-  rows = @calls
-    .all_by(it => it.accepted)
-    .from((player_id, period.from.day_number()))
-    .through((player_id, period.to.day_number()))
-
-  statement.draw_up(Map.of(rows.to_list(), (((service_id, _), made)) => (service_id, made)), now)
-}

@@ -1,6 +1,6 @@
 // The stored data. Its tables are private, so a route can only reach them through this module's
 // parts, which ask who is calling.
-part access, booking, changes, rules, terms
+part access, booking, changes, earnings, rules, terms
 
 import codec
 import error
@@ -37,6 +37,7 @@ pub data CallIndexes {
   turn: store.Index<(Text, Int)>,              // all calls, by player and turn
   start: store.Index<(Text, Int, Moment)>,     // all calls, by player, day and time
   accepted: store.Index<(Text, Int, Moment)>,  // accepted calls, in the same order
+  doubling: store.Index<(Text, Int)>,          // accepted calls that double, by player and day
 }
 
 pub CallIndexes is store.Indexes<(Text, Text), Call> {
@@ -46,6 +47,7 @@ pub CallIndexes is store.Indexes<(Text, Text), Call> {
     @start.add((player_id, made.slot.day(), made.slot.starts))
     if made.status is :accepted {
       @accepted.add((player_id, made.slot.day(), made.slot.starts))
+      if made.seat.is_doubling() { @doubling.add((player_id, made.slot.day())) }
     }
 
     if made.is_booked() {

@@ -1,0 +1,113 @@
+// What the players are owed for doubling, worked out from their stored calls.
+part of state
+
+// A fee is owed for an accepted call that doubles, once its service has begun.
+spec fn State.fee_owed(
+  self,
+  service_id: Str,
+  player_id: Str,
+  period: Period,
+  now: Moment,
+) -> Rate? {
+  made = try @calls.row((service_id, player_id))
+  if doubles_in(made, period) and made.slot.starts <= now { made.seat.doubling_fee } else { none }
+}
+
+spec fn doubles_in(made: Call, period: Period) -> Bool {
+  made.status is :accepted
+    and made.seat.doubles.size > 0
+    and period.from.day_number() <= made.slot.day() <= period.to.day_number()
+}
+
+// It has each fee that's owed exactly once, and no other.
+pub spec fn State.is_statement_of(
+  self,
+  shown: Statement,
+  player_id: Str,
+  period: Period,
+  now: Moment,
+) -> Bool {
+  (every service_id: Text {
+    shown.fees.count(fee => fee.service == service_id)
+      == if @fee_owed(service_id, player_id, period, now) is none { 0 } else { 1 }
+  })
+    and (every fee in shown.fees { @fee_owed(fee.service, player_id, period, now) == fee.amount })
+    and shown.total == shown.fees.sum(fee => seat.Money(fee.amount))
+}
+
+pub fn State.statement(
+  self,
+  viewer: Viewer,
+  player_id: Str,
+  period: Period,
+  now: Moment,
+) -> Statement? {
+  claim (result is not none)
+    == (@players.row(player_id) is not none
+      and (viewer.standing is :manager or viewer.id == player_id))
+  claim if result is some(shown) { @is_statement_of(shown, player_id, period, now) }
+
+  _ = try @player(viewer, player_id)
+  @statement_of(player_id, period, now)
+}
+
+pub fn State.payroll(
+  self,
+  manager: Staff<Text>,
+  period: Period,
+  now: Moment,
+) -> List<(Text, Player, Statement)> {
+  @all_players(manager).map(((id, details)) => (id, details, @statement_of(id, period, now)))
+}
+
+fn State.statement_of(self, player_id: Str, period: Period, now: Moment) -> Statement {
+  claim @is_statement_of(result, player_id, period, now)
+
+  statement.draw_up(@doubling_calls(player_id, period), now)
+}
+
+// By the id of their service, and in order of time.
+fn State.doubling_calls(self, player_id: Str, period: Period) -> Map<Text, Call> {
+  claim every service_id: Text {
+    result.get(service_id)
+      == if @calls.row((service_id, player_id)) is some(made) and doubles_in(made, period) {
+        some(made)
+      } else {
+        none
+      }
+  }
+
+  rows = @doubling_rows(player_id, period.from.day_number(), period.to.day_number())
+  in_order = rows.sorted_by(((_, made)) => (made.slot.day(), made.slot.starts))
+  Map.of(in_order, (((service_id, _), made)) => (service_id, made))
+}
+
+fn State.doubling_rows(
+  self,
+  player_id: Str,
+  first_day: Int,
+  last_day: Int,
+) -> List<((Text, Text), Call)> {
+  claim every (key, made) in result {
+    @calls.row(key) == made and made.status is :accepted and made.seat.doubles.size > 0
+  }
+
+  claim every (key, made) in result {
+    key.1 == player_id and first_day <= made.slot.day() <= last_day
+  }
+
+  claim every service_id: Text {
+    if @calls.row((service_id, player_id)) is some(made)
+        and made.status is :accepted
+        and made.seat.doubles.size > 0
+        and first_day <= made.slot.day() <= last_day {
+      result.any(row => row.0 == (service_id, player_id))
+    }
+  }
+
+  @calls
+    .all_by(it => it.doubling)
+    .from((player_id, first_day))
+    .through((player_id, last_day))
+    .to_list()
+}
