@@ -51,13 +51,58 @@ pub fn State.statement(
   @statement_of(player_id, period, now)
 }
 
-pub fn State.payroll(
-  self,
-  manager: Staff<Text>,
-  period: Period,
-  now: Moment,
-) -> List<(Text, Player, Statement)> {
-  @all_players(manager).map(((id, details)) => (id, details, @statement_of(id, period, now)))
+pub fn State.payroll(self, manager: Staff<Text>, period: Period, now: Moment) -> Payroll {
+  // Everyone who's owed a fee has a line, and nobody has two.
+  claim every service_id: Text, player_id: Text {
+    if @players.row(player_id) is not none
+        and @fee_owed(service_id, player_id, period, now) is not none {
+      result.players.any(each => each.player == player_id)
+    }
+  }
+
+  claim every later in 0..result.players.size, earlier in 0..later {
+    result.players[earlier].player != result.players[later].player
+  }
+
+  claim every each in result.players { @is_true_line(each, period, now) }
+  claim result.total == result.players.sum(each => each.total)
+
+  everyone = @all_players(manager).map(((id, details)) => @payee(id, details, period, now))
+  prove every player_id: Text {
+    @players.row(player_id) is none or everyone.any(each => each.player == player_id)
+  }
+
+  prove every each in everyone {
+    every service_id: Text {
+      @fee_owed(service_id, each.player, period, now) is none or each.services > 0
+    }
+  }
+
+  payees = everyone.filter(each => each.services > 0).sorted_by(each => each.name[..])
+  prove every each in everyone { each.services <= 0 or payees.has(each) }
+  Payroll { players: payees, total: payees.sum(each => each.total) }
+}
+
+// It sums up that player's statement.
+spec fn State.is_true_line(self, line: Payee, period: Period, now: Moment) -> Bool {
+  @players.row(line.player) is some(details)
+    and line.name == details.name
+    and any earned: Statement {
+      @is_statement_of(earned, line.player, period, now)
+        and line.services == earned.fees.size
+        and line.total == earned.total
+    }
+}
+
+fn State.payee(self, id: Str, details: Player, period: Period, now: Moment) -> Payee {
+  claim result.player == id
+  claim if @players.row(id) == details { @is_true_line(result, period, now) }
+  claim every service_id: Text {
+    @fee_owed(service_id, id, period, now) is none or result.services > 0
+  }
+
+  earned = @statement_of(id, period, now)
+  Payee { player: id, name: details.name, services: earned.fees.size, total: earned.total }
 }
 
 fn State.statement_of(self, player_id: Str, period: Period, now: Moment) -> Statement {

@@ -94,6 +94,14 @@ pub State is saved_state.Stored {
       tx.keeps_rule("a booking's seat and service stay as they were", seats_stay and services_stay)
     proved require kept_originals
 
+    // A fee that's been earned would go with it.
+    played_calls_stay = calls.all_changes(before.calls, (_, earlier, current) => {
+      was = earlier else return true
+      current is not none or not was.is_booked() or tx.now < was.slot.starts
+    })
+
+    tx.guard_rule("no booking is removed once its service has begun", played_calls_stay)
+
     tx.guard_rule(
       "the players fit their quota",
       players.size() <= max_players,
@@ -109,6 +117,7 @@ pub State is saved_state.Stored {
     // Only the tests that break a rule on purpose skip these.
     if not tx.skips_proof {
       proved require if before.is_valid() { copies_match }
+      proved require if before.is_valid() { played_calls_stay }
       proved require if before.is_valid() { after.has_true_copies() }
       proved require if before.is_valid() { after.has_no_double_booking() }
       proved require if before.is_valid() { after.has_no_shared_seat() }
@@ -127,11 +136,12 @@ spec fn State.is_valid(self) -> Bool {
 
 pub proof fn new_state_is_valid() { claim State {}.is_valid() }
 
-// Each booking is for a real service and seat, and has their time, instruments and fee.
+// Each booking is for a real player, service and seat, and has their time, instruments and fee.
 spec fn State.has_true_copies(self) -> Bool {
   every service_id: Text, player_id: Text {
     if @booking(service_id, player_id) is some(made) {
-      @services.row(service_id)?.slot == made.slot
+      @players.row(player_id) is not none
+        and @services.row(service_id)?.slot == made.slot
         and @seats.row((service_id, made.seat_number)) == made.seat
     }
   }

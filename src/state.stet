@@ -15,7 +15,7 @@ import ./rotation { Candidate }
 import ./seat { Doubles, Rate, Seat }
 import ./service { Service }
 import ./slot { Period, Slot }
-import ./statement { Statement }
+import ./statement { Payee, Payroll, Statement }
 
 pub data TokenIndexes { hash: store.Index<Text> }
 

@@ -85,6 +85,12 @@ test "a booking and its seat can't drift apart" {
   expect broken_rule("manager", state => state.services.remove("morning")).contains("stay")
 }
 
+test "a booking can't be removed once its service has begun" {
+  expect broken_rule("manager", state => state.calls.remove(("morning", "ann"))) == ""
+  expect broken_rule("manager", now: at(9h).starts, state => state.calls.remove(("morning", "ann")))
+    .contains("has begun")
+}
+
 test "a player can only answer their own call" {
   expect broken_rule("ann", state => force_call(edit state, "morning", "ann", :accepted)) == ""
   expect broken_rule("bo", state => force_call(edit state, "morning", "ann", :accepted))

@@ -7,6 +7,10 @@ pub data Fee { service: Text, amount: Rate }
 pub data Statement { fees: List<Fee>, total: Money }
 pub Statement is Json
 
+pub data Payee { player: Text, name: Text, services: Int, total: Money }
+pub data Payroll { players: List<Payee>, total: Money }
+pub Payroll is Json
+
 // Until a service begins it could still be declined or canceled, so its fee isn't owed yet.
 fn is_owed(made: Call, now: Moment) -> Bool {
   claim result

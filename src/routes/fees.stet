@@ -4,9 +4,9 @@ import json { Json }
 import server/http { Request, Response, SignedIn, Staff }
 import server/verbs { Verbs }
 import ../player { Label }
-import ../seat { Money, Rate }
+import ../seat { Rate }
 import ../state { database, write_as_manager }
-import ../statement { Statement }
+import ../statement { Payroll, Statement }
 import ./times { Dates }
 
 pub fn add_routes(edit router: http.Router<Text>) {
@@ -39,26 +39,7 @@ fn show_statement(caller: SignedIn<Text>, request: Request, id: Str, dates: Date
   )
 }
 
-data Payee { player: Text, name: Text, services: Int, total: Money }
-data Payroll is Json { players: List<Payee>, total: Money }
-
 fn show_payroll(manager: Staff<Text>, request: Request, dates: Dates) -> Payroll {
   (period, now) = (dates.period(), Clock.now())
-  database.read(request, state => {
-    var players = List<Payee>()
-    for (id, details, earned) in state.payroll(manager, period, now) {
-      if earned.fees.is_empty() { continue }
-      players.push(Payee {
-        player: id,
-        name: details.name,
-        services: earned.fees.size,
-        total: earned.total,
-      })
-    }
-
-    Payroll {
-      players: players.sorted_by(each => each.name[..]),
-      total: players.sum(each => each.total),
-    }
-  })
+  database.read(request, state => state.payroll(manager, period, now))
 }

@@ -62,3 +62,36 @@ test "the fee goes to whoever took the seat, and not to those who declined or ne
     expect sam.client.get("/fees").status() == 403
   })
 }
+
+test "the payroll lists each player who's owed a fee for those dates, by name, and adds them up" {
+  with_server(() => {
+    zoe = hire(player_json("Zoe", 1, instruments: all_flutes))
+    bo = hire(player_json("Bo", 2, instruments: all_flutes))
+    _ = hire(player_json("Cy", 3))
+    set_rate("piccolo", "30")
+    set_rate("alto flute", "12.25")
+    (evening, morning, next_day) = (schedule(2), schedule(2, hour: 9), schedule(3))
+    _ = need_flutes(evening, 2, doubles: ["piccolo"])
+    for id in [morning, next_day] { _ = need_flutes(id, 2, doubles: ["alto flute"]) }
+    for (person, id) in [(zoe, evening), (zoe, morning), (zoe, next_day), (bo, evening)] {
+      expect answer(person, id, "accept") == 204
+    }
+
+    move_clock(24h * 7)
+    payroll = manager().get("/fees?to=2027-03-02")
+    lines = List.filled_by(payroll.int_at("players.size"), i => {
+      line = "players.{i}"
+      (
+        payroll.text_at("{line}.name"),
+        payroll.int_at("{line}.services"),
+        payroll.json_at("{line}.total"),
+      )
+    })
+
+    expect lines == [("Bo", 1, "30.00"), ("Zoe", 2, "42.25")]
+    expect payroll.json_at("total") == "72.25"
+
+    hers = zoe.client.get("/players/{zoe.id}/fees")
+    expect [0, 1, 2].map(i => hers.text_at("fees.{i}.service")) == [morning, evening, next_day]
+  })
+}
