@@ -109,35 +109,6 @@ pub fn State.schedule_page(
 
 pub fn State.all_rates(self, _manager: Staff<Text>) -> Map<Text, Rate> { @rates.all().to_map() }
 
-// A substitute is shown only their own chair, since the others are other people's engagements.
-pub fn State.roster(self, viewer: Viewer, service_id: Str) -> Roster? {
-  claim (result is none) == (@service(viewer, service_id) is none)
-  claim if viewer.standing is :substitute and result is some(shown) {
-    every each in shown.sections {
-      every chair in each.chairs { chair.player == viewer.id }
-    }
-  }
-
-  _ = try @service(viewer, service_id)
-  whole = @roster_of(service_id)
-  if viewer.standing is :substitute { whole.only_chair_of(viewer.id) } else { whole }
-}
-
-pub fn State.whole_roster(self, _manager: Staff<Text>, service_id: Str) -> Roster {
-  @roster_of(service_id)
-}
-
-fn State.roster_of(self, service_id: Str) -> Roster {
-  var occupants = List<Occupant>()
-  for ((_, id), made) in @calls.all().under(service_id).to_list() {
-    if not made.is_booked() { continue }
-    details = @players.get(id) else panic("no player is ever removed")
-    occupants.push(Occupant { id, player: details, call: made })
-  }
-
-  roster.arrange(@seats_of(service_id), occupants)
-}
-
 // A member answers their own calls until the service begins. A manager can record anyone's answer
 // at any time, as when someone phones in sick or doesn't turn up.
 fn State.call_to_answer(

@@ -39,6 +39,13 @@ pub fn arrange(seats: [(Int, Seat)], occupants: [Occupant]) -> Roster {
     seats_just(each.chairs, occupants.filter(who => who.call.seat.section == each.section))
   }
 
+  // So nobody who has one of the seats is left out.
+  claim every who in occupants {
+    if seats.has((who.call.seat_number, who.call.seat)) {
+      result.sections.any(each => each.chairs.any(chair => chair.player == who.id))
+    }
+  }
+
   // The empty seats are just those that nobody has.
   claim result.empty_seats.map(each => (each.seat, each.part.value))
     == seats.filter(((number, _)) => occupants.all(who => who.call.seat_number != number))
@@ -68,7 +75,7 @@ fn section_names(seats: [(Int, Seat)]) -> List<Text> {
 }
 
 // Members sit ahead of substitutes, and otherwise nobody sits ahead of someone who outranks them.
-spec fn is_in_ranked_order(chairs: [Chair]) -> Bool {
+pub spec fn is_in_ranked_order(chairs: [Chair]) -> Bool {
   every back in 0..chairs.size {
     chairs[back].chair == back + 1 and every front in 0..back {
       if chairs[front].role == chairs[back].role {
@@ -90,8 +97,19 @@ pub spec fn Chair.shows(self, who: Occupant) -> Bool {
     and @part.value == who.call.seat
 }
 
+pub spec fn has_nobody_twice(chairs: [Chair]) -> Bool {
+  every back in 0..chairs.size, front in 0..back { chairs[front].player != chairs[back].player }
+}
+
+pub spec fn are_different_people(occupants: [Occupant]) -> Bool {
+  every later in 0..occupants.size, earlier in 0..later {
+    occupants[earlier].id != occupants[later].id
+  }
+}
+
 spec fn seats_just(chairs: [Chair], occupants: [Occupant]) -> Bool {
   chairs.size == occupants.size
+    and (has_nobody_twice(chairs) or not are_different_people(occupants))
     and (every who in occupants { chairs.any(chair => chair.shows(who)) })
     and every chair in chairs { occupants.any(who => chair.shows(who)) }
 }
@@ -119,9 +137,22 @@ fn Occupant.in_chair(self, chair: Int) -> Chair {
   }
 }
 
+pub spec fn Roster.has_chair(self, section: Str, chair: Chair) -> Bool {
+  @sections.any(each => each.section == section and each.chairs.has(chair))
+}
+
 pub fn Roster.only_chair_of(self, player_id: Str) -> Roster {
+  claim result.empty_seats.is_empty()
   claim every each in result.sections {
-    every chair in each.chairs { chair.player == player_id }
+    not each.chairs.is_empty() and every chair in each.chairs {
+      chair.player == player_id and @has_chair(each.section, chair)
+    }
+  }
+
+  claim every each in @sections {
+    every chair in each.chairs {
+      chair.player != player_id or result.has_chair(each.section, chair)
+    }
   }
 
   sections = @sections

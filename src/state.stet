@@ -1,6 +1,6 @@
 // The stored data. Its tables are private, so a route can only reach them through this module's
 // parts, which ask who is calling.
-part access, booking, changes, earnings, rules, terms
+part access, booking, changes, earnings, rules, seating, terms
 
 import codec
 import error
@@ -10,7 +10,7 @@ import server/store
 import ./call { Call }
 import ./matching { fits }
 import ./player { Label, Player }
-import ./roster { Occupant, Roster }
+import ./roster { Chair, Occupant, Roster }
 import ./rotation { Candidate }
 import ./seat { Doubles, Rate, Seat }
 import ./service { Service }
