@@ -59,8 +59,38 @@ pub fn State.all_players(self, _manager: Staff<Text>) -> List<(Text, Player)> {
   @players.all().to_list()
 }
 
-spec fn State.has_accepted(self, player_id: Str, service_id: Str) -> Bool {
+pub spec fn State.is_substitute(self, id: Str, role: Int) -> Bool {
+  role < manager_role and @players.row(id)?.role == :substitute
+}
+
+pub spec fn State.has_accepted(self, player_id: Str, service_id: Str) -> Bool {
   @calls.row((service_id, player_id))?.status == :accepted
+}
+
+// The player's own call for that service, and the service, if they've accepted it.
+pub spec fn State.accepted_engagement(self, player_id: Str, service_id: Str) -> Engagement? {
+  if not @has_accepted(player_id, service_id) { return none }
+  Engagement {
+    service_id,
+    service: try @services.row(service_id),
+    call: try @calls.row((service_id, player_id)),
+  }
+}
+
+// The two states have the same details for this player, and the same engagements that they've
+// accepted. Anything else may differ, even how many seats those services have.
+pub spec fn State.looks_the_same_to(self, player_id: Str, other: State) -> Bool {
+  @players.row(player_id) == other.players.row(player_id) and every service_id: Text {
+    match (
+      @accepted_engagement(player_id, service_id),
+      other.accepted_engagement(player_id, service_id),
+    ) {
+      (some(a), some(b)) => a.call == b.call
+        and a.service == Service { ..b.service, seats_added: a.service.seats_added }
+      (none, none) => true
+      else => false
+    }
+  }
 }
 
 // Returns none if the viewer may not see this service.
@@ -88,7 +118,7 @@ pub fn State.schedule_page(
   limit: Int,
 ) -> store.Page<(Text, Service)> {
   claim if succeeds and viewer.standing is :substitute {
-    every item in result.items { @has_accepted(viewer.id, item.0) }
+    every item in result.items { @accepted_engagement(viewer.id, item.0)?.service == item.1 }
   }
 
   if viewer.standing is :substitute {
@@ -145,8 +175,10 @@ pub fn State.calls_page(
 ) -> store.Page<Engagement>? {
   claim if succeeds and viewer.standing is :substitute and result is some(page) {
     player_id == viewer.id
-      and every item in page.items { @has_accepted(viewer.id, item.service_id) }
+      and every item in page.items { @accepted_engagement(viewer.id, item.service_id) == item }
   }
+
+  claim (result is none) == (@player(viewer, player_id) is none)
 
   _ = try @player(viewer, player_id)
 
@@ -160,10 +192,12 @@ pub fn State.calls_page(
 
   rows.from((player_id, period.from.day_number()))
     .through((player_id, period.to.day_number()))
-    .page(cursor, limit, ((service_id, _), made) => @engagement(viewer, service_id, made))
+    .page(cursor, limit, (key, made) => @engagement(viewer, key, made))
 }
 
-fn State.engagement(self, viewer: Viewer, service_id: Str, made: Call) -> Engagement? {
+fn State.engagement(self, viewer: Viewer, key: (Text, Text), made: Call) -> Engagement? {
+  (service_id, player_id) = key
+  if not viewer.may_see_affairs_of(player_id) { return none }
   Engagement { service_id, service: try @service(viewer, service_id), call: made }
 }
 

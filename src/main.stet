@@ -12,12 +12,29 @@ import server/saved_state
 import ./routes/calls
 import ./routes/fees
 import ./routes/players
+import ./routes/privacy
 import ./routes/rosters
 import ./routes/services
 import ./routes/substitutes
 import ./state { database, manager_role }
 
 fn add_routes(edit router: http.Router<Text>) {
+  // Any other route is for managers only, so routes/privacy.stet covers all that a substitute can
+  // ask.
+  claim before http.Router.adds(_, route, _) {
+    route.entry is :staff
+      or route.text == "GET /healthz"
+      or route.text == "GET /me"
+      or route.text == "GET /players/:id"
+      or route.text == "GET /players/:id/calls"
+      or route.text == "GET /players/:id/fees"
+      or route.text == "GET /services"
+      or route.text == "GET /services/:id"
+      or route.text == "GET /services/:id/roster"
+      or route.text == "POST /services/:id/calls/:player/accept"
+      or route.text == "POST /services/:id/calls/:player/decline"
+  }
+
   players.add_routes(edit router)
   services.add_routes(edit router)
   rosters.add_routes(edit router)

@@ -6,7 +6,8 @@ import server/http { Request, Response, SignedIn }
 import server/verbs { Verbs }
 import ../call { Status }
 import ../seat { Seat }
-import ../state { database, Engagement }
+import ../slot { Period }
+import ../state { database, Engagement, State }
 import ./times { Dates, Paging }
 import ./views { service_view, ServiceView }
 
@@ -16,10 +17,11 @@ pub fn add_routes(edit router: http.Router<Text>) {
   router.write("POST /services/:id/calls/:player/decline", decline)
 }
 
-data CallView { service: ServiceView, status: Status, seat: Int, part: Flat<Seat> }
-data CallList is Json { calls: List<CallView>, next: Text? }
+pub data CallView { service: ServiceView, status: Status, seat: Int, part: Flat<Seat> }
+pub data CallList { calls: List<CallView>, next: Text? }
+CallList is Json
 
-fn view(engagement: Engagement) -> CallView {
+pub fn view(engagement: Engagement) -> CallView {
   CallView {
     service: service_view(engagement.service_id, engagement.service),
     status: engagement.call.status,
@@ -36,11 +38,19 @@ fn list(
   paging: Paging,
 ) -> CallList {
   period = dates.period()
-  database.read(request, state => {
-    page =
-      error.found(state.calls_page(state.viewer(caller), id, period, paging.cursor, paging.limit))
-    CallList { calls: page.items.map(each => view(each)), next: page.next }
-  })
+  database.read(request, state => list_reply(state, caller, id, period, paging))
+}
+
+pub fn list_reply(
+  state: State,
+  caller: SignedIn<Text>,
+  id: Str,
+  period: Period,
+  paging: Paging,
+) -> CallList {
+  page =
+    error.found(state.calls_page(state.viewer(caller), id, period, paging.cursor, paging.limit))
+  CallList { calls: page.items.map(each => view(each)), next: page.next }
 }
 
 fn accept(caller: SignedIn<Text>, request: Request, id: Str, player: Str) -> Response {

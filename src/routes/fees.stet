@@ -5,7 +5,8 @@ import server/http { Request, Response, SignedIn, Staff }
 import server/verbs { Verbs }
 import ../player { Label }
 import ../seat { Rate }
-import ../state { database, write_as_manager }
+import ../slot { Period }
+import ../state { database, write_as_manager, State }
 import ../statement { Payroll, Statement }
 import ./times { Dates }
 
@@ -33,10 +34,17 @@ fn list_rates(manager: Staff<Text>, request: Request) -> RateList {
 
 fn show_statement(caller: SignedIn<Text>, request: Request, id: Str, dates: Dates) -> Statement {
   (period, now) = (dates.period(), Clock.now())
-  database.read(
-    request,
-    state => error.found(state.statement(state.viewer(caller), id, period, now)),
-  )
+  database.read(request, state => statement_reply(state, caller, id, period, now))
+}
+
+pub fn statement_reply(
+  state: State,
+  caller: SignedIn<Text>,
+  id: Str,
+  period: Period,
+  now: Moment,
+) -> Statement {
+  error.found(state.statement(state.viewer(caller), id, period, now))
 }
 
 fn show_payroll(manager: Staff<Text>, request: Request, dates: Dates) -> Payroll {

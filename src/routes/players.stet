@@ -7,7 +7,7 @@ import server/auth
 import server/http { Created, Patch, Reply, Request, Response, SignedIn, Staff }
 import server/verbs { Verbs }
 import ../player { Player }
-import ../state { database, new_id, write_as_manager }
+import ../state { database, new_id, write_as_manager, State }
 
 pub fn add_routes(edit router: http.Router<Text>) {
   // allow(mass-assignment): a manager sets every one of a player's details.
@@ -20,7 +20,8 @@ pub fn add_routes(edit router: http.Router<Text>) {
   router.write("DELETE /players/:id/token", revoke_token)
 }
 
-data PlayerView is Json { id: Text, details: format.Flat<Player> }
+pub data PlayerView { id: Text, details: format.Flat<Player> }
+PlayerView is Json
 
 fn view(id: Str, details: Player) -> PlayerView { PlayerView { id, details: format.Flat(details) } }
 
@@ -43,7 +44,11 @@ fn list(manager: Staff<Text>, request: Request) -> PlayerList {
 }
 
 fn show(caller: SignedIn<Text>, request: Request, id: Str) -> PlayerView {
-  database.read(request, state => view(id, error.found(state.player(state.viewer(caller), id))))
+  database.read(request, state => show_reply(state, caller, id))
+}
+
+pub fn show_reply(state: State, caller: SignedIn<Text>, id: Str) -> PlayerView {
+  view(id, error.found(state.player(state.viewer(caller), id)))
 }
 
 fn show_own(caller: SignedIn<Text>, request: Request) -> PlayerView {

@@ -4,7 +4,7 @@ import json { Json }
 import server/http { Request, Response, SignedIn, Staff }
 import server/verbs { Verbs }
 import ../roster { Roster }
-import ../state { database, Need, write_as_manager }
+import ../state { database, Need, write_as_manager, State }
 
 pub fn add_routes(edit router: http.Router<Text>) {
   router.read("GET /services/:id/roster", show)
@@ -14,7 +14,11 @@ pub fn add_routes(edit router: http.Router<Text>) {
 }
 
 fn show(caller: SignedIn<Text>, request: Request, id: Str) -> Roster {
-  database.read(request, state => error.found(state.roster(state.viewer(caller), id)))
+  database.read(request, state => show_reply(state, caller, id))
+}
+
+pub fn show_reply(state: State, caller: SignedIn<Text>, id: Str) -> Roster {
+  error.found(state.roster(state.viewer(caller), id))
 }
 
 data Needs is Json { needs: List<Need> }

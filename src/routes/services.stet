@@ -5,7 +5,8 @@ import server/http { Created, Reply, Request, Response, SignedIn, Staff }
 import server/verbs { Verbs }
 import ../player { Name }
 import ../service { Kind, Service }
-import ../state { database, new_id, write_as_manager }
+import ../slot { Period }
+import ../state { database, new_id, write_as_manager, State }
 import ./times { Dates, Paging }
 import ./views { service_view, ServiceView }
 
@@ -28,21 +29,30 @@ fn schedule(manager: Staff<Text>, request: Request, new: NewService) -> Response
   })
 }
 
-data Schedule is Json { services: List<ServiceView>, next: Text? }
+pub data Schedule { services: List<ServiceView>, next: Text? }
+Schedule is Json
 
 fn list(caller: SignedIn<Text>, request: Request, dates: Dates, paging: Paging) -> Schedule {
   period = dates.period()
-  database.read(request, state => {
-    page = state.schedule_page(state.viewer(caller), period, paging.cursor, paging.limit)
-    Schedule { services: page.items.map(((id, found)) => service_view(id, found)), next: page.next }
-  })
+  database.read(request, state => list_reply(state, caller, period, paging))
+}
+
+pub fn list_reply(
+  state: State,
+  caller: SignedIn<Text>,
+  period: Period,
+  paging: Paging,
+) -> Schedule {
+  page = state.schedule_page(state.viewer(caller), period, paging.cursor, paging.limit)
+  Schedule { services: page.items.map(((id, found)) => service_view(id, found)), next: page.next }
 }
 
 fn show(caller: SignedIn<Text>, request: Request, id: Str) -> ServiceView {
-  database.read(
-    request,
-    state => service_view(id, error.found(state.service(state.viewer(caller), id))),
-  )
+  database.read(request, state => show_reply(state, caller, id))
+}
+
+pub fn show_reply(state: State, caller: SignedIn<Text>, id: Str) -> ServiceView {
+  service_view(id, error.found(state.service(state.viewer(caller), id)))
 }
 
 fn cancel(manager: Staff<Text>, request: Request, id: Str) -> Response {
