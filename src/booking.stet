@@ -43,6 +43,14 @@ pub fn State.rotate(edit self, service_id: Str, now: Moment) {
 }
 
 pub fn State.accept(edit self, viewer: Viewer, service_id: Str, player_id: Str, now: Moment) {
+  claim succeeds
+    == ((old self).call_to_answer(viewer, service_id, player_id, now) succeeds
+      and (old self).booking(service_id, player_id) is not none)
+  claim if succeeds {
+    (old @calls).row((service_id, player_id)) is some(made)
+      and @calls.row((service_id, player_id)) == Call { ..made, status: :accepted }
+  }
+
   made = @call_to_answer(viewer, service_id, player_id, now)
   if not made.is_booked() {
     fail error.conflict("the call has been declined", code: "declined")
@@ -108,6 +116,13 @@ pub fn State.decline(edit self, viewer: Viewer, service_id: Str, player_id: Str,
 
 // Records that a substitute has said yes on the phone. That may be after the service has begun.
 pub fn State.book_substitute(edit self, service_id: Str, seat_number: Int, player_id: Str) {
+  claim succeeds == (old self).could_book_substitute(service_id, seat_number, player_id)
+  claim if succeeds {
+    @calls.row((service_id, player_id)) is some(made)
+      and made.status is :accepted
+      and made.seat_number == seat_number
+  }
+
   (when, wanted) = @seat_at(service_id, seat_number)
   details = @players.get(player_id)
     else fail error.with_field(error.bad_request("there's no such player"), "player")

@@ -63,6 +63,22 @@ spec fn State.could_call(self, service_id: Str, player_id: Str, when: Slot, want
     and @has_room(player_id, details, when)
 }
 
+// The seat is empty, and this is a substitute who can play it and has room for the service.
+spec fn State.could_book_substitute(
+  self,
+  service_id: Str,
+  seat_number: Int,
+  player_id: Str,
+) -> Bool {
+  @services.row(service_id) is some(found)
+    and @seats.row((service_id, seat_number)) is some(wanted)
+    and not @is_occupied(service_id, seat_number)
+    and @players.row(player_id) is some(details)
+    and details.role is :substitute
+    and wanted.is_playable_by(details)
+    and @has_room(player_id, details, found.slot)
+}
+
 // `first` was called longer ago, or else their turns are equal and `second` doesn't outrank them.
 spec fn State.may_go_before(self, first: Str, second: Str) -> Bool {
   @players.row(first) is some(a)
