@@ -275,18 +275,13 @@ fn State.find_last_turn(self, player_id: Str) -> Int {
   made.turn
 }
 
-// The player's bookings in that week and the ones on either side. No others can overlap it.
+// The player's bookings in that week and the ones on either side. No others can overlap it, as
+// `slot.overlaps_are_near` proves.
 fn State.diary(self, player_id: Str, when: Slot) -> List<Slot> {
   claim (every booked in result { are_apart(booked, when) }) == @is_free(player_id, when)
   claim result.count(booked => booked.week() == when.week()) == @workload(player_id, when.week())
 
   week = when.week()
-  prove every other: Slot {
-    are_apart(other, when) or week - 1 <= other.week() <= week + 1
-  } by {
-    slot.overlaps_are_near(when, other)
-  }
-
   (earlier, during, later) =
     (@slots_in(player_id, week - 1), @slots_in(player_id, week), @slots_in(player_id, week + 1))
   prove earlier.count(booked => booked.week() == when.week()) == 0

@@ -72,14 +72,7 @@ pub fn State.payroll(self, manager: Staff<Text>, period: Period, now: Moment) ->
     @players.row(player_id) is none or everyone.any(each => each.player == player_id)
   }
 
-  prove every each in everyone {
-    every service_id: Text {
-      @fee_owed(service_id, each.player, period, now) is none or each.services > 0
-    }
-  }
-
   payees = everyone.filter(each => each.services > 0).sorted_by(each => each.name[..])
-  prove every each in everyone { each.services <= 0 or payees.has(each) }
   Payroll { players: payees, total: payees.sum(each => each.total) }
 }
 

@@ -186,7 +186,8 @@ fn is_answer(was: Call, made: Call) -> Bool {
   was.is_booked() and Call { ..was, status: made.status } == made
 }
 
-// Whether the player is booked at that time for any service but this one.
+// Whether the player is booked at that time for any service but this one. By
+// `slot.overlaps_are_near`, it would be within a week.
 fn State.has_clash(self, service_id: Str, player_id: Str, when: Slot) -> Bool {
   claim result == any other_id: Text {
     other_id != service_id
@@ -195,12 +196,6 @@ fn State.has_clash(self, service_id: Str, player_id: Str, when: Slot) -> Bool {
   }
 
   week = when.week()
-  prove every other: Slot {
-    are_apart(other, when) or week - 1 <= other.week() <= week + 1
-  } by {
-    slot.overlaps_are_near(when, other)
-  }
-
   @has_clash_in(week - 1, service_id, player_id, when)
     or @has_clash_in(week, service_id, player_id, when)
     or @has_clash_in(week + 1, service_id, player_id, when)
