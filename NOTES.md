@@ -1,6 +1,10 @@
 # Notes
 
 ## Open questions for the owner
+- **May a substitute see their chair's number?** Here they do, since it says where to sit. But it
+  counts the players ahead of them in their section, so they can tell when one of those is booked,
+  or drops out and isn't replaced, though not who. If rule 6 forbids that, leave the number out of
+  a substitute's roster.
 - **What does someone earn who doubles on two instruments?** The spec says that the fee is paid once
   per service, so they get one fee, at the highest of those instruments' rates.
 - **Is it doubling to play only a second instrument,** such as a flautist on piccolo all evening?
@@ -40,6 +44,8 @@
   Their answers go through a manager. On a roster they see only their own chair.
 - A fee is owed once an accepted service has begun. The service reports what's owed for a range of
   dates, in one currency with two decimal places, and doesn't record payments.
+- A player's fees are listed in order of time. The payroll goes by name, and leaves out whoever is
+  owed no fee.
 - Canceling a service or removing a seat gives the players their turns back. Once a service has
   begun it can't be canceled, its seats are fixed, and the rotation calls nobody to it.
 - Seats with doubles are offered first, so that those left for substitutes tend to be plain ones.

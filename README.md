@@ -63,26 +63,64 @@ There can be 2,000 players, 1,000 rates, and 300 seats at a service. A request's
 
 ## How the rules are checked
 
-**Proved**
-- Given the players, their bookings and their last turns, the rotation chooses only members of the
-  section who play the seat's instruments, are free, and are under their cap. If it leaves such a
-  member out, then no seat that they fit is empty, or went to someone who was called more recently.
-- Each section on a roster is in ranked order, with members ahead of substitutes.
-- A seat's fee is the highest of its doubles' rates. Given a player's calls, their statement has
-  that fee exactly once for each accepted doubling seat whose service has begun, and nothing else.
-- The lookups behind a service, a roster and the lists of services and calls give a substitute
-  only what they've accepted. Those behind a player's details and fees answer only that player or
-  a manager.
+The proofs are about calls that return, so they don't rule out a request that ends in a 500. They
+take the store's word for how its tables and indexes behave, and sign-in's for who is calling.
 
-**Checked on every change, before it's saved** (src/rules.stet)
-- No new booking overlaps another of the player's, passes their cap, asks for an instrument that
-  they don't play, or is for a seat that's taken.
-- Only a manager changes players, rates or the schedule, and a member answers only their own calls.
+**Proved for every route, including any that's added later** (src/rules.stet)
+- No new booking overlaps another of the player's, passes their cap, or asks for an instrument that
+  they don't play.
+- Only a manager changes players, tokens, rates, services or seats. A substitute changes no call. A
+  member can only accept or decline their own call before its service begins, and have new calls
+  made that are still unanswered.
+- Starting from an empty store, nobody is ever booked for two services at once, no seat is held by
+  two people, and each booking has its service's time and its seat's instruments and fee. No booking
+  is removed once its service has begun. Nothing checks a store's older rows against these.
+
+The rows that a change writes are also checked against those rules before they're saved.
+
+**Proved of the stored data**
+- *The rotation* (src/booking.stet). A run offers all of a service's empty seats, and a decline
+  before the service begins offers just the seat that was given up. The calls that are saved go only
+  to members of the section who play the seat's instruments, are free, are under their cap, and have
+  no call for that service yet. Nobody gets two seats, and no other call changes. If such a member
+  is left out, no offered seat that they fit stays empty, or goes to someone who was called more
+  recently, or in a tie to someone they outrank. Whoever is called goes to the back of the queue.
+- *Fair requests aren't refused by the rota.* That covers running the rotation before a service
+  begins, answering one's own open call in time, and booking a qualified substitute who has room
+  into an empty seat.
+- *A roster* (src/seating.stet) has each booked player once, in their seat's section, with their
+  present name, role and rank and their call's status. Each section is in ranked order, with members
+  ahead of substitutes. The seats that it lists as empty are just those that nobody holds.
+- *Fees* (src/earnings.stet). A statement has the stored fee exactly once for each of the player's
+  accepted doubling calls that's in the period and has begun, and nothing else. The payroll has one
+  line for each player who's owed a fee, with their statement's total, and adds those up.
+  `seat.doubling_fee` gives the highest of the doubles' rates.
+
+**Proved of a substitute's replies** (src/routes/privacy.stet)
+- Whether they're refused, and in what words, depends only on their own details and the engagements
+  that they've accepted. So does the whole reply about a player or a service.
+- Each item in their lists of services, calls and fees comes from an engagement that they've
+  accepted. Their roster has only their own chair. Its number does depend on who sits ahead of them
+  (NOTES.md), and the rest comes from their own details and booking.
+- Every other route but /healthz is for managers only (src/main.stet).
+
+These stop at the value that a `_reply` function returns.
+
+**Only checked on every change**
+- The limits on players and rates, and that the caller's token hasn't just been revoked.
 
 **Only tested**
-- Finding a player's bookings, last turn and calls in the store, and saving the rotation's choices.
-  These are compared with a plain model, through declines and cancellations.
-- That the rotation fills as many of the empty seats as any arrangement could.
-- That a roster lists everyone who's booked with their true rank, and every empty seat.
-- Days and weeks, sign-in, the payroll's totals, and that each route uses the right lookup.
-- Requests at the same time, crashes and disk failures, and the limits above (test/largest.py).
+- That each handler passes on its real caller, inputs and time, and sends the value that it gets.
+  That includes running the rotation when seats are added.
+- That a list leaves nothing out, its order, and its pages and cursors. For a substitute, these are
+  compared byte for byte with and without other people's bookings, answers and fees, at a shared
+  service and at another, and with and without a call of their own that they haven't accepted.
+  Nothing checks how long a reply takes.
+- Which day and week a service falls in. The proofs about caps and periods rely on that.
+- That a new seat is stored with the fee from the rates of the moment.
+- That the rotation fills as many of the empty seats as any arrangement could, and offers seats with
+  doubles first.
+- That a cancellation or a removed seat gives turns back, the phone list, and that equal ranks sit
+  by name.
+- Sign-in, requests at the same time, crashes and disk failures, and the limits above
+  (test/largest.py).

@@ -1,5 +1,5 @@
-// The terms in which claims speak of the stored rows. None of this is built, and the code doesn't
-// share it, so a slip in a lookup or an index can't change what's claimed.
+// The terms in which claims speak of the stored rows. None of this is built, and it calls none of
+// the code's lookups, so a slip in one of those can't change what's claimed.
 part of state
 
 // The player's call for that service, unless they have none or have declined it.
