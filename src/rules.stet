@@ -29,8 +29,10 @@ pub State is saved_state.Stored {
     // A member who declines also causes someone else to be called, who hasn't answered yet.
     only_own_answers = calls.all_changes(before.calls, ((_, player_id), earlier, current) => {
       match (earlier, current) {
-        (some(was), some(made)) =>
-          player_id == tx.user_id and is_answer(was, made) and tx.now < was.slot.starts
+        (some(was), some(made)) => player_id == tx.user_id
+          and is_answer(was, made)
+          and made.status is not :called
+          and tx.now < was.slot.starts
         (none, some(made)) => made.status is :called
         (_, none) => false
       }

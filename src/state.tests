@@ -102,7 +102,7 @@ test "a player can only answer their own call" {
 
 fn accept_morning(edit state: State) { force_call(edit state, "morning", "ann", :accepted) }
 
-test "an answer changes only the status, comes in time, and doesn't undo a decline" {
+test "an answer changes only the status, comes in time, and isn't taken back" {
   expect broken_rule("ann", state => {
     _ = state.calls.update(("morning", "ann"), made => made.turn = 0)
   }).contains("own calls")
@@ -119,6 +119,11 @@ test "an answer changes only the status, comes in time, and doesn't undo a decli
   var declined = one_call()
   force_call(edit declined, "morning", "ann", :declined)
   expect broken_rule("ann", declined, accept_morning).contains("own calls")
+
+  var accepted = one_call()
+  accept_morning(edit accepted)
+  expect broken_rule("ann", accepted, state => force_call(edit state, "morning", "ann"))
+    .contains("own calls")
 }
 
 test "a substitute changes no call, even their own" {
