@@ -1,5 +1,7 @@
 import server/scenarios { anonymous, as_user }
-import ../scenes { hire, manager, player_json, with_server }
+import ../scenes {
+  hire, manager, need_flutes, player_json, schedule, seated, set_rate, with_server,
+}
 
 with scenarios
 
@@ -25,6 +27,28 @@ test "a player's details are checked" {
       refused = manager().post("/players", body)
       expect refused.status() == 400 and refused.text_at("field") == field
     }
+  })
+}
+
+// Otherwise its player would never be called for a seat that seems to ask for just what they play.
+test "a spelling that only looks like an instrument's name is refused" {
+  (usual, lookalike) = each(
+    ("fl\u{fb}te", "flu\u{302}te"),
+    ("cor anglais", "cor\u{a0}anglais"),
+    ("cor anglais", "cor  anglais"),
+    ("oboe d'amore", "oboe d\u{2019}amore"),
+    ("piccolo", "\u{feff}piccolo"),
+    ("alto flute", "alto \u{fb02}ute"),
+  )
+  with_server(() => {
+    refused = manager().post("/players", player_json("Bo", 1, instruments: ["flute", lookalike]))
+    expect refused.status() == 400 and refused.text_at("field") == "instruments[1]"
+    expect manager().post("/rates", "\{\"instrument\":\"{lookalike}\",\"rate\":45}").status() == 400
+    expect need_flutes(schedule(5), doubles: [lookalike]).status() == 400
+
+    _ = hire(player_json("Ann", 2, instruments: ["flute", usual]))
+    set_rate(usual, "30")
+    expect seated(need_flutes(schedule(5), doubles: [usual])) == ["Ann"]
   })
 }
 
