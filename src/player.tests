@@ -1,0 +1,46 @@
+// Each list has the ways to type one piece of a name, with the usual way first.
+const pieces: List<List<Text>> = [
+  ["o", "O", "o\u{200b}", "\u{feff}o", "o\u{ad}", "o\u{7}"],
+  ["\u{fb}", "u\u{302}", "\u{db}", "u\u{200d}\u{302}"],
+  ["\u{1ec7}", "e\u{323}\u{302}", "e\u{302}\u{323}", "\u{ea}\u{323}"],
+  ["\u{d53c}", "\u{1111}\u{1175}"],
+  ["r a", "r  a", "r\u{a0}a", "r\ta", "r \u{200b} a"],
+  ["d'", "d\u{2019}", "d\u{2018}", "d\u{2bc}"],
+  ["b-", "b\u{2010}", "b\u{2011}", "b\u{2013}"],
+  ["fl", "\u{fb02}"],
+]
+
+type Piece = Int where 0 <= it < 8
+type Way = Int where 0 <= it < 6
+type Typing = List<(Piece, Way)> where 1 <= it.size <= 6
+
+fn as_typed(typing: Typing) -> Text {
+  typing.map(((piece, way)) => pieces[piece][way % pieces[piece].size]).join("")
+}
+
+fn as_usual(typing: Typing) -> Text { typing.map(((piece, _)) => pieces[piece][0]).join("") }
+
+test "of all the ways to type a label, just one is accepted" (typing: Typing) {
+  (typed, usual) = (as_typed(typing), as_usual(typing))
+  expect Label.of(usual) is not none
+  expect Label.of(typed) is none or typed == usual
+}
+
+test "no character can hide in a label, or be spelled in two ways" {
+  for code in 0..0x110000 {
+    c = Char.of(u32(code)) else continue
+    if unicode.category(c).label is "Cn" | "Co" and not unicode.is_default_ignorable(c) { continue }
+
+    text = "a{c}b"
+    if Label.of(text) is none { continue }
+    expect c == ' ' or not (c.is_space() or c.is_unsafe_to_print())
+    expect not unicode.is_default_ignorable(c)
+    expect unicode.nfd(text) == text or Label.of(unicode.nfd(text)) is none
+  }
+}
+
+test "instruments can be named in other languages" {
+  for name in ["flöte", "1º violino", "clarinet in b♭", "скрипка", "尺八", "รำมะนา", "सारंगी"] {
+    expect Label.of(name) is not none
+  }
+}
