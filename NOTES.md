@@ -28,7 +28,11 @@
 
 ## Other rules
 - A service has to start in the future, and lasts 24 hours at most.
-- Instruments and sections are named in lower case, and any other spelling is refused.
+- Instruments and sections are named in lower case, and any other spelling is refused. So is a
+  look-alike: a separate accent, a curly apostrophe, a long dash, a ligature, a hidden character, or
+  anything but one plain space between words.
+- A look-alike in an older player, seat or call is read in its usual spelling. An older rate under
+  one is still listed, but no seat uses it, so set that rate again.
 - A seat's doubling fee is fixed when the seat is entered. A later change of rates doesn't alter it,
   and a seat is refused if one of its doubles has no rate.
 - The next in turn is whoever was called longest ago, in the order that calls were made and not that

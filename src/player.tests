@@ -26,6 +26,14 @@ test "of all the ways to type a label, just one is accepted" (typing: Typing) {
   expect Label.of(typed) is none or typed == usual
 }
 
+test "an older row's label is read in its usual spelling" (typing: Typing) {
+  if LabelV1.of(as_typed(typing)) is some(old) { expect upgrade_label(old) == as_usual(typing) }
+}
+
+test "the usual spelling of any text is left as it is" (text: Text) {
+  expect usual_spelling(usual_spelling(text)) == usual_spelling(text)
+}
+
 test "no character can hide in a label, or be spelled in two ways" {
   for code in 0..0x110000 {
     c = Char.of(u32(code)) else continue

@@ -1,6 +1,7 @@
 // A seat at a service: what's played in it, and what that earns for doubling.
 import json { Json }
-import ./player { Label, Player }
+import server/store
+import ./player { Label, LabelV1, Player, upgrade_label }
 
 pub type Money = Decimal(2)
 pub type Rate = Money where 0 <= it <= 1_000_000
@@ -39,4 +40,25 @@ pub fn doubling_fee(doubles: [Label], rates: Map<Text, Rate>) -> Rate? {
   var highest: Rate = 0
   for double in doubles { highest = max(highest, try rates.get(double)) }
   highest
+}
+
+// ## Older rows
+
+type DoublesV1 = List<LabelV1> where it.size <= 8
+
+data SeatV1 { section: LabelV1, instrument: LabelV1, doubles: DoublesV1, doubling_fee: Rate }
+  where doubles.size > 0 or doubling_fee == 0
+
+pub SeatV1 is store.Row
+
+pub Seat is store.Row {
+  version = 2
+  fn upgrade(take old: SeatV1) -> Seat {
+    Seat {
+      section: upgrade_label(old.section),
+      instrument: upgrade_label(old.instrument),
+      doubles: old.doubles.map(each => upgrade_label(each)),
+      doubling_fee: old.doubling_fee,
+    }
+  }
 }
