@@ -1,7 +1,7 @@
 import server/scenarios { move_clock }
 import ../scenes {
   answer, hire, hire_substitute, manager, need_flutes, Person, phone, player_json, schedule,
-  set_rate, with_server,
+  service_json, set_rate, with_server,
 }
 
 with scenarios
@@ -93,5 +93,31 @@ test "the payroll lists each player who's owed a fee for those dates, by name, a
 
     hers = zoe.client.get("/players/{zoe.id}/fees")
     expect [0, 1, 2].map(i => hers.text_at("fees.{i}.service")) == [morning, evening, next_day]
+  })
+}
+
+test "services, calls and fees are in order of time, whatever offsets they were written in" {
+  with_server(() => {
+    ann = hire(player_json("Ann", 1, instruments: all_flutes))
+    set_rate("piccolo", "30")
+
+    // The rehearsal is at 16:30 on the concert's own Friday, by the hall's clock.
+    ids = [
+      service_json("2027-03-06T00:30:00Z", "2027-03-06T02:00:00Z", "rehearsal"),
+      service_json("2027-03-05T19:30:00-08:00", "2027-03-05T22:00:00-08:00", "concert"),
+    ].map(body => manager().post("/services", body).text_at("id"))
+    for id in ids {
+      _ = (need_flutes(id, doubles: ["piccolo"]), answer(ann, id, "accept"))
+    }
+
+    move_clock(24h * 7)
+    [services, calls, fees] = [
+      "/services",
+      "/players/{ann.id}/calls",
+      "/players/{ann.id}/fees",
+    ].map(path => ann.client.get(path)) else panic("three were asked for")
+    expect [0, 1].map(i => fees.text_at("fees.{i}.service")) == ids
+    expect [0, 1].map(i => calls.text_at("calls.{i}.service.id")) == ids
+    expect [0, 1].map(i => services.text_at("services.{i}.id")) == ids
   })
 }
