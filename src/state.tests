@@ -1,6 +1,8 @@
 // These tests break each rule in rules.stet on purpose. The routes never do, so nothing else would
 // notice if a rule were weakened or removed.
 
+import time
+
 const flute = Seat { section: "flutes", instrument: "flute", doubles: [], doubling_fee: 0 }
 
 fn at(start: Duration) -> Slot {
@@ -229,5 +231,92 @@ test "the rota calls the same players as the plain model" (caps: [Few; 4], steps
     stored = state.calls.all().to_list().map(((key, made)) => (key, not made.is_booked()))
     expect stored
       == model.calls.map(each => (("{each.service}", "{each.player}"), each.is_declined)).sorted()
+  }
+}
+
+// ## Lists by time
+
+type StartHour = Int where 0 <= it < 120
+type Diary = List<(StartHour, time.Offset)> where it.size <= 12
+
+// Ann, a member, and Sam, a substitute, double at each service. A service's id is its hour.
+fn both_doubling_at(diary: [(StartHour, time.Offset)]) -> State {
+  var state = State {}
+  ann = Player {
+    name: "Ann",
+    role: :member,
+    section: "flutes",
+    rank: 1,
+    instruments: ["flute", "piccolo"],
+    weekly_cap: 100,
+  }
+
+  state.add_player("ann", ann)
+  state.add_player("sam", Player { ..ann, name: "Sam", role: :substitute })
+  state.set_rate("piccolo", 30)
+
+  now = Moment.epoch() - 1h
+  for (hour, offset) in diary {
+    (id, starts) = ("{hour}", Moment.epoch() + 1h * hour)
+    when = Slot { starts, ends: starts + 1h, offset }
+    state.schedule(
+      id,
+      Service { title: "Brahms 2", kind: :concert, venue: "Hall", slot: when },
+      now,
+    )
+    need = Need { section: "flutes", instrument: "flute", doubles: ["piccolo"], count: 2 }
+    state.add_seats(id, [need], now)
+    state.book_substitute(id, 1, "sam")
+    state.rotate(id, now)
+    state.accept(Viewer { id: "ann", standing: :member }, id, "ann", now)
+  }
+
+  state
+}
+
+fn all_pages(page_at: fn(Str) -> store.Page<Text>) -> List<Text> {
+  var items = List<Text>(), cursor = ""
+  loop {
+    page = page_at(cursor)
+    items.extend(page.items)
+    cursor = page.next else return items
+  }
+}
+
+test "each list has just the period's services, in order of time" (
+  drawn: Diary,
+  first_day: Few,
+  more_days: Few,
+  more_per_page: Few,
+) {
+  var diary = drawn.sorted_by(each => each.0)
+  diary.dedup_by(each => each.0)
+  state = both_doubling_at(diary)
+
+  period = Period {
+    from: time.Date { year: 1970, month: 1, day: 1 + first_day },
+    to: time.Date { year: 1970, month: 1, day: 1 + first_day + more_days },
+  }
+
+  expected = diary
+    .filter(((hour, offset)) => {
+      period.from <= time.date(Moment.epoch() + 1h * hour + 1m * offset) <= period.to
+    })
+    .map(each => "{each.0}")
+
+  limit = 1 + more_per_page
+  for viewer in [state.viewer_for("ann", 0), state.viewer_for("sam", 0)] {
+    expect expected == all_pages(cursor => {
+      page = state.schedule_page(viewer, period, cursor, limit)
+      store.Page { items: page.items.map(each => each.0), next: page.next }
+    })
+
+    expect expected == all_pages(cursor => {
+      page = state.calls_page(viewer, viewer.id, period, cursor, limit) else panic("it's their own")
+      store.Page { items: page.items.map(each => each.service_id), next: page.next }
+    })
+
+    earned = state.statement_of(viewer.id, period, Moment.epoch() + 120h)
+    expect expected == earned.fees.map(fee => fee.service)
   }
 }
