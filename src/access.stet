@@ -132,9 +132,13 @@ pub fn State.schedule_page(
 
   @services
     .all_by(it => it.start)
-    .from(period.from.day_number())
-    .through(period.to.day_number())
-    .page(cursor, limit, (id, found) => (id, found))
+    .from(period.earliest_start())
+    .through(period.latest_start())
+    .page(cursor, limit, (id, found) => if period.has(found.slot) {
+      some((id, found))
+    } else {
+      none
+    })
 }
 
 pub fn State.all_rates(self, _manager: Staff<Text>) -> Map<Text, Rate> { @rates.all().to_map() }
@@ -190,9 +194,11 @@ pub fn State.calls_page(
     @calls.all_by(it => it.start)
   }
 
-  rows.from((player_id, period.from.day_number()))
-    .through((player_id, period.to.day_number()))
-    .page(cursor, limit, (key, made) => @engagement(viewer, key, made))
+  rows.from((player_id, period.earliest_start()))
+    .through((player_id, period.latest_start()))
+    .page(cursor, limit, (key, made) => {
+      if period.has(made.slot) { @engagement(viewer, key, made) } else { none }
+    })
 }
 
 fn State.engagement(self, viewer: Viewer, key: (Text, Text), made: Call) -> Engagement? {

@@ -116,7 +116,7 @@ fn State.doubling_calls(self, player_id: Str, period: Period) -> Map<Text, Call>
   }
 
   rows = @doubling_rows(player_id, period.from.day_number(), period.to.day_number())
-  in_order = rows.sorted_by(((_, made)) => (made.slot.day(), made.slot.starts))
+  in_order = rows.sorted_by(((_, made)) => made.slot.starts)
   Map.of(in_order, (((service_id, _), made)) => (service_id, made))
 }
 

@@ -39,3 +39,14 @@ pub proof fn overlaps_are_near(a: Slot, b: Slot) {
 
 // The days from `from` to `to`, including both.
 pub data Period { from: time.Date, to: time.Date }
+
+pub fn Period.has(self, when: Slot) -> Bool {
+  // So a list in order of time only has to look between those two.
+  claim if result { @earliest_start() <= when.starts <= @latest_start() }
+
+  @from.day_number() <= when.day() <= @to.day_number()
+}
+
+// A hall's clock is less than a day from UTC.
+pub fn Period.earliest_start(self) -> Moment { @from.start_of_day() - 24h }
+pub fn Period.latest_start(self) -> Moment { @to.start_of_day() + 48h }

@@ -23,30 +23,28 @@ pub TokenIndexes is store.Indexes<Text, Text> {
   fn add_keys(edit self, _player_id: Text, hash: Text) { @hash.add_unique(hash) }
 }
 
-pub data ServiceIndexes { start: store.Index<(Int, Moment)> }
+pub data ServiceIndexes { start: store.Index<Moment> }
 
 pub ServiceIndexes is store.Indexes<Text, Service> {
-  fn add_keys(edit self, _id: Text, service: Service) {
-    @start.add((service.slot.day(), service.slot.starts))
-  }
+  fn add_keys(edit self, _id: Text, service: Service) { @start.add(service.slot.starts) }
 }
 
 pub data CallIndexes {
-  seat: store.Index<(Text, Int)>,              // booked calls, by service and seat number
-  week: store.Index<(Text, Int)>,              // booked calls, by player and week
-  turn: store.Index<(Text, Int)>,              // all calls, by player and turn
-  start: store.Index<(Text, Int, Moment)>,     // all calls, by player, day and time
-  accepted: store.Index<(Text, Int, Moment)>,  // accepted calls, in the same order
-  doubling: store.Index<(Text, Int)>,          // accepted calls that double, by player and day
+  seat: store.Index<(Text, Int)>,         // booked calls, by service and seat number
+  week: store.Index<(Text, Int)>,         // booked calls, by player and week
+  turn: store.Index<(Text, Int)>,         // all calls, by player and turn
+  start: store.Index<(Text, Moment)>,     // all calls, by player and time
+  accepted: store.Index<(Text, Moment)>,  // accepted calls, in the same order
+  doubling: store.Index<(Text, Int)>,     // accepted calls that double, by player and day
 }
 
 pub CallIndexes is store.Indexes<(Text, Text), Call> {
   fn add_keys(edit self, key: (Text, Text), made: Call) {
     (service_id, player_id) = key
     @turn.add((player_id, made.turn))
-    @start.add((player_id, made.slot.day(), made.slot.starts))
+    @start.add((player_id, made.slot.starts))
     if made.status is :accepted {
-      @accepted.add((player_id, made.slot.day(), made.slot.starts))
+      @accepted.add((player_id, made.slot.starts))
       if made.seat.is_doubling() { @doubling.add((player_id, made.slot.day())) }
     }
 
