@@ -1,6 +1,6 @@
 import server/scenarios { move_clock }
 import ../scenes {
-  answer, hire, hire_substitute, manager, need_flutes, Person, phone, player_json, schedule,
+  answer, hire, hire_substitute, manager, need_flutes, Person, phone, player_json, schedule, seated,
   service_json, set_rate, with_server,
 }
 
@@ -119,5 +119,23 @@ test "services, calls and fees are in order of time, whatever offsets they were 
     expect [0, 1].map(i => fees.text_at("fees.{i}.service")) == ids
     expect [0, 1].map(i => calls.text_at("calls.{i}.service.id")) == ids
     expect [0, 1].map(i => services.text_at("services.{i}.id")) == ids
+  })
+}
+
+test "names are in alphabetical order, whatever their capitals and accents" {
+  names: List<Text> = ["Adams", "de Vries", "Émile", "Øye", "Zimmer"]
+  with_server(() => {
+    equals = names.map(name => hire(player_json(name, 1, instruments: all_flutes)))
+    set_rate("piccolo", "30")
+    concert = schedule(2)
+    expect seated(need_flutes(concert, 5, doubles: ["piccolo"])) == names
+    for person in equals { _ = answer(person, concert, "accept") }
+
+    move_clock(24h * 7)
+    payroll = manager().get("/fees")
+    expect List.filled_by(5, i => payroll.text_at("players.{i}.name")) == names
+
+    _ = hire(player_json("Eva", 1, section: "électronique"))
+    expect manager().get("/players").text_at("players.0.name") == "Eva"
   })
 }
