@@ -50,7 +50,8 @@
   dates, in one currency with two decimal places, and doesn't record payments.
 - Services, calls and a player's fees are listed in order of time. `from` and `to` go by the date
   that each service's start is written with.
-- The payroll goes by name, and leaves out whoever is owed no fee.
+- The payroll goes by name, and leaves out whoever is owed no fee. The order of names ignores
+  capitals and accents.
 - Canceling a service or removing a seat gives the players their turns back. Once a service has
   begun it can't be canceled, its seats are fixed, and the rotation calls nobody to it.
 - Seats with doubles are offered first, so that those left for substitutes tend to be plain ones.

@@ -72,7 +72,7 @@ pub fn State.payroll(self, manager: Staff<Text>, period: Period, now: Moment) ->
     @players.row(player_id) is none or everyone.any(each => each.player == player_id)
   }
 
-  payees = everyone.filter(each => each.services > 0).sorted_by(each => each.name[..])
+  payees = everyone.filter(each => each.services > 0).sorted_by(each => text_search.fold(each.name))
   Payroll { players: payees, total: payees.sum(each => each.total) }
 }
 

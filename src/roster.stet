@@ -2,6 +2,7 @@
 // where its player sits in the section, which goes by rank and not by who was called first.
 import format { Flat }
 import json { Json }
+import text_search
 import ./call { Call, Status }
 import ./player { Player, Role }
 import ./seat { Seat }
@@ -119,7 +120,7 @@ fn seat_by_rank(occupants: [Occupant]) -> List<Chair> {
   claim is_in_ranked_order(result) and seats_just(result, occupants)
 
   ranked = occupants.sorted_by(
-    each => (each.player.role is :substitute, each.player.rank, each.player.name[..])
+    each => (each.player.role is :substitute, each.player.rank, text_search.fold(each.player.name))
   )
   List.filled_by(ranked.size, at => ranked[at].in_chair(at + 1))
 }

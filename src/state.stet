@@ -4,6 +4,7 @@ part access, booking, changes, earnings, rules, seating, terms
 
 import codec
 import error
+import text_search
 import server/http { Request, Response, SignedIn, Staff }
 import server/saved_state { Tx }
 import server/store

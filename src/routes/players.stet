@@ -3,6 +3,7 @@ import codec
 import error
 import format
 import json { Json }
+import text_search
 import server/auth
 import server/http { Created, Patch, Reply, Request, Response, SignedIn, Staff }
 import server/verbs { Verbs }
@@ -37,8 +38,14 @@ data PlayerList is Json { players: List<PlayerView> }
 
 fn list(manager: Staff<Text>, request: Request) -> PlayerList {
   database.read(request, state => {
-    ranked = state.all_players(manager)
-      .sorted_by(((_, each)) => (each.section[..], each.role is :substitute, each.rank))
+    ranked = state.all_players(manager).sorted_by(
+      ((_, each)) => (
+        text_search.fold(each.section),
+        each.section[..],
+        each.role is :substitute,
+        each.rank,
+      )
+    )
     PlayerList { players: ranked.map(((id, details)) => view(id, details)) }
   })
 }
