@@ -54,10 +54,13 @@ choices that were made where the spec is silent.
 | `GET /fees` | Managers | Each player's total |
 | `GET /healthz` | Anyone | Whether the server is up |
 
+Write each service's times with the hall's own UTC offset, since that decides its day and its week.
+
 On a roster, a `seat` number says what's played, and a `chair` number says where its player sits.
 The lists of services, calls and fees take `?from=2035-03-01&to=2035-03-31`. Services and calls come
-in pages of up to `limit`, so pass a reply's `next` as `cursor`. A write can be retried safely under
-the same `Idempotency-Key` header. A refusal looks like `{"error": "busy", "message": "…"}`.
+in pages of up to `limit`, so pass a reply's `next` as `cursor`. A write can be retried safely for a
+day under the same `Idempotency-Key` header, though a new token is only ever sent once. A refusal
+looks like `{"error": "busy", "message": "…"}`.
 
 There can be 2,000 players, 1,000 rates, and 300 seats at a service. A request's body can be 64 KiB.
 
@@ -68,13 +71,14 @@ take the store's word for how its tables and indexes behave, and sign-in's for w
 
 **Proved for every route, including any that's added later** (src/rules.stet)
 - No new booking overlaps another of the player's, passes their cap, or asks for an instrument that
-  they don't play.
+  they don't play. A booking stays if their cap or their instruments change later.
 - Only a manager changes players, tokens, rates, services or seats. A substitute changes no call. A
   member can only accept or decline their own call before its service begins, and have new calls
   made that are still unanswered.
 - Starting from an empty store, nobody is ever booked for two services at once, no seat is held by
-  two people, and each booking has its service's time and its seat's instruments and fee. No booking
-  is removed once its service has begun. Nothing checks a store's older rows against these.
+  two people, and each booking has its service's time and its seat's instruments and fee. Once its
+  service has begun, a booking isn't deleted, but a manager can still mark it declined, which takes
+  away its fee. Nothing checks a store's older rows against these.
 
 The rows that a change writes are also checked against those rules before they're saved.
 
@@ -117,10 +121,12 @@ These stop at the value that a `_reply` function returns.
   service and at another, and with and without a call of their own that they haven't accepted.
   Nothing checks how long a reply takes.
 - Which day and week a service falls in. The proofs about caps and periods rely on that.
+- That an instrument or a section has just one spelling, and that older rows are read in it. The
+  proofs take two spellings for two instruments, and nothing catches a typo or a synonym.
 - That a new seat is stored with the fee from the rates of the moment.
 - That the rotation fills as many of the empty seats as any arrangement could, and offers seats with
   doubles first.
-- That a cancellation or a removed seat gives turns back, the phone list, and that equal ranks sit
-  by name.
+- That a cancellation or a removed seat gives turns back, the phone list, and that equal ranks and
+  the payroll go by name.
 - Sign-in, requests at the same time, crashes and disk failures, and the limits above
   (test/largest.py).
