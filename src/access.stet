@@ -134,10 +134,8 @@ pub fn State.schedule_page(
     .all_by(it => it.start)
     .from(period.earliest_start())
     .through(period.latest_start())
-    .page(cursor, limit, (id, found) => if period.has(found.slot) {
-      some((id, found))
-    } else {
-      none
+    .page(cursor, limit, (id, found) => {
+      if period.has(found.slot) { some((id, found)) } else { none }
     })
 }
 

@@ -10,6 +10,7 @@ pub type Label = Text
     "must be 1 to 40 plain characters in lower case and NFC, with single spaces between words"
 
 fn is_label(text: Str) -> Bool {
+  // A plain word is its own usual spelling. This lets the prover see that "unnamed" is a label.
   is_plain_word = text.bytes.all(byte => byte is 'a'..='z')
   1 <= text.char_count() <= 40 and (is_plain_word or text == usual_spelling(text))
 }

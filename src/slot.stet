@@ -41,7 +41,7 @@ pub proof fn overlaps_are_near(a: Slot, b: Slot) {
 pub data Period { from: time.Date, to: time.Date }
 
 pub fn Period.has(self, when: Slot) -> Bool {
-  // So a list in order of time only has to look between those two.
+  // So a list in order of time only has to look between these two times.
   claim if result { @earliest_start() <= when.starts <= @latest_start() }
 
   @from.day_number() <= when.day() <= @to.day_number()
