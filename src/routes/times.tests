@@ -30,3 +30,62 @@ test "a misspelled filter is refused, and doesn't give the all-time payroll" {
     expect manager().get("/services?from=2035-03-01&to=2035-03-31&limit=5&cursor=").status() == 200
   })
 }
+
+table Filter | value: Str {
+  from       | "2035-03-01"
+  to         | "2035-03-31"
+  cursor     | ""
+  limit      | "5"
+}
+
+// Ways to write a name in a query. The first two still mean the filter's own name.
+type Spelling = plain | escaped | capitals | shortened | followed_by(Text) | without_value(Text)
+
+type Typing = List<(Filter, Spelling)> where it.size <= 4
+
+// The name that's meant, and the part of the query that has it.
+fn typed(filter: Filter, spelling: Spelling) -> (Text, Text) {
+  name: Text = match spelling {
+    :plain | :escaped => filter.name
+    :capitals => filter.name.upper_ascii()
+    :shortened => filter.name[1..]
+    :followed_by(more) => "{filter.name}{more}"
+    :without_value(other) => return ("x{other}", "x{other.percent_encode()}")
+  }
+
+  written = if spelling is :escaped {
+    "%{name[0].hex(2)}{name[1..]}"
+  } else {
+    name.percent_encode()
+  }
+
+  (name, "{written}={filter.value}")
+}
+
+fn check_lists(player_id: Str, typing: Typing) {
+  parts = Map.of(typing, ((filter, spelling)) => typed(filter, spelling))
+  query = parts.values().join("&")
+  for (path, taken) in [
+    ("/fees", "from to"),
+    ("/players/{player_id}/fees", "from to"),
+    ("/services", "from to cursor limit"),
+    ("/players/{player_id}/calls", "from to cursor limit"),
+  ] {
+    others = parts.keys().filter(name => not taken.words().has(name))
+    reply = manager().get("{path}?{query}")
+    if others.is_empty() {
+      expect reply.status() == 200
+    } else {
+      expect others.has(unknown_name_in(reply))
+    }
+  }
+}
+
+type Queries = List<Typing> where it.size <= 12
+
+test "a list is sent just when its route takes every name in the query" (queries: Queries) {
+  with_server(() => {
+    ann = hire(player_json("Ann", 1))
+    for typing in queries { check_lists(ann.id, typing) }
+  })
+}
