@@ -58,9 +58,11 @@ Write each service's times with the hall's own UTC offset, since that decides it
 
 On a roster, a `seat` number says what's played, and a `chair` number says where its player sits.
 The lists of services, calls and fees take `?from=2035-03-01&to=2035-03-31`. Services and calls come
-in pages of up to `limit`, so pass a reply's `next` as `cursor`. A write can be retried safely for a
-day under the same `Idempotency-Key` header, though a new token is only ever sent once. A refusal
-looks like `{"error": "busy", "message": "…"}`.
+in pages of up to `limit`, so pass a reply's `next` as `cursor`. Those lists refuse any other name in
+the query with 400 `unknown_name`, and put the name in `field`.
+
+A write can be retried safely for a day under the same `Idempotency-Key` header, though a new token
+is only ever sent once. A refusal looks like `{"error": "busy", "message": "…"}`.
 
 There can be 2,000 players, 1,000 rates, and 300 seats at a service. A request's body can be 64 KiB.
 
@@ -120,6 +122,7 @@ These stop at the value that a `_reply` function returns.
   compared byte for byte with and without other people's bookings, answers and fees, at a shared
   service and at another, and with and without a call of their own that they haven't accepted.
   Nothing checks how long a reply takes.
+- That a list refuses a query name that it doesn't take.
 - Which day and week a service falls in. The proofs about caps and periods rely on that.
 - That an instrument or a section has just one spelling, and that older rows are read in it. The
   proofs take two spellings for two instruments, and nothing catches a typo or a synonym.

@@ -2,13 +2,13 @@
 import error
 import format { Flat }
 import json { Json }
-import server/http { Request, Response, SignedIn }
+import server/http { Later, Request, Response, SignedIn }
 import server/verbs { Verbs }
 import ../call { Status }
 import ../seat { Seat }
 import ../slot { Period }
 import ../state { database, Engagement, State }
-import ./times { Dates, Paging }
+import ./times { PagedDates, Paging, read_paged_period }
 import ./views { service_view, ServiceView }
 
 pub fn add_routes(edit router: http.Router<Text>) {
@@ -30,14 +30,8 @@ pub fn view(engagement: Engagement) -> CallView {
   }
 }
 
-fn list(
-  caller: SignedIn<Text>,
-  request: Request,
-  id: Str,
-  dates: Dates,
-  paging: Paging,
-) -> CallList {
-  period = dates.period()
+fn list(caller: SignedIn<Text>, request: Request, id: Str, query: Later<PagedDates>) -> CallList {
+  (period, paging) = read_paged_period(request, query)
   database.read(request, state => list_reply(state, caller, id, period, paging))
 }
 

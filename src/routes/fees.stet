@@ -1,14 +1,14 @@
 // The routes for doubling rates and fees.
 import error
 import json { Json }
-import server/http { Request, Response, SignedIn, Staff }
+import server/http { Later, Request, Response, SignedIn, Staff }
 import server/verbs { Verbs }
 import ../player { Label }
 import ../seat { Rate }
 import ../slot { Period }
 import ../state { database, write_as_manager, State }
 import ../statement { Payroll, Statement }
-import ./times { Dates }
+import ./times { Dates, read_period }
 
 pub fn add_routes(edit router: http.Router<Text>) {
   router.write("POST /rates", save_rate)
@@ -32,8 +32,13 @@ fn list_rates(manager: Staff<Text>, request: Request) -> RateList {
   database.read(request, state => RateList { rates: state.all_rates(manager) })
 }
 
-fn show_statement(caller: SignedIn<Text>, request: Request, id: Str, dates: Dates) -> Statement {
-  (period, now) = (dates.period(), Clock.now())
+fn show_statement(
+  caller: SignedIn<Text>,
+  request: Request,
+  id: Str,
+  query: Later<Dates>,
+) -> Statement {
+  (period, now) = (read_period(request, query), Clock.now())
   database.read(request, state => statement_reply(state, caller, id, period, now))
 }
 
@@ -47,7 +52,7 @@ pub fn statement_reply(
   error.found(state.statement(state.viewer(caller), id, period, now))
 }
 
-fn show_payroll(manager: Staff<Text>, request: Request, dates: Dates) -> Payroll {
-  (period, now) = (dates.period(), Clock.now())
+fn show_payroll(manager: Staff<Text>, request: Request, query: Later<Dates>) -> Payroll {
+  (period, now) = (read_period(request, query), Clock.now())
   database.read(request, state => state.payroll(manager, period, now))
 }

@@ -1,13 +1,13 @@
 // The routes for the schedule of rehearsals and concerts.
 import error
 import json { Json }
-import server/http { Created, Reply, Request, Response, SignedIn, Staff }
+import server/http { Created, Later, Reply, Request, Response, SignedIn, Staff }
 import server/verbs { Verbs }
 import ../player { Name }
 import ../service { Kind, Service }
 import ../slot { Period }
 import ../state { database, new_id, write_as_manager, State }
-import ./times { Dates, Paging }
+import ./times { PagedDates, Paging, read_paged_period }
 import ./views { service_view, ServiceView }
 
 pub fn add_routes(edit router: http.Router<Text>) {
@@ -32,8 +32,8 @@ fn schedule(manager: Staff<Text>, request: Request, new: NewService) -> Response
 pub data Schedule { services: List<ServiceView>, next: Text? }
 Schedule is Json
 
-fn list(caller: SignedIn<Text>, request: Request, dates: Dates, paging: Paging) -> Schedule {
-  period = dates.period()
+fn list(caller: SignedIn<Text>, request: Request, query: Later<PagedDates>) -> Schedule {
+  (period, paging) = read_paged_period(request, query)
   database.read(request, state => list_reply(state, caller, period, paging))
 }
 

@@ -27,6 +27,7 @@ test "a misspelled filter is refused, and doesn't give the all-time payroll" {
 
     expect unknown_name_in(manager().get("/fees?from=2035-03-01&To=2035-03-31")) == "To"
     expect unknown_name_in(manager().get("/fees?limit=5")) == "limit"
+    expect unknown_name_in(manager().get("/services?limit=0&form=2035-03-01")) == "form"
     expect manager().get("/services?from=2035-03-01&to=2035-03-31&limit=5&cursor=").status() == 200
   })
 }
