@@ -55,6 +55,11 @@ choices that were made where the spec is silent.
 | `GET /healthz` | Anyone | Whether the server is up |
 
 Write each service's times with the hall's own UTC offset, since that decides its day and its week.
+**Writing a hall's time in UTC can move it into another week.** A Sunday evening in Los Angeles is
+Monday in UTC, so it would count toward the next week's cap, and its fee would be dated Monday.
+
+When a player leaves, set their `weekly_cap` to 0, revoke their token, and decline each of their
+upcoming calls. They stay on the list of players, with their past calls and fees.
 
 On a roster, a `seat` number says what's played, and a `chair` number says where its player sits.
 The lists of services, calls and fees take `?from=2035-03-01&to=2035-03-31`. Services and calls come

@@ -138,7 +138,7 @@ pub proof fn lists_show_only_their_own(
     state.is_statement_of(reply, caller.id, period, now)
   }
 
-  // The chair's number does depend on who sits ahead of them. NOTES.md asks whether it may.
+  // The chair's number does depend on who sits ahead of them. NOTES.md allows that.
   claim if rosters.show_reply(state, caller, id) returns reply {
     state.has_accepted(caller.id, id) and state.is_own_part_of_roster(reply, id, caller.id)
   }

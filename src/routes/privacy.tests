@@ -114,7 +114,7 @@ test "a substitute can't tell that they have a call which they haven't accepted"
   })
 }
 
-// This is the one thing that they can tell. NOTES.md asks the owner about it.
+// This is the one thing that they can tell, and NOTES.md allows it.
 test "when the player ahead of a substitute isn't replaced, only their chair's number changes" {
   with_server(() => {
     (ann, sam, concert) = (hire_flutes(["Ann"])[0], hire_substitute("Sam"), schedule(5))
