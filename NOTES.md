@@ -14,9 +14,9 @@ None.
    that someone comes to fit later, as when another service is canceled, stays empty until the
    rotation is run again.
 4. Each section sits in its ranked order.
-5. Whoever doubles is paid the fee exactly once per service, and nobody else is paid it. However often
-   someone declines and is booked again, they're paid once at most, for the seat that they end up
-   in.
+5. Whoever doubles is paid the fee exactly once per service, and nobody else is paid it. However
+   often someone declines and is booked again, they're paid once at most, for the seat that they end
+   up in.
 6. A substitute sees only the engagements that they've accepted, whatever identifier they guess.
 7. Only a manager changes players, rates or the schedule, and a member answers only their own calls.
 

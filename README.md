@@ -48,6 +48,7 @@ choices that were made where the spec is silent.
 | `POST /services/:id/rotation` | Managers | Tries the rotation again for the empty seats |
 | `GET /services/:id/seats/:seat/substitutes` | Managers | Who could take the seat, in the order to phone them |
 | `POST /services/:id/seats/:seat/substitute` | Managers | Records a substitute's acceptance |
+| `POST /services/:id/seats/:seat/reinstate` | Managers | Books a `player` who has declined the service into an empty seat, as accepted. It's for members |
 | `GET /players/:id/calls` | That player, and managers | A player's calls |
 | `POST /services/:id/calls/:player/accept`, `…/decline` | That member, and managers | Answers a call |
 | `GET /players/:id/fees` | That player, and managers | The doubling fees that a player has earned |

@@ -123,13 +123,7 @@ pub fn State.book_substitute(edit self, service_id: Str, seat_number: Int, playe
       and made.seat_number == seat_number
   }
 
-  (when, wanted) = @seat_at(service_id, seat_number)
-  details = @players.get(player_id)
-    else fail error.with_field(error.bad_request("there's no such player"), "player")
-  if @is_taken(service_id, seat_number) {
-    fail error.conflict("the seat is taken", code: "seat_taken")
-  }
-
+  (when, wanted, details) = @empty_seat_for(service_id, seat_number, player_id)
   if @substitute_refusal(player_id, details, when, wanted) is some(refusal) { fail refusal }
 
   @latest_turn += 1
@@ -140,6 +134,51 @@ pub fn State.book_substitute(edit self, service_id: Str, seat_number: Int, playe
     status: :accepted,
     turn: @latest_turn,
   })
+}
+
+// Books a member who has declined this service into any of its empty seats, even after it has
+// begun. The declined call is replaced, so they still have one call, one turn and one fee at most.
+pub fn State.reinstate(edit self, service_id: Str, seat_number: Int, player_id: Str) {
+  (when, wanted, details) = @empty_seat_for(service_id, seat_number, player_id)
+  earlier = @calls.get((service_id, player_id)) else fail not_declined()
+  if details.role is not :member or earlier.is_booked() { fail not_declined() }
+  if not fits(details, wanted) {
+    fail error.conflict(
+      "they aren't in the seat's section, or don't play all of its instruments",
+      code: "unqualified",
+    )
+  }
+
+  if @room_refusal(player_id, details, when) is some(refusal) { fail refusal }
+
+  @calls.put((service_id, player_id), Call {
+    seat_number,
+    seat: wanted,
+    slot: when,
+    status: :accepted,
+    turn: earlier.turn,
+  })
+}
+
+fn not_declined() -> error.Error {
+  error.conflict("they aren't a member who has declined this service", code: "not_declined")
+}
+
+// Looks up a seat and the player whom a manager wants in it, and fails if somebody holds it.
+fn State.empty_seat_for(
+  self,
+  service_id: Str,
+  seat_number: Int,
+  player_id: Str,
+) -> (Slot, Seat, Player) {
+  (when, wanted) = @seat_at(service_id, seat_number)
+  details = @players.get(player_id)
+    else fail error.with_field(error.bad_request("there's no such player"), "player")
+  if @is_taken(service_id, seat_number) {
+    fail error.conflict("the seat is taken", code: "seat_taken")
+  }
+
+  (when, wanted, details)
 }
 
 // A substitute may play in any section, as a violinist does with the firsts or the seconds. Someone
@@ -159,6 +198,10 @@ fn State.substitute_refusal(
     return error.conflict("they don't play all of the seat's instruments", code: "unqualified")
   }
 
+  @room_refusal(id, details, when)
+}
+
+fn State.room_refusal(self, id: Str, details: Player, when: Slot) -> error.Error? {
   match try @candidate(id, details, when).obstacle(when) {
     :busy => error.conflict("they're booked at that time", code: "busy")
     :at_weekly_cap => error.conflict("they've reached their weekly cap", code: "at_weekly_cap")

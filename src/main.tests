@@ -70,6 +70,7 @@ test "a member is refused all of the managers' work" {
       ("DELETE", "/services/{concert}/seats/1"),
       ("GET", "/services/{concert}/seats/1/substitutes"),
       ("POST", "/services/{concert}/seats/1/substitute"),
+      ("POST", "/services/{concert}/seats/1/reinstate"),
     ] {
       expect ann.client.call(method, path, "").status() == 403
     }

@@ -117,3 +117,22 @@ pub fn phone(person: Person, service_id: Str, seat: Int = 1) -> Reply {
     json.object().put("player", person.id).finish(),
   )
 }
+
+// A manager records "accept" or "decline" for the person's call.
+pub fn record(person: Person, service_id: Str, word: Str) -> Reply {
+  reply = manager().post("/services/{service_id}/calls/{person.id}/{word}", "")
+  expect reply.status() == 204
+  reply
+}
+
+pub fn reinstate(
+  person: Person,
+  service_id: Str,
+  seat: Int = 1,
+  by: TestClient = manager(),
+) -> Reply {
+  by.post(
+    "/services/{service_id}/seats/{seat}/reinstate",
+    json.object().put("player", person.id).finish(),
+  )
+}

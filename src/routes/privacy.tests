@@ -3,8 +3,8 @@
 import server/scenarios { anonymous, move_clock, Reply }
 import server/two_worlds
 import ../scenes {
-  hire, hire_flutes, hire_substitute, manager, need_flutes, Person, phone, player_json, roster_of,
-  schedule, set_rate, with_server,
+  hire, hire_flutes, hire_substitute, manager, need_flutes, Person, phone, player_json, record,
+  reinstate, roster_of, schedule, set_rate, with_server,
 }
 
 with scenarios
@@ -27,12 +27,8 @@ fn try_to_answer(sam: Person, called: Person, service_id: Str) {
   for word in ["accept", "decline"] {
     expect sam.client.post("/services/{service_id}/calls/{called.id}/{word}", "").status() == 403
   }
-}
 
-fn record(person: Person, service_id: Str, word: Str) -> Reply {
-  reply = manager().post("/services/{service_id}/calls/{person.id}/{word}", "")
-  expect reply.status() == 204
-  reply
+  expect reinstate(called, service_id, by: sam.client).status() == 403
 }
 
 test "a substitute can't tell that someone is booked behind them" {

@@ -11,6 +11,7 @@ pub fn add_routes(edit router: http.Router<Text>) {
   router.write("POST /services/:id/seats", add_seats)
   router.write("DELETE /services/:id/seats/:seat", remove_seat)
   router.write("POST /services/:id/rotation", rotate)
+  router.write("POST /services/:id/seats/:seat/reinstate", reinstate)
 }
 
 fn show(caller: SignedIn<Text>, request: Request, id: Str) -> Roster {
@@ -41,6 +42,21 @@ fn remove_seat(manager: Staff<Text>, request: Request, id: Str, seat: Int) -> Re
 fn rotate(manager: Staff<Text>, request: Request, id: Str) -> Response {
   write_as_manager(request, manager, (state, tx) => {
     state.rotate(id, tx.now)
+    http.json_of(200, state.whole_roster(manager, id))
+  })
+}
+
+data Reinstatement is Json { player: Text }
+
+fn reinstate(
+  manager: Staff<Text>,
+  request: Request,
+  id: Str,
+  seat: Int,
+  sent: Reinstatement,
+) -> Response {
+  write_as_manager(request, manager, (state, _) => {
+    state.reinstate(id, seat, sent.player)
     http.json_of(200, state.whole_roster(manager, id))
   })
 }

@@ -1,0 +1,163 @@
+// Tests of booking a member again after they've declined.
+import server/scenarios { kill, move_clock, Reply, start }
+import ../scenes {
+  answer, hire, hire_substitute, manager, need_flutes, Person, phone, player_json, record,
+  reinstate, roster_of, schedule, seated, set_rate, with_server,
+}
+
+with scenarios
+
+const both: [Str] = ["flute", "piccolo"]
+
+// Only Ann plays the piccolo.
+fn hire_ann_and_bea(anns_cap: Int = 8) -> (Person, Person) {
+  set_rate("piccolo", "35.50")
+  (
+    hire(player_json("Ann", 1, instruments: both, weekly_cap: anns_cap)),
+    hire(player_json("Bea", 2)),
+  )
+}
+
+fn with_piccolo_seat(day: Int, hour: Int = 19) -> Text {
+  id = schedule(day, hour)
+  _ = need_flutes(id, doubles: ["piccolo"])
+  id
+}
+
+fn conflict_in(reply: Reply) -> Text {
+  expect reply.status() == 409
+  reply.text_at("error")
+}
+
+fn payroll_total() -> Text { manager().get("/fees").json_at("total") }
+
+test "a decline that's recorded by mistake after a concert can be undone, and the fee is paid once" {
+  with_server(() => {
+    (ann, _) = hire_ann_and_bea()
+    concert = with_piccolo_seat(1, hour: 10)
+    expect answer(ann, concert, "accept") == 204
+    move_clock(1h)
+    _ = record(ann, concert, "decline")
+    expect payroll_total() == "0.00"
+    expect conflict_in(manager().post("/services/{concert}/calls/{ann.id}/accept", ""))
+      == "declined"
+
+    booked = reinstate(ann, concert)
+    expect booked.status() == 200 and seated(booked) == ["Ann"]
+    expect booked.text_at("sections.0.chairs.0.status") == "accepted"
+      and booked.int_at("sections.0.chairs.0.chair") == 1
+    hers = ann.client.get("/players/{ann.id}/fees")
+    expect hers.int_at("fees.size") == 1 and hers.json_at("fees.0.amount") == "35.50"
+    expect conflict_in(reinstate(ann, concert)) == "seat_taken"
+
+    _ = record(ann, concert, "decline")
+    expect reinstate(ann, concert).status() == 200
+    kill()
+    start([])
+    expect payroll_total() == "35.50" and manager().get("/fees").int_at("players.0.services") == 1
+  })
+}
+
+test "a member can be reinstated in another seat, and has that seat's instruments and fee" {
+  with_server(() => {
+    ((ann, bea), cy) = (hire_ann_and_bea(), hire(player_json("Cy", 3)))
+    concert = with_piccolo_seat(5)
+    expect seated(need_flutes(concert)) == ["Ann", "Bea"]
+    _ = (answer(ann, concert, "decline"), answer(bea, concert, "decline"))
+    expect seated(roster_of(concert)) == ["Cy"]
+
+    expect conflict_in(reinstate(ann, concert, 2)) == "seat_taken"
+    expect conflict_in(reinstate(cy, concert, 1)) == "not_declined"
+    expect conflict_in(reinstate(bea, concert, 1)) == "unqualified"
+
+    _ = answer(cy, concert, "decline")
+    booked = reinstate(ann, concert, 2)
+    expect booked.status() == 200 and seated(booked) == ["Ann"]
+    expect booked.int_at("empty_seats.size") == 1 and booked.int_at("empty_seats.0.seat") == 1
+
+    hers = ann.client.get("/players/{ann.id}/calls")
+    expect hers.int_at("calls.size") == 1 and hers.text_at("calls.0.status") == "accepted"
+    expect hers.int_at("calls.0.seat") == 2 and hers.json_at("calls.0.doubles") == "[]"
+    move_clock(24h * 7)
+    expect payroll_total() == "0.00"
+  })
+}
+
+test "reinstating a member uses no second turn" {
+  with_server(() => {
+    (ann, _) = hire_ann_and_bea()
+    monday = with_piccolo_seat(8)
+    _ = answer(ann, monday, "decline")
+    expect seated(need_flutes(schedule(9))) == ["Bea"]
+    expect reinstate(ann, monday).status() == 200
+    expect seated(need_flutes(schedule(10))) == ["Ann"]
+  })
+}
+
+test "a reinstated member has to be free and under their cap" {
+  with_server(() => {
+    (ann, _) = hire_ann_and_bea(anns_cap: 1)
+    first = with_piccolo_seat(8)
+    _ = answer(ann, first, "decline")
+    clashing = with_piccolo_seat(8, hour: 20)
+    expect conflict_in(reinstate(ann, first)) == "busy"
+
+    _ = answer(ann, clashing, "decline")
+    expect seated(roster_of(with_piccolo_seat(9))) == ["Ann"]
+    expect conflict_in(reinstate(ann, first)) == "at_weekly_cap"
+
+    // Another section is refused first, though a substitute could come from one.
+    _ = manager().patch("/players/{ann.id}", `{"section":"oboes"}`)
+    expect conflict_in(reinstate(ann, first)) == "unqualified"
+
+    _ = manager().patch("/players/{ann.id}", `{"section":"flutes","weekly_cap":2}`)
+    expect reinstate(ann, first).status() == 200
+  })
+}
+
+test "only a manager reinstates, and only a member who has declined" {
+  with_server(() => {
+    ((ann, bea), sam) = (hire_ann_and_bea(), hire_substitute("Sam", instruments: both))
+    concert = with_piccolo_seat(5)
+    _ = answer(ann, concert, "decline")
+    for caller in [ann, sam] {
+      expect reinstate(ann, concert, by: caller.client).status() == 403
+    }
+
+    expect roster_of(concert).int_at("empty_seats.size") == 1
+    expect conflict_in(reinstate(bea, concert)) == "not_declined"
+
+    _ = (phone(sam, concert), record(sam, concert, "decline"))
+    expect conflict_in(reinstate(sam, concert)) == "not_declined"
+    expect phone(sam, concert).status() == 200
+  })
+}
+
+test "an unknown service, seat or player is refused as it is for a substitute" {
+  with_server(() => {
+    (ann, _) = hire_ann_and_bea()
+    (concert, nobody) = (with_piccolo_seat(5), Person { ..ann, id: "nobody" })
+    for (person, id, seat, status) in [
+      (ann, "nothing", 1, 404),
+      (nobody, concert[..], 2, 404),
+      (nobody, concert[..], 1, 400),
+    ] {
+      refused = reinstate(person, id, seat)
+      expect refused.status() == status and refused.body == phone(person, id, seat).body
+    }
+  })
+}
+
+test "a reinstated call is declined, or goes with its seat, as any other does" {
+  with_server(() => {
+    (ann, _) = hire_ann_and_bea()
+    concert = with_piccolo_seat(5)
+    _ = (answer(ann, concert, "decline"), reinstate(ann, concert))
+    expect answer(ann, concert, "decline") == 204 and answer(ann, concert, "accept") == 409
+    expect seated(manager().post("/services/{concert}/rotation", "")).is_empty()
+
+    _ = (reinstate(ann, concert), manager().delete("/services/{concert}/seats/1"))
+    expect ann.client.get("/players/{ann.id}/calls").int_at("calls.size") == 0
+    expect seated(need_flutes(concert, doubles: ["piccolo"])) == ["Ann"]
+  })
+}
