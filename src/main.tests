@@ -6,8 +6,8 @@ import server/request_search
 import server/scenarios { anonymous, checkpoint, Reply, move_clock }
 import server/two_worlds
 import ./scenes {
-  answer, hire, hire_flutes, hire_substitute, manager, need_flutes, phone, player_json, roster_of,
-  schedule, seated, service_json, set_rate, with_server,
+  answer, hire, hire_flutes, hire_substitute, manager, need_flutes, phone, player_json, reinstate,
+  roster_of, schedule, seated, service_json, set_rate, with_server,
 }
 
 with scenarios
@@ -88,6 +88,7 @@ fn set_up_section(name: Str) -> Customer {
   (concert, clashing) = (schedule(5), schedule(5, hour: 20))
   _ = (need_flutes(concert, doubles: ["piccolo"]), need_flutes(clashing, 2))
   _ = (answer(first, concert, "accept"), answer(second, clashing, "decline"))
+  _ = (reinstate(second, clashing), answer(second, clashing, "decline"))
   _ = phone(substitute, clashing)
   Customer { people: [manager(), first.client, second.client, substitute.client] }
 }

@@ -152,6 +152,7 @@ type Few = Int where 0 <= it <= 3
 type Step =
   | schedule(day: Day, hour: Hour, more_seats: Few)
   | decline(Few, Few)
+  | reinstate(Few, Few)
   | cancel(Few)
   | rotate_again(Few)
 
@@ -159,17 +160,41 @@ data ModelService { id: Int, start_hour: Int, seats: Int }
 data ModelCall { service: Int, player: Int, start_hour: Int, is_declined: Bool = false }
 data Model { caps: [Few; 4], calls: List<ModelCall> = [] }
 
+// Why the player has no room for a service at that hour, or "" if they have.
+fn Model.obstacle(self, who: Int, start_hour: Int) -> Text {
+  booked = @calls.filter(each => each.player == who and not each.is_declined)
+  if booked.any(each => (each.start_hour - start_hour).abs() < 3) { return "busy" }
+  in_week = booked.count(each => each.start_hour / 168 == start_hour / 168)
+  if in_week < @caps[who] { "" } else { "at_weekly_cap" }
+}
+
+// Returns the refusal, or "". The call keeps its place in the list, so no turn is used.
+fn Model.reinstate(edit self, service: ModelService, who: Int) -> Text {
+  taken = @calls.count(each => each.service == service.id and not each.is_declined)
+  if taken == service.seats { return "seat_taken" }
+
+  found = @calls.find_where(
+    each => each.service == service.id and each.player == who and each.is_declined
+  ) else return "not_declined"
+  refusal = @obstacle(who, service.start_hour)
+  if refusal == "" { @calls[found].is_declined = false }
+  refusal
+}
+
 fn Model.call_next(edit self, service: Int, start_hour: Int) {
   able = [0, 1, 2, 3].filter(who => {
-    own = @calls.filter(each => each.player == who)
-    booked = own.filter(each => not each.is_declined)
-    not own.any(each => each.service == service)
-      and booked.all(each => (each.start_hour - start_hour).abs() >= 3)
-      and booked.count(each => each.start_hour / 168 == start_hour / 168) < @caps[who]
+    not @calls.any(each => each.player == who and each.service == service)
+      and @obstacle(who, start_hour) == ""
   })
 
   next = able.min_by(who => @calls.find_last_where(each => each.player == who) else -1) else return
   @calls.push(ModelCall { service, player: next, start_hour })
+}
+
+// Returns the code of the refusal, or "" if there's none.
+fn try_reinstating(edit state: State, service_id: Str, seat_number: Int, player_id: Str) -> Text {
+  state.reinstate(service_id, seat_number, player_id) catch refusal { return refusal.code }
+  ""
 }
 
 test "the rota calls the same players as the plain model" (caps: [Few; 4], steps: List<Step>) {
@@ -214,6 +239,13 @@ test "the rota calls the same players as the plain model" (caps: [Few; 4], steps
         model.calls[found].is_declined = true
         model.call_next(id, model.calls[found].start_hour)
       }
+      :reinstate(which, who) => {
+        // The model's seats are all alike, so it asks for an empty one if there is one.
+        chosen = upcoming.get(which) else continue
+        empty = state.roster_of("{chosen.id}").empty_seats.last()?.seat else 1
+        expect try_reinstating(edit state, "{chosen.id}", empty, "{who}")
+          == model.reinstate(chosen, who)
+      }
       :cancel(which) => {
         if which >= upcoming.size { continue }
         id = upcoming.remove(which).id
@@ -231,6 +263,70 @@ test "the rota calls the same players as the plain model" (caps: [Few; 4], steps
     stored = state.calls.all().to_list().map(((key, made)) => (key, not made.is_booked()))
     expect stored
       == model.calls.map(each => (("{each.service}", "{each.player}"), each.is_declined)).sorted()
+  }
+}
+
+// ## Declining and being booked again
+
+// One of three seats: a plain one, one that doubles piccolo, and one that doubles alto flute.
+type SeatNumber = Int where 1 <= it <= 3
+type Change = decline | book_in(SeatNumber)
+
+test "however often someone is booked again, they're paid once, for the seat that they end up in" (
+  role: player.Role,
+  changes: List<Change>,
+) {
+  var state = State {}
+  state.add_player("ann", Player {
+    name: "Ann",
+    role,
+    section: "flutes",
+    rank: 1,
+    instruments: ["flute", "piccolo", "alto flute"],
+    weekly_cap: 1,
+  })
+
+  state.set_rate("piccolo", 35.50)
+  state.set_rate("alto flute", 40)
+  (before, after) = (Moment.epoch(), Moment.epoch() + 24h)
+  state.schedule(
+    "gala",
+    Service { title: "Gala", kind: :concert, venue: "Hall", slot: at(9h) },
+    before,
+  )
+  plain = Need { section: "flutes", instrument: "flute" }
+  needs = [plain, Need { ..plain, doubles: ["piccolo"] }, Need { ..plain, doubles: ["alto flute"] }]
+  state.add_seats("gala", needs, before)
+
+  manager = Viewer { id: "maria", standing: :manager }
+  if role is :member {
+    state.rotate("gala", before)
+  } else {
+    state.book_substitute("gala", 3, "ann")
+  }
+
+  state.decline(manager, "gala", "ann", after)
+
+  day = time.Date { year: 1970, month: 1, day: 1 }
+  var held: SeatNumber? = none
+  for change in changes {
+    match change {
+      :decline => {
+        state.decline(manager, "gala", "ann", after)
+        held = none
+      }
+      :book_in(number) => {
+        _ = try_reinstating(edit state, "gala", number, "ann")
+
+        // Her role allows just one of these.
+        state.book_substitute("gala", number, "ann") catch _ {}
+        held = held else number
+      }
+    }
+
+    earned = state.statement_of("ann", Period { from: day, to: day }, after)
+    expect earned.fees.map(fee => "{fee.amount}").join(" ")
+      == ["", "35.50", "40.00"][(held else 1) - 1]
   }
 }
 

@@ -1,4 +1,5 @@
 // Tests of booking a member again after they've declined.
+import tasks
 import server/scenarios { kill, move_clock, Reply, start }
 import ../scenes {
   answer, hire, hire_substitute, manager, need_flutes, Person, phone, player_json, record,
@@ -159,5 +160,37 @@ test "a reinstated call is declined, or goes with its seat, as any other does" {
     _ = (reinstate(ann, concert), manager().delete("/services/{concert}/seats/1"))
     expect ann.client.get("/players/{ann.id}/calls").int_at("calls.size") == 0
     expect seated(need_flutes(concert, doubles: ["piccolo"])) == ["Ann"]
+  })
+}
+
+test "of a reinstatement and two other bookings at once, none shares a seat or a player" {
+  with_server(() => {
+    ((ann, _), sam) = (hire_ann_and_bea(), hire_substitute("Sam", instruments: both))
+    clashing = [19, 20].map(hour => {
+      id = with_piccolo_seat(5, hour)
+      _ = answer(ann, id, "decline")
+      id
+    })
+
+    statuses = simulate(only: [], () => tasks.map_index(3, i => {
+      (if i < 2 { reinstate(ann, clashing[i]) } else { phone(sam, clashing[0]) }).status()
+    }))
+
+    outcome = (statuses, clashing.map(id => seated(roster_of(id)).join(" ")))
+    expect outcome == ([200, 409, 409], ["Ann", ""]) or outcome == ([409, 200, 200], ["Sam", "Ann"])
+  })
+}
+
+test "whatever fails, an acknowledged reinstatement is kept, and a retry doesn't pay twice" {
+  with_server(() => {
+    (ann, _) = hire_ann_and_bea()
+    concert = with_piccolo_seat(1, hour: 10)
+    _ = answer(ann, concert, "decline")
+    move_clock(1h)
+
+    retrying = manager().with_header("idempotency-key", "once")
+    reply = simulate(() => reinstate(ann, concert, by: retrying))
+    expect reply.end is not :status(200) or payroll_total() == "35.50"
+    expect reinstate(ann, concert, by: retrying).status() == 200 and payroll_total() == "35.50"
   })
 }
