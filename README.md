@@ -63,6 +63,9 @@ When a player leaves, set their `weekly_cap` to 0, revoke their token, and decli
 upcoming calls. They stay on the list of players, with their past calls and fees.
 
 On a roster, a `seat` number says what's played, and a `chair` number says where its player sits.
+Each chair, and each of a player's calls, has `lacks`, which lists the seat's instruments that the
+player doesn't play now. It's `[]` unless a manager has since changed their instruments.
+
 The lists of services, calls and fees take `?from=2035-03-01&to=2035-03-31`. Services and calls come
 in pages of up to `limit`, so pass a reply's `next` as `cursor`. Those lists refuse any other name in
 the query with 400 `unknown_name`, and put the name in `field`.

@@ -74,6 +74,7 @@ pub spec fn State.accepted_engagement(self, player_id: Str, service_id: Str) -> 
     service_id,
     service: try @services.row(service_id),
     call: try @calls.row((service_id, player_id)),
+    player: try @players.row(player_id),
   }
 }
 
@@ -164,7 +165,7 @@ fn State.call_to_answer(
   found
 }
 
-pub data Engagement { service_id: Text, service: Service, call: Call }
+pub data Engagement { service_id: Text, service: Service, call: Call, player: Player }
 
 // One page of a player's calls, in order of time.
 pub fn State.calls_page(
@@ -201,8 +202,12 @@ pub fn State.calls_page(
 
 fn State.engagement(self, viewer: Viewer, key: (Text, Text), made: Call) -> Engagement? {
   (service_id, player_id) = key
-  if not viewer.may_see_affairs_of(player_id) { return none }
-  Engagement { service_id, service: try @service(viewer, service_id), call: made }
+  Engagement {
+    service_id,
+    service: try @service(viewer, service_id),
+    call: made,
+    player: try @player(viewer, player_id),
+  }
 }
 
 // The substitutes who could take a seat, in the order to phone them.

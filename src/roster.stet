@@ -4,7 +4,7 @@ import format { Flat }
 import json { Json }
 import text_search
 import ./call { Call, Status }
-import ./player { Player, Role }
+import ./player { Label, Player, Role }
 import ./seat { Seat }
 
 pub data Occupant { id: Text, player: Player, call: Call }
@@ -18,6 +18,7 @@ pub data Chair {
   status: Status,
   seat: Int,
   part: Flat<Seat>,
+  lacks: List<Label>,
 }
 
 pub data EmptySeat { seat: Int, part: Flat<Seat> }
@@ -135,6 +136,7 @@ fn Occupant.in_chair(self, chair: Int) -> Chair {
     status: @call.status,
     seat: @call.seat_number,
     part: Flat(@call.seat),
+    lacks: @call.seat.lacked_by(@player),
   }
 }
 

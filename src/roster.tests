@@ -1,4 +1,4 @@
-import ./player { Label, Name, Rank }
+import ./player { Name, Rank }
 import ./slot { Slot }
 
 fn violin_in(section: Label) -> Seat {

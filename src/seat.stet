@@ -24,6 +24,17 @@ pub fn Seat.is_playable_by(self, musician: Player) -> Bool {
   musician.instruments.has(@instrument) and @doubles.all(double => musician.instruments.has(double))
 }
 
+// Those of its instruments that the musician doesn't play: the main one, and then the doubles.
+pub fn Seat.lacked_by(self, musician: Player) -> List<Label> {
+  var lacked = List<Label>()
+  if not musician.instruments.has(@instrument) { lacked.push(@instrument) }
+  for double in @doubles {
+    if not musician.instruments.has(double) { lacked.push_unique(double) }
+  }
+
+  lacked
+}
+
 // The highest of the doubles' rates, 0 if there are no doubles, or none if one has no rate.
 pub fn doubling_fee(doubles: [Label], rates: Map<Text, Rate>) -> Rate? {
   claim (result is not none) == every double in doubles { rates.has(double) }

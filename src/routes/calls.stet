@@ -5,6 +5,7 @@ import json { Json }
 import server/http { Later, Request, Response, SignedIn }
 import server/verbs { Verbs }
 import ../call { Status }
+import ../player { Label }
 import ../seat { Seat }
 import ../slot { Period }
 import ../state { database, Engagement, State }
@@ -17,7 +18,14 @@ pub fn add_routes(edit router: http.Router<Text>) {
   router.write("POST /services/:id/calls/:player/decline", decline)
 }
 
-pub data CallView { service: ServiceView, status: Status, seat: Int, part: Flat<Seat> }
+pub data CallView {
+  service: ServiceView,
+  status: Status,
+  seat: Int,
+  part: Flat<Seat>,
+  lacks: List<Label>,
+}
+
 pub data CallList { calls: List<CallView>, next: Text? }
 CallList is Json
 
@@ -27,6 +35,7 @@ pub fn view(engagement: Engagement) -> CallView {
     status: engagement.call.status,
     seat: engagement.call.seat_number,
     part: Flat(engagement.call.seat),
+    lacks: engagement.call.seat.lacked_by(engagement.player),
   }
 }
 

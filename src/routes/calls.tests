@@ -1,7 +1,9 @@
+import json
 import tasks
 import server/scenarios { move_clock }
 import ../scenes {
-  answer, hire_flutes, manager, need_flutes, roster_of, schedule, seated, with_server,
+  answer, hire, hire_flutes, hire_substitute, manager, need_flutes, Person, phone, player_json,
+  record, roster_of, schedule, seated, set_rate, with_server,
 }
 
 with scenarios
@@ -91,5 +93,58 @@ test "two members who decline at once aren't replaced by the same person" {
     statuses =
       simulate(only: [], () => tasks.map_index(2, i => answer(flutes[i], concert, "decline")))
     expect statuses == [204, 204] and seated(roster_of(concert)) == ["Cy"]
+  })
+}
+
+fn set_instruments(person: Person, instruments: [Str]) {
+  body = json.object().put("instruments", instruments).finish()
+  expect manager().patch("/players/{person.id}", body).status() == 200
+}
+
+// The person has the only call for the service. They and a manager have to be shown the same.
+fn lacks_of(person: Person, service_id: Str) -> Text {
+  shown = roster_of(service_id).json_at("sections.0.chairs.0.lacks")
+  for client in [manager(), person.client] {
+    expect client.get("/services/{service_id}/roster").json_at("sections.0.chairs.0.lacks") == shown
+    expect client.get("/players/{person.id}/calls").json_at("calls.0.lacks") == shown
+  }
+
+  shown
+}
+
+test "a chair and a call show the instruments that their player no longer plays" {
+  with_server(() => {
+    ann = hire(player_json("Ann", 1, instruments: ["flute", "piccolo"]))
+    set_rate("piccolo", "35.50")
+    concert = schedule(5)
+    _ = need_flutes(concert, doubles: ["piccolo"])
+    expect lacks_of(ann, concert) == "[]"
+
+    set_instruments(ann, ["flute"])
+    expect lacks_of(ann, concert) == `["piccolo"]`
+    set_instruments(ann, ["oboe"])
+    expect lacks_of(ann, concert) == `["flute","piccolo"]`
+    expect answer(ann, concert, "accept") == 204 and seated(roster_of(concert)) == ["Ann"]
+
+    set_instruments(ann, ["flute", "piccolo"])
+    expect lacks_of(ann, concert) == "[]"
+  })
+}
+
+test "what's lacked is in the seat's order, even for a past or declined call, and costs no fee" {
+  with_server(() => {
+    sam = hire_substitute("Sam", instruments: ["alto flute", "flute", "piccolo"])
+    for instrument in ["piccolo", "alto flute"] { set_rate(instrument, "30") }
+    concert = schedule(1, hour: 10)
+    _ = (need_flutes(concert, doubles: ["piccolo", "alto flute", "piccolo"]), phone(sam, concert))
+    move_clock(24h)
+
+    set_instruments(sam, ["oboe"])
+    all_three = `["flute","piccolo","alto flute"]`
+    expect lacks_of(sam, concert) == all_three
+    expect manager().get("/fees").json_at("total") == "30.00"
+
+    _ = record(sam, concert, "decline")
+    expect manager().get("/players/{sam.id}/calls").json_at("calls.0.lacks") == all_three
   })
 }
