@@ -48,7 +48,7 @@ choices that were made where the spec is silent.
 | `POST /services/:id/rotation` | Managers | Tries the rotation again for the empty seats |
 | `GET /services/:id/seats/:seat/substitutes` | Managers | Who could take the seat, in the order to phone them |
 | `POST /services/:id/seats/:seat/substitute` | Managers | Records a substitute's acceptance |
-| `POST /services/:id/seats/:seat/reinstate` | Managers | Books a `player` who has declined the service into an empty seat, as accepted. It's for members |
+| `POST /services/:id/seats/:seat/reinstate` | Managers | Books a member who has declined the service into an empty seat, as accepted. Send their id as `player` |
 | `GET /players/:id/calls` | That player, and managers | A player's calls |
 | `POST /services/:id/calls/:player/accept`, `…/decline` | That member, and managers | Answers a call |
 | `GET /players/:id/fees` | That player, and managers | The doubling fees that a player has earned |
@@ -100,12 +100,18 @@ The rows that a change writes are also checked against those rules before they'r
   no call for that service yet. Nobody gets two seats, and no other call changes. If such a member
   is left out, no offered seat that they fit stays empty, or goes to someone who was called more
   recently, or in a tie to someone they outrank. Whoever is called goes to the back of the queue.
+- *Reinstating* (src/booking.stet) succeeds just when the seat is empty, and the player is a member
+  who has declined that service, is in the seat's section, plays its instruments, is free and is
+  under their cap. Their one call for the service is then accepted, with that seat's instruments and
+  fee. No other call changes, and nobody's place in the rotation does.
 - *Fair requests aren't refused by the rota.* That covers running the rotation before a service
   begins, answering one's own open call in time, and booking a qualified substitute who has room
   into an empty seat.
 - *A roster* (src/seating.stet) has each booked player once, in their seat's section, with their
   present name, role and rank and their call's status. Each section is in ranked order, with members
   ahead of substitutes. The seats that it lists as empty are just those that nobody holds.
+- *`lacks`* (src/seat.stet), on a chair or a call, has just those of the seat's instruments that the
+  call's player doesn't play now.
 - *Fees* (src/earnings.stet). A statement has the stored fee exactly once for each of the player's
   accepted doubling calls that's in the period and has begun, and nothing else. The payroll has one
   line for each player who's owed a fee, with their statement's total, and adds those up.
@@ -131,7 +137,9 @@ These stop at the value that a `_reply` function returns.
   compared byte for byte with and without other people's bookings, answers and fees, at a shared
   service and at another, and with and without a call of their own that they haven't accepted.
   Nothing checks how long a reply takes.
-- That a list refuses a query name that it doesn't take.
+- That a list refuses a query name that it doesn't take, and has only the calls of the player that a
+  manager asked about.
+- Which refusal a reinstatement gets, and that `lacks` is in order and has nothing twice.
 - Which day and week a service falls in. The proofs about caps and periods rely on that.
 - That an instrument or a section has just one spelling, and that older rows are read in it. The
   proofs take two spellings for two instruments, and nothing catches a typo or a synonym.

@@ -183,6 +183,15 @@ pub fn State.calls_page(
 
   claim (result is none) == (@player(viewer, player_id) is none)
 
+  // Each call comes with its own player's present details. A proof can't tell whose are on a page.
+  claim if succeeds and result is some(page) {
+    every item in page.items {
+      any id: Text {
+        @calls.row((item.service_id, id)) == item.call and @players.row(id) == item.player
+      }
+    }
+  }
+
   _ = try @player(viewer, player_id)
 
   // A substitute's list has an index of its own, so that not even its cursor comes from a call that

@@ -139,6 +139,23 @@ pub fn State.book_substitute(edit self, service_id: Str, seat_number: Int, playe
 // Books a member who has declined this service into any of its empty seats, even after it has
 // begun. The declined call is replaced, so they still have one call, one turn and one fee at most.
 pub fn State.reinstate(edit self, service_id: Str, seat_number: Int, player_id: Str) {
+  claim succeeds == (old self).could_reinstate(service_id, seat_number, player_id)
+  claim if succeeds {
+    @calls.row((service_id, player_id)) is some(made)
+      and made.status is :accepted
+      and made.seat_number == seat_number
+      and @seats.row((service_id, seat_number)) == made.seat
+  }
+
+  claim @has_setup_of(old self) and every key: (Text, Text) {
+    (succeeds and key == (service_id, player_id))
+      or identical(@calls.row(key), (old @calls).row(key))
+  }
+
+  // Nobody gains or loses a place in the rotation.
+  claim @latest_turn == old @latest_turn
+  claim every id: Text { @last_turn(id) == (old self).last_turn(id) }
+
   (when, wanted, details) = @empty_seat_for(service_id, seat_number, player_id)
   earlier = @calls.get((service_id, player_id)) else fail not_declined()
   if details.role is not :member or earlier.is_booked() { fail not_declined() }

@@ -97,6 +97,7 @@ pub spec fn Chair.shows(self, who: Occupant) -> Bool {
     and @status == who.call.status
     and @seat == who.call.seat_number
     and @part.value == who.call.seat
+    and who.call.seat.are_lacked_by(@lacks, who.player)
 }
 
 pub spec fn has_nobody_twice(chairs: [Chair]) -> Bool {

@@ -24,8 +24,22 @@ pub fn Seat.is_playable_by(self, musician: Player) -> Bool {
   musician.instruments.has(@instrument) and @doubles.all(double => musician.instruments.has(double))
 }
 
+// `listed` has just those of its instruments that the musician doesn't play, in any order.
+pub spec fn Seat.are_lacked_by(self, listed: [Label], musician: Player) -> Bool {
+  (every each in listed {
+    (each == @instrument or @doubles.has(each)) and not musician.instruments.has(each)
+  })
+    and (musician.instruments.has(@instrument) or listed.has(@instrument))
+    and every double in @doubles { musician.instruments.has(double) or listed.has(double) }
+}
+
 // Those of its instruments that the musician doesn't play: the main one, and then the doubles.
 pub fn Seat.lacked_by(self, musician: Player) -> List<Label> {
+  claim @are_lacked_by(result, musician)
+
+  // So no part goes unplayed without a warning, and there's no false alarm.
+  claim result.is_empty() == @is_playable_by(musician)
+
   var lacked = List<Label>()
   if not musician.instruments.has(@instrument) { lacked.push(@instrument) }
   for double in @doubles {

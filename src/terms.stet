@@ -79,6 +79,18 @@ spec fn State.could_book_substitute(
     and @has_room(player_id, details, found.slot)
 }
 
+// The seat is empty, and this is a member who has declined the service, fits the seat and has room.
+spec fn State.could_reinstate(self, service_id: Str, seat_number: Int, player_id: Str) -> Bool {
+  @services.row(service_id) is some(found)
+    and @seats.row((service_id, seat_number)) is some(wanted)
+    and not @is_occupied(service_id, seat_number)
+    and @players.row(player_id) is some(details)
+    and details.role is :member
+    and @calls.row((service_id, player_id))?.status == :declined
+    and fits(details, wanted)
+    and @has_room(player_id, details, found.slot)
+}
+
 // `first` was called longer ago, or else their turns are equal and `second` doesn't outrank them.
 spec fn State.may_go_before(self, first: Str, second: Str) -> Bool {
   @players.row(first) is some(a)

@@ -30,6 +30,8 @@ pub data CallList { calls: List<CallView>, next: Text? }
 CallList is Json
 
 pub fn view(engagement: Engagement) -> CallView {
+  claim engagement.call.seat.are_lacked_by(result.lacks, engagement.player)
+
   CallView {
     service: service_view(engagement.service_id, engagement.service),
     status: engagement.call.status,
