@@ -30,7 +30,7 @@ def send(method, path, body=None, status=200, token=MANAGER_TOKEN):
     connection.request(method, path, None if body is None else json.dumps(body), headers)
     reply = connection.getresponse()
     text = reply.read()
-    route = " ".join([method] + [part for part in path.split("/") if part.isalpha()])
+    route = " ".join([method] + [part for part in path.split("?")[0].split("/") if part.isalpha()])
     slowest[route] = max(slowest.get(route, 0), time.monotonic() - began)
     assert reply.status == status, (method, path, reply.status, text[:200])
     return json.loads(text) if text else None
@@ -87,6 +87,32 @@ def fill_services():
     return service, send("GET", f"{service}/roster")
 
 
+def check_reinstating(service, chair):
+    """The chair's player has declined. They get a new seat like it, and then lose every instrument."""
+    seat = {key: chair[key] for key in ("section", "instrument", "doubles")}
+    player_path = f"/players/{chair['player']}"
+    send("DELETE", f"{service}/seats/{MAX_SEATS}")
+
+    # Nobody plays in this section, so the rotation leaves the seat empty.
+    send("POST", f"{service}/seats", {"needs": [{**seat, "section": "offstage"}]})
+    send("PATCH", player_path, {"section": "offstage"})
+    roster = send("POST", f"{service}/seats/{MAX_SEATS + 1}/reinstate", {"player": chair["player"]})
+    assert [each["player"] for each in roster["sections"][1]["chairs"]] == [chair["player"]]
+
+    send("PATCH", player_path, {"instruments": ["kazoo"]})
+    lacks = [seat["instrument"], *seat["doubles"]]
+    assert send("GET", f"{service}/roster")["sections"][1]["chairs"][0]["lacks"] == lacks
+    assert send("GET", f"{player_path}/calls?limit=200")["calls"][-1]["lacks"] == lacks
+
+
+def check_long_queries(player_id):
+    """Each is nearly as long as a request's head may be."""
+    for path in ("/fees", "/services", f"/players/{player_id}/calls", f"/players/{player_id}/fees"):
+        for name, count in (("x", 15_000), ("x" * 30_000, 1)):
+            refusal = send("GET", f"{path}?{'&'.join([name] * count)}", status=400)
+            assert (refusal["error"], refusal["field"]) == ("unknown_name", name)
+
+
 slowest = {}
 server, connection = start()
 try:
@@ -106,6 +132,8 @@ try:
     assert send("GET", f"/players/{first}/calls", token=token)["calls"]
     send("POST", f"{service}/calls/{first}/decline", status=204, token=token)
     assert len(send("GET", f"{service}/roster")["empty_seats"]) == 20
+    check_reinstating(service, roster["sections"][0]["chairs"][0])
+    check_long_queries(first)
     assert send("GET", "/fees")["total"] == 0
     send("DELETE", service, status=204)
 
