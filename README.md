@@ -111,7 +111,8 @@ The rows that a change writes are also checked against those rules before they'r
   present name, role and rank and their call's status. Each section is in ranked order, with members
   ahead of substitutes. The seats that it lists as empty are just those that nobody holds.
 - *`lacks`* (src/seat.stet), on a chair or a call, has just those of the seat's instruments that the
-  call's player doesn't play now.
+  call's player doesn't play now. For calls, that's proved of each item's view, and putting those
+  views in the reply is only tested.
 - *Fees* (src/earnings.stet). A statement has the stored fee exactly once for each of the player's
   accepted doubling calls that's in the period and has begun, and nothing else. The payroll has one
   line for each player who's owed a fee, with their statement's total, and adds those up.
