@@ -5,20 +5,23 @@ None.
 
 ## Rules that must always hold
 1. Nobody is booked for two services at the same time, or given a booking past their weekly cap.
-   That includes a member who's reinstated.
+   That includes a member who's reinstated, and anyone who's booked through a programme.
 2. Nobody is given a seat that they can't play, and no seat is given to two people, even by
    reinstating someone.
 3. Each run of the rotation offers all of a service's empty seats, and each decline before the
    service begins offers the seat that was given up. At that moment, nobody loses their turn to
    someone behind them, and an offered seat is left empty only if nobody who's left fits it. A seat
    that someone comes to fit later, as when another service is canceled, stays empty until the
-   rotation is run again.
+   rotation is run again. A programme's rotation and declines do the same with each seat's whole gap.
 4. Each section sits in its ranked order.
 5. Whoever doubles is paid the fee exactly once per service, and nobody else is paid it. However
    often someone declines and is booked again, they're paid once at most, for the seat that they end
    up in.
-6. A substitute sees only the engagements that they've accepted, whatever identifier they guess.
+6. A substitute sees only the engagements that they've accepted, whatever identifier they guess. A
+   programme shows them no other service, nor how many there are.
 7. Only a manager changes players, rates or the schedule, and a member answers only their own calls.
+8. Booking through a programme gives a player all of the services that were offered, in one seat, or
+   none of them, even if the server stops midway.
 
 ## Other rules
 - A service has to start in the future, and lasts 24 hours at most.
@@ -77,3 +80,27 @@ None.
 - Once a service has begun it can't be canceled, its seats are fixed, and the rotation calls nobody
   to it.
 - Seats with doubles are offered first, so that those left for substitutes tend to be plain ones.
+
+### Programmes
+- A programme is made of 2 to 12 different services. It's refused for the first of these that applies
+  to any of them: `begun`, `in_programme`, `has_seats` (even one that's been removed), `overlap`.
+- A service outside a programme has no `programme` field. A member sees the whole of any programme.
+- A programme's routes act on its remaining services, which are those that haven't begun. With none
+  left they give `begun`, even to a manager who's recording an answer.
+- A seat has one number at all of a programme's services, and the limit of 300 is for each service.
+  Adding or removing a seat at just one of them gives `in_programme`, or `begun` once it has begun.
+- A seat's gap is the remaining services at which it's empty. The rotation gives a whole gap to one
+  member, or leaves it empty. They need to have no call at any of its services, even a declined one,
+  be free for them all, and stay within their cap in each week with all of them counted.
+- A run gives a member one seat at most, even if two gaps share no service. It uses one turn, which
+  they get back only when all of that run's calls are gone.
+- Answering a programme answers all of the player's remaining calls. Accepting leaves the declined
+  ones alone, and gives `declined` if they all are. Declining again changes nothing.
+- Declining a programme offers each seat for just the services at which it was given up, even if its
+  gap is larger. Several seats that are given up together are offered in one run.
+- A substitute is booked for a seat's whole gap, and is refused as for one service. `busy` at any of
+  its services comes ahead of `at_weekly_cap` at any. With no gap, the phone list gives `seat_taken`
+  too, unlike a service's.
+- A service's own answers, rotation, substitutes and reinstating act on that service alone.
+- Canceling a service takes it out of its programme, which may then have just one. A programme goes
+  with its last service.
