@@ -110,6 +110,13 @@ pub fn State.service(self, viewer: Viewer, id: Str) -> Service? {
   @services.get(id)
 }
 
+// A programme and those of its services that the viewer may see, or none if they may see none.
+pub fn State.programme(self, viewer: Viewer, id: Str) -> (Programme, List<(Text, Service)>)? {
+  shown = @services_in(id).filter(((service_id, _)) => @service(viewer, service_id) is not none)
+  if shown.is_empty() { return none }
+  (@programmes.get(id) else panic("a programme goes only with its last service"), shown)
+}
+
 // One page of the services that the viewer may see, in order of time.
 pub fn State.schedule_page(
   self,

@@ -56,6 +56,7 @@ pub data Need { section: Label, instrument: Label, doubles: Doubles = [], count:
 // offered.
 pub fn State.add_seats(edit self, service_id: Str, needs: [Need], now: Moment) {
   var changed = @upcoming_service(service_id, now)
+  check_outside_programme(changed)
   if @seats.count_under(service_id) + needs.sum(need => Int(need.count)) > max_seats {
     fail error.conflict("a service has at most {max_seats} seats", code: "too_many_seats")
   }
@@ -82,15 +83,20 @@ pub fn State.add_seats(edit self, service_id: Str, needs: [Need], now: Moment) {
 
 // Its calls go too, so everyone who was called has their time and their turn back.
 pub fn State.cancel(edit self, service_id: Str, now: Moment) {
-  _ = @upcoming_service(service_id, now)
+  canceled = @upcoming_service(service_id, now)
   _ = @calls.remove_range(:under(service_id))
   _ = @seats.remove_range(:under(service_id))
   @services.remove(service_id)
+
+  // A programme goes with its last service.
+  if canceled.programme is some(id) and @services.count_by(it => it.programme, id) == 0 {
+    @programmes.remove(id)
+  }
 }
 
 // Whoever had the seat has their time and their turn back.
 pub fn State.remove_seat(edit self, service_id: Str, seat_number: Int, now: Moment) {
-  _ = @upcoming_service(service_id, now)
+  check_outside_programme(@upcoming_service(service_id, now))
   if not @seats.has((service_id, seat_number)) { fail error.not_found() }
   if @calls.find(it => it.seat, (service_id, seat_number)) is some((key, _)) { @calls.remove(key) }
   @seats.remove((service_id, seat_number))

@@ -13,6 +13,7 @@ import ./routes/calls
 import ./routes/fees
 import ./routes/players
 import ./routes/privacy
+import ./routes/programmes
 import ./routes/rosters
 import ./routes/services
 import ./routes/substitutes
@@ -33,11 +34,13 @@ fn add_routes(edit router: http.Router<Text>) {
       or route.text == "GET /services/:id/roster"
       or route.text == "POST /services/:id/calls/:player/accept"
       or route.text == "POST /services/:id/calls/:player/decline"
+      or route.text == "GET /programmes/:id"
   }
 
   players.add_routes(edit router)
   services.add_routes(edit router)
   rosters.add_routes(edit router)
+  programmes.add_routes(edit router)
   calls.add_routes(edit router)
   substitutes.add_routes(edit router)
   fees.add_routes(edit router)

@@ -22,6 +22,7 @@ const managers_routes: List<Text> = [
   "DELETE /services/:id",
   "/services/:id/seats/*",
   "/services/:id/rotation",
+  "POST /programmes",
 ]
 
 // Each "customer" is a substitute with an engagement of their own, which has a seat to spare.
@@ -71,6 +72,7 @@ test "a member is refused all of the managers' work" {
       ("GET", "/services/{concert}/seats/1/substitutes"),
       ("POST", "/services/{concert}/seats/1/substitute"),
       ("POST", "/services/{concert}/seats/1/reinstate"),
+      ("POST", "/programmes"),
     ] {
       expect ann.client.call(method, path, "").status() == 403
     }

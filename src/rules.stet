@@ -13,11 +13,12 @@ pub State is saved_state.Stored {
 
   fn rules(before: State, after: State, edit tx: Tx) {
     // A new table won't compile until it's listed here.
-    State { players, tokens, services, seats, rates, calls, latest_turn: _ } = after
+    State { players, tokens, services, programmes, seats, rates, calls, latest_turn: _ } = after
 
     setup_is_unchanged = players.all_changes(before.players, (_, _, _) => false)
       and tokens.all_changes(before.tokens, (_, _, _) => false)
       and services.all_changes(before.services, (_, _, _) => false)
+      and programmes.all_changes(before.programmes, (_, _, _) => false)
       and seats.all_changes(before.seats, (_, _, _) => false)
       and rates.all_changes(before.rates, (_, _, _) => false)
     kept_setup = tx.keeps_rule(

@@ -136,3 +136,29 @@ pub fn reinstate(
     json.object().put("player", person.id).finish(),
   )
 }
+
+pub fn conflict_in(reply: Reply) -> Text {
+  expect reply.status() == 409
+  reply.text_at("error")
+}
+
+pub fn make_programme(service_ids: [Text], by: TestClient = manager()) -> Reply {
+  by.post(
+    "/programmes",
+    json.object().put("title", "Brahms week").put("services", service_ids).finish(),
+  )
+}
+
+// `path` is the programme's own, and `services` are the ids of its services.
+pub data Series { path: Text, services: List<Text> }
+
+// Makes a programme of the evenings of those days. The 8th is a Monday.
+pub fn programme_on(days: [Int] = [8, 9, 10]) -> Series {
+  services = days.map(day => schedule(day))
+  Series { path: "/programmes/{make_programme(services).text_at("id")}", services }
+}
+
+// The ids of the services in a reply about a programme.
+pub fn service_ids(programme: Reply) -> List<Text> {
+  List.filled_by(programme.int_at("services.size"), i => programme.text_at("services.{i}.id"))
+}

@@ -5,4 +5,11 @@ import ./slot { Slot }
 pub type Kind = rehearsal | concert
 
 // `seats_added` numbers its seats, so that a number is never used twice.
-pub data Service { title: Name, kind: Kind, venue: Name, slot: Slot, seats_added: Int = 0 }
+pub data Service {
+  title: Name,
+  kind: Kind,
+  venue: Name,
+  slot: Slot,
+  seats_added: Int = 0,
+  programme: Text? = none,
+}

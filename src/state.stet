@@ -1,6 +1,6 @@
 // The stored data. Its tables are private, so a route can only reach them through this module's
 // parts, which ask who is calling.
-part access, booking, changes, earnings, rules, seating, terms
+part access, booking, changes, earnings, programmes, rules, seating, terms
 
 import codec
 import error
@@ -11,6 +11,7 @@ import server/store
 import ./call { Call }
 import ./matching { fits }
 import ./player { Label, Player }
+import ./programme { Programme, ServiceIds }
 import ./roster { Chair, Occupant, Roster }
 import ./rotation { Candidate }
 import ./seat { Doubles, Rate, Seat }
@@ -24,10 +25,13 @@ pub TokenIndexes is store.Indexes<Text, Text> {
   fn add_keys(edit self, _player_id: Text, hash: Text) { @hash.add_unique(hash) }
 }
 
-pub data ServiceIndexes { start: store.Index<Moment> }
+pub data ServiceIndexes { start: store.Index<Moment>, programme: store.Index<Text> }
 
 pub ServiceIndexes is store.Indexes<Text, Service> {
-  fn add_keys(edit self, _id: Text, service: Service) { @start.add(service.slot.starts) }
+  fn add_keys(edit self, _id: Text, service: Service) {
+    @start.add(service.slot.starts)
+    if service.programme is some(programme_id) { @programme.add(programme_id) }
+  }
 }
 
 pub data CallIndexes {
@@ -63,6 +67,7 @@ pub type State {
   tokens: store.Table<Text, Text, store.InMemory, TokenIndexes> = store.Table(),
 
   services: store.Table<Text, Service, store.InMemory, ServiceIndexes> = store.Table(),
+  programmes: store.Table<Text, Programme> = store.Table(),
   seats: store.Table<(Text, Int), Seat> = store.Table(),  // by service and number
   rates: store.Table<Text, Rate> = store.Table(),         // for doubling, by instrument
 

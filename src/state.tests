@@ -140,6 +140,8 @@ test "only a manager changes players, rates or the schedule" {
   expect broken_rule("ann", state => state.set_rate("piccolo", 9)).contains("only a manager")
   expect broken_rule("ann", state => state.services.remove("noon")).contains("only a manager")
   expect broken_rule("ann", state => state.seats.remove(("noon", 1))).contains("only a manager")
+  expect broken_rule("ann", state => state.programmes.put("gala", Programme { title: "Gala" }))
+    .contains("only a manager")
 }
 
 // ## A plain model of one section's rota

@@ -11,6 +11,7 @@ import ../statement { Statement }
 import ./calls
 import ./fees
 import ./players
+import ./programmes
 import ./rosters
 import ./services
 import ./times { Paging }
@@ -21,6 +22,7 @@ pub type Get =
   | player(id: Text)
   | service(id: Text)
   | roster(id: Text)
+  | programme(id: Text)
   | statement(id: Text, period: Period, now: Moment)
   | calls(id: Text, period: Period, paging: Paging)
   | schedule(period: Period, paging: Paging)
@@ -31,6 +33,7 @@ fn refusal_of(state: State, caller: SignedIn<Text>, get: Get) -> error.Error? {
       :player(id) => _ = players.show_reply(state, caller, id)
       :service(id) => _ = services.show_reply(state, caller, id)
       :roster(id) => _ = rosters.show_reply(state, caller, id)
+      :programme(id) => _ = programmes.show_reply(state, caller, id)
       :statement(id, period, now) => _ = fees.statement_reply(state, caller, id, period, now)
       :calls(id, period, paging) => _ = calls.list_reply(state, caller, id, period, paging)
       :schedule(period, paging) => _ = services.list_reply(state, caller, period, paging)

@@ -2,8 +2,8 @@
 import tasks
 import server/scenarios { kill, move_clock, Reply, start }
 import ../scenes {
-  answer, hire, hire_substitute, manager, need_flutes, Person, phone, player_json, record,
-  reinstate, roster_of, schedule, seated, set_rate, with_server,
+  answer, conflict_in, hire, hire_substitute, manager, need_flutes, Person, phone, player_json,
+  record, reinstate, roster_of, schedule, seated, set_rate, with_server,
 }
 
 with scenarios
@@ -23,11 +23,6 @@ fn with_piccolo_seat(day: Int, hour: Int = 19) -> Text {
   id = schedule(day, hour)
   _ = need_flutes(id, doubles: ["piccolo"])
   id
-}
-
-fn conflict_in(reply: Reply) -> Text {
-  expect reply.status() == 409
-  reply.text_at("error")
 }
 
 fn payroll_total() -> Text { manager().get("/fees").json_at("total") }
