@@ -234,7 +234,15 @@ pub fn State.substitutes_for(
   seat_number: Int,
 ) -> List<(Text, Player)> {
   (when, wanted) = @seat_at(service_id, seat_number)
+  @phone_list(manager, Offer {
+    seat_number,
+    seat: wanted,
+    gap: [Occasion { service_id, slot: when }],
+  })
+}
+
+fn State.phone_list(self, manager: Staff<Text>, offered: Offer) -> List<(Text, Player)> {
   @all_players(manager)
-    .filter(((id, details)) => @substitute_refusal(id, details, when, wanted) is none)
-    .sorted_by(((_, details)) => (details.section != wanted.section, details.rank))
+    .filter(((id, details)) => @substitute_refusal(id, details, offered) is none)
+    .sorted_by(((_, details)) => (details.section != offered.seat.section, details.rank))
 }

@@ -36,10 +36,7 @@ pub fn State.rotate(edit self, service_id: Str, now: Moment) {
   }
 
   when = @upcoming_service(service_id, now).slot
-  empty = @seats_of(service_id).filter(((number, _)) => not @is_taken(service_id, number))
-
-  // Seats with doubles are offered first, since it's harder to find a substitute for those.
-  @call_members(service_id, when, empty.sorted_by(((_, wanted)) => -wanted.doubles.size))
+  @fill_gaps([Occasion { service_id, slot: when }])
 }
 
 pub fn State.accept(edit self, viewer: Viewer, service_id: Str, player_id: Str, now: Moment) {
@@ -110,7 +107,8 @@ pub fn State.decline(edit self, viewer: Viewer, service_id: Str, player_id: Str,
   }
 
   if not made.slot.has_begun(now) {
-    @call_members(service_id, made.slot, [(made.seat_number, made.seat)])
+    gap: Occasions = [Occasion { service_id, slot: made.slot }]
+    @call_members(gap, [Offer { seat_number: made.seat_number, seat: made.seat, gap }])
   }
 }
 
@@ -124,16 +122,15 @@ pub fn State.book_substitute(edit self, service_id: Str, seat_number: Int, playe
   }
 
   (when, wanted, details) = @empty_seat_for(service_id, seat_number, player_id)
-  if @substitute_refusal(player_id, details, when, wanted) is some(refusal) { fail refusal }
+  gap: Occasions = [Occasion { service_id, slot: when }]
+  @give_to_substitute(player_id, details, Offer { seat_number, seat: wanted, gap })
+}
+
+fn State.give_to_substitute(edit self, player_id: Str, details: Player, offered: Offer) {
+  if @substitute_refusal(player_id, details, offered) is some(refusal) { fail refusal }
 
   @latest_turn += 1
-  @calls.put((service_id, player_id), Call {
-    seat_number,
-    seat: wanted,
-    slot: when,
-    status: :accepted,
-    turn: @latest_turn,
-  })
+  @book(player_id, offered, :accepted, @latest_turn)
 }
 
 // Books a member who has declined this service into any of its empty seats, even after it has
@@ -166,7 +163,8 @@ pub fn State.reinstate(edit self, service_id: Str, seat_number: Int, player_id: 
     )
   }
 
-  if @room_refusal(player_id, details, when) is some(refusal) { fail refusal }
+  gap = [Occasion { service_id, slot: when }]
+  if @room_refusal(player_id, details, gap) is some(refusal) { fail refusal }
 
   @calls.put((service_id, player_id), Call {
     seat_number,
@@ -200,124 +198,134 @@ fn State.empty_seat_for(
 
 // A substitute may play in any section, as a violinist does with the firsts or the seconds. Someone
 // who already has a seat at this service is busy.
-fn State.substitute_refusal(
-  self,
-  id: Str,
-  details: Player,
-  when: Slot,
-  wanted: Seat,
-) -> error.Error? {
+fn State.substitute_refusal(self, id: Str, details: Player, offered: Offer) -> error.Error? {
   if details.role is not :substitute {
     return error.conflict("members are called by the rotation", code: "not_a_substitute")
   }
 
-  if not wanted.is_playable_by(details) {
+  if not offered.seat.is_playable_by(details) {
     return error.conflict("they don't play all of the seat's instruments", code: "unqualified")
   }
 
-  @room_refusal(id, details, when)
+  @room_refusal(id, details, offered.gap)
 }
 
-fn State.room_refusal(self, id: Str, details: Player, when: Slot) -> error.Error? {
-  match try @candidate(id, details, when).obstacle(when) {
-    :busy => error.conflict("they're booked at that time", code: "busy")
-    :at_weekly_cap => error.conflict("they've reached their weekly cap", code: "at_weekly_cap")
+fn State.room_refusal(self, id: Str, details: Player, gap: [Occasion]) -> error.Error? {
+  claim (result is none) == @has_room_for(id, details, gap)
+
+  if gap.any(each => @is_busy(id, each.slot)) {
+    return error.conflict("they're booked at that time", code: "busy")
   }
+
+  for each in gap {
+    week = each.slot.week()
+    if offer.count_in_week(gap, week) > @left_in_cap(id, details, week) {
+      return error.conflict("they've reached their weekly cap", code: "at_weekly_cap")
+    }
+  }
+
+  none
 }
 
 fn State.seat_at(self, service_id: Str, seat_number: Int) -> (Slot, Seat) {
   (error.found(@services.get(service_id)).slot, error.found(@seats.get((service_id, seat_number))))
 }
 
-fn State.call_members(edit self, service_id: Str, when: Slot, empty: [(Int, Seat)]) {
-  claim @only_adds_calls(old self, service_id) and @latest_turn >= old @latest_turn
-  claim every id: Text {
-    if @new_call(old self, service_id, id) is some(made) {
-      empty.has((made.seat_number, made.seat)) and @is_proper_call(old self, service_id, id, when)
-    }
-  }
+// Runs the rotation for each seat that's empty at any of these services.
+fn State.fill_gaps(edit self, occasions: Occasions) {
+  seats = offer.in_order(occasions.flat_map(each => @seats_of(each.service_id)))
+  offers = seats.map(((number, wanted)) => @gap_in(occasions, number, wanted))
+  @call_members(occasions, offers.filter(each => not each.gap.is_empty()))
+}
 
-  // Calling one player never frees another.
-  claim every id: Text, wanted: Seat {
-    if @could_call(service_id, id, when, wanted) {
-      (old self).could_call(service_id, id, when, wanted)
-    }
+// The seat, with those of the services at which it's empty.
+fn State.gap_in(self, occasions: Occasions, seat_number: Int, wanted: Seat) -> Offer {
+  gap = occasions.filter(each => {
+    @seats.get((each.service_id, seat_number)) == wanted
+      and not @is_taken(each.service_id, seat_number)
+  })
+
+  Offer { seat_number, seat: wanted, gap }
+}
+
+// One run of the rotation. Each offer's gap is some of `occasions`.
+fn State.call_members(edit self, occasions: [Occasion], offers: [Offer]) {
+  claim @has_setup_of(old self) and @latest_turn >= old @latest_turn
+
+  // Each player is given the whole of one offer, or nothing.
+  claim every id: Text {
+    @has_calls_of(old self, id) or any each in offers { @has_called(old self, id, each) }
   }
 
   // Those who are called together go to the back of the queue in the order that they stood in.
-  claim every first: Text, second: Text {
-    if @new_call(old self, service_id, first) is some(a)
-        and @new_call(old self, service_id, second) is some(b)
-        and first != second {
-      a.turn != b.turn and (a.turn > b.turn or (old self).may_go_before(first, second))
+  claim every first: (Text, Text), second: (Text, Text) {
+    if @new_call(old self, first.0, first.1) is some(a)
+        and @new_call(old self, second.0, second.1) is some(b)
+        and first.1 != second.1 {
+      a.turn != b.turn and (a.turn > b.turn or (old self).may_go_before(first.1, second.1))
     }
   }
 
-  claim if have_different_numbers(empty) { @new_calls_share_no_seat(old self, service_id) }
-  claim every (number, wanted) in empty {
-    @passes_nobody_over(old self, service_id, when, number, wanted)
+  claim if are_different_offers(offers) {
+    every service_id: Text { @new_calls_share_no_seat(old self, service_id) }
   }
 
-  made = rotation.plan(@candidates(service_id, when), when, empty.map(((_, wanted)) => wanted))
-  @save_calls(service_id, when, empty, made)
+  claim every each in offers { @is_given_in_turn(old self, each) }
+
+  made = rotation.plan(@candidates(occasions), offers.map(each => each.vacancy(occasions)))
+  @save_calls(offers, made)
 }
 
-// Someone who already has a call for this service isn't called again, even if they declined it.
-fn State.candidates(self, service_id: Str, when: Slot) -> List<Candidate> {
+fn State.candidates(self, occasions: [Occasion]) -> List<Candidate> {
   claim rotation.are_different_people(result)
-  claim every each in result {
-    @players.row(each.id) == each.player
-      and @calls.row((service_id, each.id)) is none
-      and each.last_turn == @last_turn(each.id)
-      and rotation.has_room(each, when) == @has_room(each.id, each.player, when)
-  }
-
+  claim every each in result { @is_true_candidate(each, occasions) }
   claim every id: Text {
-    if @players.row(id) is not none and @calls.row((service_id, id)) is none {
-      result.any(each => each.id == id)
-    }
+    @players.row(id) is none or result.any(each => each.id == id)
   }
 
-  @players.all()
-    .to_list()
-    .filter(((id, _)) => not @calls.has((service_id, id)))
-    .map(((id, details)) => @candidate(id, details, when))
+  @players.all().to_list().map(((id, details)) => @candidate(id, details, occasions))
 }
 
-fn State.save_calls(
-  edit self,
-  service_id: Str,
-  when: Slot,
-  empty: [(Int, Seat)],
-  plan: rotation.Plan,
-) {
-  claim @has_saved(old self, service_id, when, empty, plan, plan.holders.size)
+fn State.save_calls(edit self, offers: [Offer], plan: rotation.Plan) {
+  claim @has_saved(old self, offers, plan, plan.holders.size)
   claim @latest_turn == old @latest_turn + plan.queue.size
 
   for at, holder in plan.holders {
-    invariant @has_saved(old self, service_id, when, empty, plan, at)
+    invariant @has_saved(old self, offers, plan, at)
     invariant @latest_turn == old @latest_turn
 
     place = holder else continue
-    (seat_number, wanted) = empty[at]
-    turn = @latest_turn + 1 + place
-    @calls.insert((service_id, plan.queue[place].id), Call {
-      seat_number,
-      seat: wanted,
-      slot: when,
-      status: :called,
-      turn,
-    })
+    @book(plan.queue[place].id, offers[at], :called, @latest_turn + 1 + place)
   }
 
   @latest_turn += plan.queue.size
 }
 
-fn State.candidate(self, id: Str, details: Player, when: Slot) -> Candidate {
-  claim result.id == id and result.player == details and result.last_turn == @last_turn(id)
-  claim rotation.has_room(result, when) == @has_room(id, details, when)
+// The calls share one turn, however many there are.
+fn State.book(edit self, player_id: Str, offered: Offer, status: Status, turn: Int) {
+  Offer { seat_number, seat: wanted, gap } = offered
+  for each in gap {
+    @calls.put((each.service_id, player_id), Call {
+      seat_number,
+      seat: wanted,
+      slot: each.slot,
+      status,
+      turn,
+    })
+  }
+}
 
-  Candidate { id, player: details, diary: @diary(id, when), last_turn: @find_last_turn(id) }
+// Someone who already has a call for a service isn't called to it again, even if they declined it.
+fn State.candidate(self, id: Str, details: Player, occasions: [Occasion]) -> Candidate {
+  claim result.id == id
+  claim if @players.row(id) == details { @is_true_candidate(result, occasions) }
+
+  room = occasions.map(each => {
+    if @calls.has((each.service_id, id)) or @is_busy(id, each.slot) { return 0 }
+    @left_in_cap(id, details, each.slot.week())
+  })
+
+  Candidate { id, player: details, room, last_turn: @find_last_turn(id) }
 }
 
 fn State.find_last_turn(self, player_id: Str) -> Int {
@@ -335,40 +343,27 @@ fn State.find_last_turn(self, player_id: Str) -> Int {
   made.turn
 }
 
-// The player's bookings in that week and the ones on either side. No others can overlap it, as
-// `slot.overlaps_are_near` proves.
-fn State.diary(self, player_id: Str, when: Slot) -> List<Slot> {
-  claim (every booked in result { are_apart(booked, when) }) == @is_free(player_id, when)
-  claim result.count(booked => booked.week() == when.week()) == @workload(player_id, when.week())
+// Whether the player has a booking that overlaps this time.
+fn State.is_busy(self, player_id: Str, when: Slot) -> Bool {
+  claim result == not @is_free(player_id, when)
 
-  week = when.week()
-  (earlier, during, later) =
-    (@slots_in(player_id, week - 1), @slots_in(player_id, week), @slots_in(player_id, week + 1))
-  prove earlier.count(booked => booked.week() == when.week()) == 0
-  prove later.count(booked => booked.week() == when.week()) == 0
-  prove during.count(booked => booked.week() == when.week()) == during.size
-  earlier + during + later
+  @calls
+    .all_by(it => it.start)
+    .after((player_id, when.starts - slot.longest_service))
+    .before((player_id, when.ends))
+    .any(row => row.value().is_booked() and row.value().slot.overlaps(when))
 }
 
-fn State.slots_in(self, player_id: Str, week: Int) -> List<Slot> {
-  claim result.size == @workload(player_id, week)
+// How many more services the player may be given in that week. A cap that's been lowered may be
+// passed already.
+fn State.left_in_cap(self, player_id: Str, details: Player, week: Int) -> Int {
+  claim result == max(details.weekly_cap - @workload(player_id, week), 0)
   claim every key: (Text, Text) {
     @calls.rows_with(it => it.week, (player_id, week)).has(key)
       == (key.1 == player_id and @booking(key.0, key.1) is some(made) and made.slot.week() == week)
   }
 
-  claim every booked in result {
-    booked.week() == week
-      and any service_id: Text { @booking(service_id, player_id)?.slot == booked }
-  }
-
-  claim every service_id: Text {
-    if @booking(service_id, player_id) is some(made) and made.slot.week() == week {
-      result.has(made.slot)
-    }
-  }
-
-  @calls.all_with_key(it => it.week, (player_id, week)).values().map(made => made.slot)
+  max(details.weekly_cap - @calls.count_by(it => it.week, (player_id, week)), 0)
 }
 
 // A service's seats, with their numbers.

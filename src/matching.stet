@@ -7,6 +7,26 @@ import ./seat { Seat }
 // For each seat, the place in the queue of the player who has it.
 pub type Holders = List<Size?>
 
+// `room` and `demand` have a number for each of the services that are being filled. `room` is how
+// many more services the player can take on in that one's week, or 0 if they can't play that one.
+// `demand` is how many the seat would give them in that week, or 0 if it isn't offered at that one.
+// `last_turn` numbers the player's latest call, and is 0 if they've had none.
+pub data Candidate { id: Text, player: Player, room: List<Int>, last_turn: Int }
+pub data Vacancy { seat: Seat, demand: List<Int> }
+
+pub fn can_take(who: Candidate, wanted: Vacancy) -> Bool {
+  claim result
+    == (fits(who.player, wanted.seat) and every at in 0..wanted.demand.size {
+      at < who.room.size and wanted.demand[at] <= who.room[at]
+    })
+
+  for at, needed in wanted.demand {
+    if at >= who.room.size or needed > who.room[at] { return false }
+  }
+
+  fits(who.player, wanted.seat)
+}
+
 pub fn fits(musician: Player, wanted: Seat) -> Bool {
   // The claims below and the code both call this, so only this claim would notice a slip in it.
   claim result == (musician.section == wanted.section and wanted.is_playable_by(musician))
@@ -14,12 +34,12 @@ pub fn fits(musician: Player, wanted: Seat) -> Bool {
   musician.section == wanted.section and wanted.is_playable_by(musician)
 }
 
-// Each seat's holder is one of the first `count` players, fits that seat, and has no other.
-spec fn is_sound(holders: [Size?], queue: [Player], seats: [Seat], count: Int) -> Bool {
+// Each seat's holder is one of the first `count` players, can take that seat, and has no other.
+spec fn is_sound(holders: [Size?], queue: [Candidate], seats: [Vacancy], count: Int) -> Bool {
   holders.size == seats.size and count <= queue.size and every at in 0..seats.size {
     if holders[at] is some(place) {
       place < count
-        and fits(queue[place], seats[at])
+        and can_take(queue[place], seats[at])
         and every other in 0..seats.size { other == at or holders[other] != some(place) }
     }
   }
@@ -31,13 +51,13 @@ spec fn are_filled(marked: [Bool], holders: [Size?]) -> Bool {
   }
 }
 
-pub fn fill(queue: [Player], seats: [Seat]) -> Holders {
+pub fn fill(queue: [Candidate], seats: [Vacancy]) -> Holders {
   claim is_sound(result, queue, seats, queue.size)
 
-  // Someone is left out only if every seat that they fit went to a player ahead of them.
+  // Someone is left out only if every seat that they can take went to a player ahead of them.
   claim every place in 0..queue.size {
     result.has(some(place)) or every at in 0..seats.size {
-      if fits(queue[place], seats[at]) { result[at] is some(holder) and holder < place }
+      if can_take(queue[place], seats[at]) { result[at] is some(holder) and holder < place }
     }
   }
 
@@ -50,7 +70,7 @@ pub fn fill(queue: [Player], seats: [Seat]) -> Holders {
     invariant is_sound(holders, queue, seats, place) and are_filled(settled, holders)
     invariant every earlier in 0..place {
       holders.has(some(earlier)) or every at in 0..seats.size {
-        if fits(queue[earlier], seats[at]) {
+        if can_take(queue[earlier], seats[at]) {
           settled[at] and holders[at] is some(holder) and holder < earlier
         }
       }
@@ -68,8 +88,8 @@ pub fn fill(queue: [Player], seats: [Seat]) -> Holders {
 // allow(may-not-terminate): each level marks another seat, so it goes no deeper than there are seats.
 fn find_seat(
   place: Size,
-  queue: [Player],
-  seats: [Seat],
+  queue: [Candidate],
+  seats: [Vacancy],
   edit holders: Holders,
   edit tried: List<Bool>,
   count: Size,
@@ -86,19 +106,19 @@ fn find_seat(
       and every holder in old holders { holder is none or holders.has(holder) }
   } else {
     holders == old holders and every at in 0..seats.size {
-      if fits(queue[place], seats[at]) { tried[at] }
+      if can_take(queue[place], seats[at]) { tried[at] }
     }
   }
 
   for at in 0..seats.size {
-    if holders[at] is none and fits(queue[place], seats[at]) {
+    if holders[at] is none and can_take(queue[place], seats[at]) {
       holders[at] = place
       return true
     }
   }
 
   for at in 0..seats.size {
-    if tried[at] or not fits(queue[place], seats[at]) { continue }
+    if tried[at] or not can_take(queue[place], seats[at]) { continue }
 
     moved = holders[at] else panic("the first loop takes any empty seat that fits")
     tried[at] = true

@@ -8,14 +8,16 @@ fn labels(extras: Extras) -> List<Label> {
   [0, 1, 2].filter(i => extras[i]).map(i => names[i])
 }
 
-fn flautist(extras: Extras) -> Player {
+fn flautist(extras: Extras, section: Label = "flutes") -> Candidate {
   var instruments = labels(extras)
   instruments.push("flute")
-  Player { name: "Ann", role: :member, section: "flutes", rank: 1, instruments, weekly_cap: 8 }
+  player = Player { name: "Ann", role: :member, section, rank: 1, instruments, weekly_cap: 8 }
+  Candidate { id: "ann", player, room: [8], last_turn: 0 }
 }
 
-fn flute_seat(extras: Extras) -> Seat {
-  Seat { section: "flutes", instrument: "flute", doubles: labels(extras), doubling_fee: 0 }
+fn flute_seat(extras: Extras) -> Vacancy {
+  seat = Seat { section: "flutes", instrument: "flute", doubles: labels(extras), doubling_fee: 0 }
+  Vacancy { seat, demand: [1] }
 }
 
 const plain: Extras = [false, false, false]
@@ -27,7 +29,17 @@ test "the only piccolo player is moved to the piccolo seat" {
 }
 
 test "a player of another section isn't seated" {
-  expect fill([Player { ..flautist(plain), section: "band" }], [flute_seat(plain)]) == [none]
+  expect fill([flautist(plain, "band")], [flute_seat(plain)]) == [none]
+}
+
+test "the only player who's free for a longer gap is moved to it" {
+  (any_day, first_day) =
+    (Candidate { ..flautist(plain), room: [2, 2] }, Candidate { ..flautist(plain), room: [2, 0] })
+  (short, long) = (
+    Vacancy { ..flute_seat(plain), demand: [1, 0] },
+    Vacancy { ..flute_seat(plain), demand: [2, 2] },
+  )
+  expect fill([any_day, first_day], [short, long]) == [some(1), some(0)]
 }
 
 // Tries every way to give each of these players a seat of their own.

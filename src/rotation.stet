@@ -1,34 +1,6 @@
 // Decides whom to call. Whoever was called longest ago is next, and someone who's skipped keeps
 // their place.
-import ./matching { fits, Holders }
-import ./player { Player }
-import ./seat { Seat }
-import ./slot { Slot }
-
-// `diary` has the services that they're booked for, in the weeks around the one being filled.
-// `last_turn` numbers their latest call, and is 0 if they've had none.
-pub data Candidate { id: Text, player: Player, diary: List<Slot>, last_turn: Int }
-
-pub type Obstacle = busy | at_weekly_cap
-
-// Why they can't take on a service at this time, if they can't. It applies to substitutes too.
-pub fn Candidate.obstacle(self, wanted: Slot) -> Obstacle? {
-  claim (result is none) == has_room(self, wanted)
-
-  if @diary.any(booked => booked.overlaps(wanted)) { return :busy }
-  if @diary.count(booked => booked.week() == wanted.week()) >= @player.weekly_cap {
-    return :at_weekly_cap
-  }
-
-  none
-}
-
-// With one more service, they wouldn't be in two places at once, or be over their cap.
-pub spec fn has_room(candidate: Candidate, wanted: Slot) -> Bool {
-  (every booked in candidate.diary { booked.ends <= wanted.starts or wanted.ends <= booked.starts })
-    and candidate.diary.count(booked => booked.week() == wanted.week()) + 1
-      <= candidate.player.weekly_cap
-}
+import ./matching { can_take, Candidate, Holders, Vacancy }
 
 // `first` was called longer ago, or else neither has been called and `second` doesn't outrank them.
 pub spec fn may_go_before(first: Candidate, second: Candidate) -> Bool {
@@ -42,15 +14,12 @@ pub spec fn are_different_people(candidates: [Candidate]) -> Bool {
   }
 }
 
-// The members who can take this service, with the next in turn first. Of those who have never been
-// called, the higher ranked goes first.
-fn line_up(candidates: [Candidate], wanted: Slot) -> List<Candidate> {
-  claim every each in result {
-    candidates.has(each) and each.player.role is :member and has_room(each, wanted)
-  }
-
+// The members, with the next in turn first. Of those who have never been called, the higher ranked
+// goes first.
+fn line_up(candidates: [Candidate]) -> List<Candidate> {
+  claim every each in result { candidates.has(each) and each.player.role is :member }
   claim every each in candidates {
-    if each.player.role is :member and has_room(each, wanted) { result.has(each) }
+    if each.player.role is :member { result.has(each) }
   }
 
   claim every later in 0..result.size, earlier in 0..later {
@@ -60,14 +29,14 @@ fn line_up(candidates: [Candidate], wanted: Slot) -> List<Candidate> {
   claim if are_different_people(candidates) { are_different_people(result) }
 
   candidates
-    .filter(each => each.player.role is :member and each.obstacle(wanted) is none)
+    .filter(each => each.player.role is :member)
     .sorted_by(each => (each.last_turn, each.player.rank))
 }
 
 // `holders` gives each seat's player as a place in `queue`, or none if the seat stays empty.
 pub data Plan { queue: List<Candidate>, holders: Holders }
 
-pub fn plan(candidates: [Candidate], wanted: Slot, seats: [Seat]) -> Plan {
+pub fn plan(candidates: [Candidate], seats: [Vacancy]) -> Plan {
   claim result.holders.size == seats.size
 
   // Whoever is chosen is a qualified member who is free and under their cap.
@@ -76,14 +45,13 @@ pub fn plan(candidates: [Candidate], wanted: Slot, seats: [Seat]) -> Plan {
       result.queue.get(place) is some(chosen)
         and candidates.has(chosen)
         and chosen.player.role is :member
-        and fits(chosen.player, seats[at])
-        and has_room(chosen, wanted)
+        and can_take(chosen, seats[at])
     }
   }
 
-  // Every such member is in the queue.
+  // Every member is in the queue.
   claim every each in candidates {
-    if each.player.role is :member and has_room(each, wanted) { result.queue.has(each) }
+    if each.player.role is :member { result.queue.has(each) }
   }
 
   // Nobody gets two seats.
@@ -100,15 +68,16 @@ pub fn plan(candidates: [Candidate], wanted: Slot, seats: [Seat]) -> Plan {
     may_go_before(result.queue[earlier], result.queue[later])
   }
 
-  // If someone in it is left out, no seat that they fit is empty, or went to anyone behind them.
+  // If someone in it is left out, no seat that they can take is empty, or went to anyone behind
+  // them.
   claim every place in 0..result.queue.size, at in 0..seats.size {
-    if not result.holders.has(some(place)) and fits(result.queue[place].player, seats[at]) {
+    if not result.holders.has(some(place)) and can_take(result.queue[place], seats[at]) {
       result.holders[at] is some(holder)
         and may_go_before(result.queue[holder], result.queue[place])
     }
   }
 
-  queue = line_up(candidates, wanted)
-  holders = matching.fill(queue.map(each => each.player), seats)
+  queue = line_up(candidates)
+  holders = matching.fill(queue, seats)
   Plan { queue, holders }
 }

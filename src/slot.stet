@@ -1,7 +1,7 @@
 // When a service takes place.
 import time
 
-const longest_service = 24h
+pub const longest_service = 24h
 
 // `offset` is the minutes by which the hall's clock is ahead of UTC. It decides the service's day
 // and week, so those are right across a clock change and on tour.

@@ -8,12 +8,13 @@ import text_search
 import server/http { Request, Response, SignedIn, Staff }
 import server/saved_state { Tx }
 import server/store
-import ./call { Call }
-import ./matching { fits }
+import ./call { Call, Status }
+import ./matching { Candidate, fits }
+import ./offer { Occasion, Occasions, Offer }
 import ./player { Label, Player }
 import ./programme { Programme, ServiceIds }
 import ./roster { Chair, Occupant, Roster }
-import ./rotation { Candidate }
+import ./rotation
 import ./seat { Doubles, Rate, Seat }
 import ./service { Service }
 import ./slot { Period, Slot }

@@ -144,6 +144,44 @@ test "only a manager changes players, rates or the schedule" {
     .contains("only a manager")
 }
 
+// ## Room for a service
+
+// Whether Ann is called for noon on Monday 1970-01-05, if she's booked at these times from its
+// start.
+fn is_called_at_noon(diary: [Duration], weekly_cap: player.WeeklyCap = 8) -> Bool {
+  var state = State {}
+  state.add_player("ann", Player {
+    ..one_call().players.get("ann") else panic("she's in it"),
+    weekly_cap,
+  })
+
+  for start in diary + [12h] {
+    state.services.insert("{start}", Service {
+      title: "Brahms 2",
+      kind: :concert,
+      venue: "Hall",
+      slot: at(96h + start),
+    })
+
+    state.seats.insert(("{start}", 1), flute)
+  }
+
+  for start in diary { force_call(edit state, "{start}", "ann") }
+  state.rotate("{12h}", Moment.epoch())
+  state.is_taken("{12h}", 1)
+}
+
+test "someone who is busy is skipped" {
+  expect not is_called_at_noon([10h])
+  expect is_called_at_noon([9h, 15h])
+}
+
+test "the cap counts only that week's services" {
+  expect not is_called_at_noon([167h], weekly_cap: 1)
+  expect is_called_at_noon([-1h, 168h], weekly_cap: 1)
+  expect not is_called_at_noon([], weekly_cap: 0)
+}
+
 // ## A plain model of one section's rota
 // It keeps a list of every call in the order that they were made, and shares no code with the rota.
 

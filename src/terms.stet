@@ -17,7 +17,7 @@ spec fn State.is_free(self, player_id: Str, when: Slot) -> Bool {
 }
 
 // How many bookings the player has in that week. It's the one term that reads an index, and
-// `slots_in` claims that just those bookings are in it.
+// `left_in_cap` claims that just those bookings are in it.
 spec fn State.workload(self, player_id: Str, week: Int) -> Int {
   @calls.rows_with(it => it.week, (player_id, week)).size()
 }
@@ -172,37 +172,135 @@ spec fn have_different_numbers(seats: [(Int, Seat)]) -> Bool {
   every later in 0..seats.size, earlier in 0..later { seats[earlier].0 != seats[later].0 }
 }
 
-// The new calls are just those that the plan makes for its first `count` seats.
+// ## Offers of several services
+
+spec fn share_of_week(gap: [Occasion], week: Int) -> Int {
+  gap.count(each => each.slot.week() == week)
+}
+
+// With all of these services, they wouldn't be in two places at once, or be over their cap.
+spec fn State.has_room_for(self, player_id: Str, details: Player, gap: [Occasion]) -> Bool {
+  every each in gap {
+    @is_free(player_id, each.slot)
+      and @workload(player_id, each.slot.week()) + share_of_week(gap, each.slot.week())
+        <= details.weekly_cap
+  }
+}
+
+// A member who fits the seat, has room for its whole gap, and has no call at any of those services.
+spec fn State.could_take(self, player_id: Str, offered: Offer) -> Bool {
+  @players.row(player_id) is some(details)
+    and details.role is :member
+    and fits(details, offered.seat)
+    and (every each in offered.gap { @calls.row((each.service_id, player_id)) is none })
+    and @has_room_for(player_id, details, offered.gap)
+}
+
+spec fn State.has_calls_of(self, was: State, player_id: Str) -> Bool {
+  (every service_id: Text {
+    identical(@calls.row((service_id, player_id)), was.calls.row((service_id, player_id)))
+  }) and every week: Int { @workload(player_id, week) == was.workload(player_id, week) }
+}
+
+// The player has a call for the seat at each service in its gap, all with one turn. None of their
+// other calls has changed.
+spec fn State.has_given(
+  self,
+  was: State,
+  player_id: Str,
+  offered: Offer,
+  status: Status,
+  turn: Int,
+) -> Bool {
+  has_them_all = every each in offered.gap {
+    @calls.row((each.service_id, player_id)) == Call {
+      seat_number: offered.seat_number,
+      seat: offered.seat,
+      slot: each.slot,
+      status,
+      turn,
+    }
+  }
+
+  has_no_others = every service_id: Text {
+    offered.gap.any(each => each.service_id == service_id)
+      or identical(@calls.row((service_id, player_id)), was.calls.row((service_id, player_id)))
+  }
+
+  are_counted = every week: Int {
+    @workload(player_id, week) <= was.workload(player_id, week) + share_of_week(offered.gap, week)
+  }
+
+  has_them_all and has_no_others and are_counted
+}
+
+// The rotation has called the player to the whole of this offer, and sent them to the back of the
+// queue.
+spec fn State.has_called(self, was: State, player_id: Str, offered: Offer) -> Bool {
+  was.could_take(player_id, offered)
+    and offered.gap.first() is some(first)
+    and @calls.row((first.service_id, player_id)) is some(made)
+    and @has_given(was, player_id, offered, :called, made.turn)
+    and was.latest_turn < made.turn <= @latest_turn
+}
+
+// Rule 3 in NOTES.md. If someone could have taken the offer and was given nothing, then it has gone
+// to someone who isn't behind them.
+spec fn State.is_given_in_turn(self, was: State, offered: Offer) -> Bool {
+  every left_out: Text {
+    if was.could_take(left_out, offered) and @has_calls_of(was, left_out) {
+      any chosen: Text {
+        @has_called(was, chosen, offered) and was.may_go_before(chosen, left_out)
+      }
+    }
+  }
+}
+
+// No seat is offered twice at one service.
+spec fn are_different_offers(offers: [Offer]) -> Bool {
+  every later in 0..offers.size, earlier in 0..later {
+    offers[earlier].seat_number != offers[later].seat_number or every a in offers[earlier].gap {
+      every b in offers[later].gap { a.service_id != b.service_id }
+    }
+  }
+}
+
+spec fn State.is_true_candidate(self, who: Candidate, occasions: [Occasion]) -> Bool {
+  @players.row(who.id) == who.player
+    and who.last_turn == @last_turn(who.id)
+    and who.room.size == occasions.size
+    and every at in 0..occasions.size {
+      who.room[at]
+        == if @calls.row((occasions[at].service_id, who.id)) is none
+            and @is_free(who.id, occasions[at].slot) {
+              max(who.player.weekly_cap - @workload(who.id, occasions[at].slot.week()), 0)
+            } else {
+              0
+            }
+    }
+}
+
+// The new calls are just those that the plan makes for its first `count` offers.
 spec fn State.has_saved(
   self,
   was: State,
-  service_id: Str,
-  when: Slot,
-  empty: [(Int, Seat)],
+  offers: [Offer],
   plan: rotation.Plan,
   count: Int,
 ) -> Bool {
   are_all_saved = every at in 0..count {
     if plan.holders.get(at) is some(some(place)) {
       plan.queue.get(place) is some(chosen)
-        and @new_call(was, service_id, chosen.id) is some(made)
-        and made.status is :called
-        and made.slot == when
-        and empty.get(at) == (made.seat_number, made.seat)
-        and made.turn == was.latest_turn + 1 + place
+        and offers.get(at) is some(offered)
+        and @has_given(was, chosen.id, offered, :called, was.latest_turn + 1 + place)
     }
   }
 
   are_all_planned = every id: Text {
-    @new_call(was, service_id, id) is none or any at in 0..count {
+    @has_calls_of(was, id) or any at in 0..count {
       plan.holders.get(at) is some(some(place)) and plan.queue.get(place)?.id == id
     }
   }
 
-  are_all_counted = every id: Text {
-    more = @workload(id, when.week()) - was.workload(id, when.week())
-    if @new_call(was, service_id, id) is none { more == 0 } else { more <= 1 }
-  }
-
-  @only_adds_calls(was, service_id) and are_all_saved and are_all_planned and are_all_counted
+  @has_setup_of(was) and are_all_saved and are_all_planned
 }
