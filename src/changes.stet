@@ -52,11 +52,16 @@ pub type SeatCount = Int where 1 <= it <= max_seats
 // A need for `count` players, who each play the same instruments.
 pub data Need { section: Label, instrument: Label, doubles: Doubles = [], count: SeatCount = 1 }
 
-// Each seat's fee is fixed here, so a later change of rates doesn't alter what a player was
-// offered.
 pub fn State.add_seats(edit self, service_id: Str, needs: [Need], now: Moment) {
-  var changed = @upcoming_service(service_id, now)
-  check_outside_programme(changed)
+  found = @upcoming_service(service_id, now)
+  check_outside_programme(found)
+  @enter_seats(service_id, needs, found.seats_added)
+}
+
+// Numbers them from just after `last_number`. Each seat's fee is fixed here, so a later change of
+// rates doesn't alter what a player was offered.
+fn State.enter_seats(edit self, service_id: Str, needs: [Need], last_number: Int) {
+  var changed = Service { ..error.found(@services.get(service_id)), seats_added: last_number }
   if @seats.count_under(service_id) + needs.sum(need => Int(need.count)) > max_seats {
     fail error.conflict("a service has at most {max_seats} seats", code: "too_many_seats")
   }
@@ -94,10 +99,14 @@ pub fn State.cancel(edit self, service_id: Str, now: Moment) {
   }
 }
 
-// Whoever had the seat has their time and their turn back.
 pub fn State.remove_seat(edit self, service_id: Str, seat_number: Int, now: Moment) {
   check_outside_programme(@upcoming_service(service_id, now))
   if not @seats.has((service_id, seat_number)) { fail error.not_found() }
+  @delete_seat(service_id, seat_number)
+}
+
+// Whoever had the seat has their time and their turn back.
+fn State.delete_seat(edit self, service_id: Str, seat_number: Int) {
   if @calls.find(it => it.seat, (service_id, seat_number)) is some((key, _)) { @calls.remove(key) }
   @seats.remove((service_id, seat_number))
 }

@@ -6,8 +6,8 @@ import server/request_search
 import server/scenarios { anonymous, checkpoint, Reply, move_clock }
 import server/two_worlds
 import ./scenes {
-  answer, hire, hire_flutes, hire_substitute, manager, need_flutes, phone, player_json, reinstate,
-  roster_of, schedule, seated, service_json, set_rate, with_server,
+  answer, hire, hire_flutes, hire_substitute, manager, need_flutes, phone, player_json,
+  programme_on, reinstate, roster_of, schedule, seated, service_json, set_rate, with_server,
 }
 
 with scenarios
@@ -23,6 +23,8 @@ const managers_routes: List<Text> = [
   "/services/:id/seats/*",
   "/services/:id/rotation",
   "POST /programmes",
+  "/programmes/:id/seats/*",
+  "/programmes/:id/rotation",
 ]
 
 // Each "customer" is a substitute with an engagement of their own, which has a seat to spare.
@@ -55,6 +57,8 @@ test "a member is refused all of the managers' work" {
     ann = hire_flutes(["Ann"])[0]
     concert = schedule(5)
     _ = need_flutes(concert)
+    week = programme_on()
+    _ = week.need_flutes()
     for (method, path) in [
       ("GET", "/players"),
       ("POST", "/players"),
@@ -73,6 +77,9 @@ test "a member is refused all of the managers' work" {
       ("POST", "/services/{concert}/seats/1/substitute"),
       ("POST", "/services/{concert}/seats/1/reinstate"),
       ("POST", "/programmes"),
+      ("POST", "{week.path}/seats"),
+      ("DELETE", "{week.path}/seats/1"),
+      ("POST", "{week.path}/rotation"),
     ] {
       expect ann.client.call(method, path, "").status() == 403
     }

@@ -32,6 +32,42 @@ fn check_outside_programme(found: Service) {
   }
 }
 
+pub fn State.add_programme_seats(edit self, id: Str, needs: [Need], now: Moment) {
+  remaining = @remaining(id, now)
+
+  // Their counts differ only if the clock has been set back.
+  var last_number = 0
+  for (_, each) in @services_in(id) { last_number = max(last_number, each.seats_added) }
+  for each in remaining { @enter_seats(each.service_id, needs, last_number) }
+}
+
+pub fn State.remove_programme_seat(edit self, id: Str, seat_number: Int, now: Moment) {
+  remaining = @remaining(id, now)
+  _ = @seat_in(remaining, seat_number)
+  for each in remaining { @delete_seat(each.service_id, seat_number) }
+}
+
+// Offers each seat's whole gap to one member.
+pub fn State.rotate_programme(edit self, id: Str, now: Moment) { @fill_gaps(@remaining(id, now)) }
+
+fn State.seat_in(self, occasions: [Occasion], seat_number: Int) -> Seat {
+  error.found(occasions.filter_map(each => @seats.get((each.service_id, seat_number))).first())
+}
+
+// Those of a programme's services that haven't begun. It fails if there are none.
+fn State.remaining(self, programme_id: Str, now: Moment) -> Occasions {
+  services = @services_in(programme_id)
+  if services.is_empty() { fail error.not_found() }
+
+  upcoming = services.filter(((_, each)) => not each.slot.has_begun(now))
+  if upcoming.is_empty() {
+    fail error.conflict("all of its services have begun", code: "begun")
+  }
+
+  Occasions.of(upcoming.map(((service_id, each)) => Occasion { service_id, slot: each.slot }))
+    else panic("services that overlap aren't put in one programme")
+}
+
 // A programme's services, in order of time. There are none if the id is unknown.
 fn State.services_in(self, programme_id: Str) -> List<(Text, Service)> {
   @services

@@ -71,13 +71,17 @@ pub fn set_rate(instrument: Str, rate: Str) {
 
 // Asks for `count` more flautists.
 pub fn need_flutes(service_id: Str, count: Int = 1, doubles: [Str] = []) -> Reply {
+  manager().post("/services/{service_id}/seats", flute_needs(count, doubles))
+}
+
+pub fn flute_needs(count: Int = 1, doubles: [Str] = []) -> Text {
   need = json.object()
     .put("section", "flutes")
     .put("instrument", "flute")
     .put("doubles", doubles)
     .put("count", count)
     .finish()
-  manager().post("/services/{service_id}/seats", "\{\"needs\":[{need}]}")
+  "\{\"needs\":[{need}]}"
 }
 
 // The names in a roster's first section, from the front.
@@ -161,4 +165,48 @@ pub fn programme_on(days: [Int] = [8, 9, 10]) -> Series {
 // The ids of the services in a reply about a programme.
 pub fn service_ids(programme: Reply) -> List<Text> {
   List.filled_by(programme.int_at("services.size"), i => programme.text_at("services.{i}.id"))
+}
+
+pub fn Series.need_flutes(self, count: Int = 1, doubles: [Str] = []) -> Reply {
+  manager().post("{@path}/seats", flute_needs(count, doubles))
+}
+
+pub fn Series.rotate(self) -> Reply { manager().post("{@path}/rotation", "") }
+
+// Each service's flutes from the front, and then a dash for each empty seat, as in "Ann Bea -".
+pub fn rosters_in(programme: Reply) -> List<Text> {
+  List.filled_by(programme.int_at("services.size"), i => {
+    (roster, flutes) = ("services.{i}.roster", "services.{i}.roster.sections.0.chairs")
+    if programme.int_at("{roster}.sections.size") == 0 { return "" }
+
+    names = List.filled_by(
+      programme.int_at("{flutes}.size"),
+      at => programme.text_at("{flutes}.{at}.name"),
+    )
+    (names + List.filled(programme.int_at("{roster}.empty_seats.size"), Text("-"))).join(" ")
+  })
+}
+
+pub fn Series.rosters(self) -> List<Text> { rosters_in(manager().get(@path)) }
+
+// Ann, Bea, Cy and Di, in order of rank. Only Ann plays the piccolo.
+pub fn hire_section() -> [Person; 4] {
+  set_rate("piccolo", "35.50")
+  [
+    hire(player_json("Ann", 1, instruments: ["flute", "piccolo"])),
+    hire(player_json("Bea", 2)),
+    hire(player_json("Cy", 3)),
+    hire(player_json("Di", 4)),
+  ]
+}
+
+pub fn set_cap(person: Person, weekly_cap: Int) {
+  body = json.object().put("weekly_cap", weekly_cap).finish()
+  expect manager().patch("/players/{person.id}", body).status() == 200
+}
+
+// The status of each of their calls, in order of time.
+pub fn statuses_of(person: Person) -> List<Text> {
+  listed = manager().get("/players/{person.id}/calls")
+  List.filled_by(listed.int_at("calls.size"), i => listed.text_at("calls.{i}.status"))
 }

@@ -8,11 +8,15 @@ import ../player { Name }
 import ../programme { Programme, ServiceIds }
 import ../roster { Roster }
 import ../state { database, new_id, write_as_manager, State, Viewer }
+import ./rosters { Needs }
 import ./views { service_view, ServiceView }
 
 pub fn add_routes(edit router: http.Router<Text>) {
   router.write("POST /programmes", make)
   router.read("GET /programmes/:id", show)
+  router.write("POST /programmes/:id/seats", add_seats)
+  router.write("DELETE /programmes/:id/seats/:seat", remove_seat)
+  router.write("POST /programmes/:id/rotation", rotate)
 }
 
 pub data RosteredService { service: Flat<ServiceView>, roster: Roster }
@@ -47,4 +51,26 @@ fn show(caller: SignedIn<Text>, request: Request, id: Str) -> ProgrammeView {
 
 pub fn show_reply(state: State, caller: SignedIn<Text>, id: Str) -> ProgrammeView {
   view(state, state.viewer(caller), id)
+}
+
+fn add_seats(manager: Staff<Text>, request: Request, id: Str, sent: Needs) -> Response {
+  write_as_manager(request, manager, (state, tx) => {
+    state.add_programme_seats(id, sent.needs, tx.now)
+    state.rotate_programme(id, tx.now)
+    http.json_of(200, view(state, state.author(tx), id))
+  })
+}
+
+fn remove_seat(manager: Staff<Text>, request: Request, id: Str, seat: Int) -> Response {
+  write_as_manager(request, manager, (state, tx) => {
+    state.remove_programme_seat(id, seat, tx.now)
+    http.json_of(200, view(state, state.author(tx), id))
+  })
+}
+
+fn rotate(manager: Staff<Text>, request: Request, id: Str) -> Response {
+  write_as_manager(request, manager, (state, tx) => {
+    state.rotate_programme(id, tx.now)
+    http.json_of(200, view(state, state.author(tx), id))
+  })
 }

@@ -22,7 +22,8 @@ pub fn show_reply(state: State, caller: SignedIn<Text>, id: Str) -> Roster {
   error.found(state.roster(state.viewer(caller), id))
 }
 
-data Needs is Json { needs: List<Need> }
+pub data Needs { needs: List<Need> }
+pub Needs is Json
 
 fn add_seats(manager: Staff<Text>, request: Request, id: Str, sent: Needs) -> Response {
   write_as_manager(request, manager, (state, tx) => {
