@@ -164,12 +164,32 @@ fn State.call_to_answer(
         or (viewer.standing is :member and viewer.id == player_id and now < made.slot.starts)))
   claim if succeeds { @calls.get((service_id, player_id)) == result }
 
-  if viewer.standing is :substitute { fail error.forbidden("a substitute answers by phone") }
-  if not viewer.may_see_affairs_of(player_id) { fail error.not_found() }
-
+  viewer.check_may_answer_for(player_id)
   found = error.found(@calls.get((service_id, player_id)))
   if viewer.standing is :member { check_upcoming(found.slot, now) }
   found
+}
+
+// Those of a programme's remaining services at which the player has a call that they haven't
+// declined. It fails if they have no call at any of them.
+fn State.bookings_to_answer(
+  self,
+  viewer: Viewer,
+  programme_id: Str,
+  player_id: Str,
+  now: Moment,
+) -> Occasions {
+  viewer.check_may_answer_for(player_id)
+  remaining = @remaining(programme_id, now)
+  if not remaining.any(each => @calls.has((each.service_id, player_id))) { fail error.not_found() }
+  remaining.filter(
+    each => @calls.get((each.service_id, player_id)) is some(made) and made.is_booked()
+  )
+}
+
+fn Viewer.check_may_answer_for(self, player_id: Str) {
+  if @standing is :substitute { fail error.forbidden("a substitute answers by phone") }
+  if not @may_see_affairs_of(player_id) { fail error.not_found() }
 }
 
 pub data Engagement { service_id: Text, service: Service, call: Call, player: Player }

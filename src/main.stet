@@ -35,6 +35,8 @@ fn add_routes(edit router: http.Router<Text>) {
       or route.text == "POST /services/:id/calls/:player/accept"
       or route.text == "POST /services/:id/calls/:player/decline"
       or route.text == "GET /programmes/:id"
+      or route.text == "POST /programmes/:id/calls/:player/accept"
+      or route.text == "POST /programmes/:id/calls/:player/decline"
   }
 
   players.add_routes(edit router)

@@ -43,7 +43,7 @@ fn set_up_substitute(name: Str) -> Customer {
   _ = (need_flutes(played, doubles: ["piccolo"]), phone(substitute, played))
   move_clock(2m)
 
-  staff_only = managers_routes + ["/services/:id/calls/*"]
+  staff_only = managers_routes + ["/services/:id/calls/*", "/programmes/:id/calls/*"]
   Customer { people: [substitute.client], staff: [manager()], staff_only }
 }
 

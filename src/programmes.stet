@@ -50,6 +50,49 @@ pub fn State.remove_programme_seat(edit self, id: Str, seat_number: Int, now: Mo
 // Offers each seat's whole gap to one member.
 pub fn State.rotate_programme(edit self, id: Str, now: Moment) { @fill_gaps(@remaining(id, now)) }
 
+// It leaves alone the calls that have been declined.
+pub fn State.accept_programme(edit self, viewer: Viewer, id: Str, player_id: Str, now: Moment) {
+  held = @bookings_to_answer(viewer, id, player_id, now)
+  if held.is_empty() {
+    fail error.conflict("the calls have all been declined", code: "declined")
+  }
+
+  for each in held { @accept(viewer, each.service_id, player_id, now) }
+}
+
+// Each seat that they give up is offered for just the services at which they held it.
+pub fn State.decline_programme(edit self, viewer: Viewer, id: Str, player_id: Str, now: Moment) {
+  held = @bookings_to_answer(viewer, id, player_id, now)
+  if held.is_empty() { return }
+
+  given_up = @seats_held(player_id, held)
+  for each in held {
+    made = @call_to_answer(viewer, each.service_id, player_id, now)
+    @calls.put((each.service_id, player_id), Call { ..made, status: :declined })
+  }
+
+  @call_members(held, given_up)
+}
+
+// Each seat that the player has a call for, with those of the services at which they do.
+fn State.seats_held(self, player_id: Str, occasions: Occasions) -> List<Offer> {
+  seats = offer.in_order(occasions.filter_map(each => @seat_held(each.service_id, player_id)))
+  seats.map(((seat_number, wanted)) => Offer {
+    seat_number,
+    seat: wanted,
+    gap: occasions.filter(each => {
+      @seat_held(each.service_id, player_id) is some((number, held))
+        and number == seat_number
+        and held == wanted
+    }),
+  })
+}
+
+fn State.seat_held(self, service_id: Str, player_id: Str) -> (Int, Seat)? {
+  made = try @calls.get((service_id, player_id))
+  (made.seat_number, made.seat)
+}
+
 fn State.seat_in(self, occasions: [Occasion], seat_number: Int) -> Seat {
   error.found(occasions.filter_map(each => @seats.get((each.service_id, seat_number))).first())
 }

@@ -173,6 +173,12 @@ pub fn Series.need_flutes(self, count: Int = 1, doubles: [Str] = []) -> Reply {
 
 pub fn Series.rotate(self) -> Reply { manager().post("{@path}/rotation", "") }
 
+// Sends "accept" or "decline" for all of the person's calls, by their own token unless `by` is
+// given.
+pub fn Series.answer(self, person: Person, word: Str, by: TestClient? = none) -> Reply {
+  (by else person.client).post("{@path}/calls/{person.id}/{word}", "")
+}
+
 // Each service's flutes from the front, and then a dash for each empty seat, as in "Ann Bea -".
 pub fn rosters_in(programme: Reply) -> List<Text> {
   List.filled_by(programme.int_at("services.size"), i => {

@@ -16,6 +16,8 @@ pub fn add_routes(edit router: http.Router<Text>) {
   router.read("GET /players/:id/calls", list)
   router.write("POST /services/:id/calls/:player/accept", accept)
   router.write("POST /services/:id/calls/:player/decline", decline)
+  router.write("POST /programmes/:id/calls/:player/accept", accept_programme)
+  router.write("POST /programmes/:id/calls/:player/decline", decline_programme)
 }
 
 pub data CallView {
@@ -68,6 +70,20 @@ fn accept(caller: SignedIn<Text>, request: Request, id: Str, player: Str) -> Res
 fn decline(caller: SignedIn<Text>, request: Request, id: Str, player: Str) -> Response {
   database.write(request, caller, (state, tx) => {
     state.decline(state.author(tx), id, player, tx.now)
+    http.empty(204)
+  })
+}
+
+fn accept_programme(caller: SignedIn<Text>, request: Request, id: Str, player: Str) -> Response {
+  database.write(request, caller, (state, tx) => {
+    state.accept_programme(state.author(tx), id, player, tx.now)
+    http.empty(204)
+  })
+}
+
+fn decline_programme(caller: SignedIn<Text>, request: Request, id: Str, player: Str) -> Response {
+  database.write(request, caller, (state, tx) => {
+    state.decline_programme(state.author(tx), id, player, tx.now)
     http.empty(204)
   })
 }

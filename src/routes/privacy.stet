@@ -59,37 +59,35 @@ pub fn refusals_tell_nothing(
   proof_only(identical(first, second))
 }
 
+// Every POST that a player may send. The id is a service's for the first two.
+pub type Answer = accept | decline | accept_programme | decline_programme
+
 // Nor does the refusal that they get if they try to answer a call.
 pub fn answers_tell_nothing(
   edit a: State,
   edit b: State,
   tx: Tx,
-  service_id: Str,
+  id: Str,
   player_id: Str,
-  is_yes: Bool,
+  sent: Answer,
 ) -> ProofOnly<Bool> fails nothing {
   claim if (old a).is_substitute(tx.user_id, tx.role)
       and (old b).is_substitute(tx.user_id, tx.role) {
     result
   }
 
-  first = answer(edit a, tx, service_id, player_id, is_yes)
-  second = answer(edit b, tx, service_id, player_id, is_yes)
+  first = answer(edit a, tx, id, player_id, sent)
+  second = answer(edit b, tx, id, player_id, sent)
   proof_only(first is not none and identical(first, second))
 }
 
-fn answer(
-  edit state: State,
-  tx: Tx,
-  service_id: Str,
-  player_id: Str,
-  is_yes: Bool,
-) -> error.Error? {
+fn answer(edit state: State, tx: Tx, id: Str, player_id: Str, sent: Answer) -> error.Error? {
   {
-    if is_yes {
-      state.accept(state.author(tx), service_id, player_id, tx.now)
-    } else {
-      state.decline(state.author(tx), service_id, player_id, tx.now)
+    match sent {
+      :accept => state.accept(state.author(tx), id, player_id, tx.now)
+      :decline => state.decline(state.author(tx), id, player_id, tx.now)
+      :accept_programme => state.accept_programme(state.author(tx), id, player_id, tx.now)
+      :decline_programme => state.decline_programme(state.author(tx), id, player_id, tx.now)
     }
   } catch refusal {
     return refusal
