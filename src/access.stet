@@ -261,6 +261,19 @@ pub fn State.substitutes_for(
   })
 }
 
+// The same, for the whole of a seat's gap in a programme.
+pub fn State.programme_substitutes(
+  self,
+  manager: Staff<Text>,
+  id: Str,
+  seat_number: Int,
+  now: Moment,
+) -> List<(Text, Player)> {
+  offered = @programme_gap(id, seat_number, now)
+  if offered.gap.is_empty() { fail seat_taken() }
+  @phone_list(manager, offered)
+}
+
 fn State.phone_list(self, manager: Staff<Text>, offered: Offer) -> List<(Text, Player)> {
   @all_players(manager)
     .filter(((id, details)) => @substitute_refusal(id, details, offered) is none)

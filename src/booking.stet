@@ -187,14 +187,16 @@ fn State.empty_seat_for(
   player_id: Str,
 ) -> (Slot, Seat, Player) {
   (when, wanted) = @seat_at(service_id, seat_number)
-  details = @players.get(player_id)
-    else fail error.with_field(error.bad_request("there's no such player"), "player")
-  if @is_taken(service_id, seat_number) {
-    fail error.conflict("the seat is taken", code: "seat_taken")
-  }
-
+  details = @player_to_book(player_id)
+  if @is_taken(service_id, seat_number) { fail seat_taken() }
   (when, wanted, details)
 }
+
+fn State.player_to_book(self, id: Str) -> Player {
+  @players.get(id) else fail error.with_field(error.bad_request("there's no such player"), "player")
+}
+
+fn seat_taken() -> error.Error { error.conflict("the seat is taken", code: "seat_taken") }
 
 // A substitute may play in any section, as a violinist does with the firsts or the seconds. Someone
 // who already has a seat at this service is busy.

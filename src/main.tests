@@ -35,7 +35,19 @@ fn set_up_substitute(name: Str) -> Customer {
   _ = need_flutes(concert, 2, doubles: ["piccolo"])
   _ = phone(substitute, concert)
 
-  // They've also earned a fee.
+  week = programme_on(title: "programme of {name}")
+  _ = (week.need_flutes(2), week.phone(substitute))
+
+  // An oboist takes none of those seats.
+  oboist =
+    hire(player_json("oboist of {name}", 1, section: "oboes of {name}", instruments: ["oboe"]))
+  _ = manager().post(
+    "/services/{concert}/seats",
+    `{"needs":[{"section":"oboes of ` + name + `","instrument":"oboe"}]}`,
+  )
+  _ = (answer(oboist, concert, "decline"), reinstate(oboist, concert, 3))
+
+  // The substitute has also earned a fee.
   now = Moment.from_ms(checkpoint().at)
   played = manager()
     .post("/services", service_json("{now + 1m}", "{now + 1h}", "rehearsal of {name}"))
@@ -80,6 +92,8 @@ test "a member is refused all of the managers' work" {
       ("POST", "{week.path}/seats"),
       ("DELETE", "{week.path}/seats/1"),
       ("POST", "{week.path}/rotation"),
+      ("GET", "{week.path}/seats/1/substitutes"),
+      ("POST", "{week.path}/seats/1/substitute"),
     ] {
       expect ann.client.call(method, path, "").status() == 403
     }
@@ -99,6 +113,11 @@ fn set_up_section(name: Str) -> Customer {
   _ = (answer(first, concert, "accept"), answer(second, clashing, "decline"))
   _ = (reinstate(second, clashing), answer(second, clashing, "decline"))
   _ = phone(substitute, clashing)
+
+  week = programme_on([14, 15])
+  _ = (week.need_flutes(2, doubles: ["piccolo"]), week.answer(first, "accept"))
+  _ = (week.answer(first, "decline"), week.phone(substitute), week.need_flutes())
+  _ = (manager().delete("{week.path}/seats/2"), week.rotate())
   Customer { people: [manager(), first.client, second.client, substitute.client] }
 }
 

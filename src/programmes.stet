@@ -93,6 +93,25 @@ fn State.seat_held(self, service_id: Str, player_id: Str) -> (Int, Seat)? {
   (made.seat_number, made.seat)
 }
 
+// Records that a substitute has said yes to the whole of a seat's gap.
+pub fn State.book_programme_substitute(
+  edit self,
+  id: Str,
+  seat_number: Int,
+  player_id: Str,
+  now: Moment,
+) {
+  offered = @programme_gap(id, seat_number, now)
+  details = @player_to_book(player_id)
+  if offered.gap.is_empty() { fail seat_taken() }
+  @give_to_substitute(player_id, details, offered)
+}
+
+fn State.programme_gap(self, id: Str, seat_number: Int, now: Moment) -> Offer {
+  remaining = @remaining(id, now)
+  @gap_in(remaining, seat_number, @seat_in(remaining, seat_number))
+}
+
 fn State.seat_in(self, occasions: [Occasion], seat_number: Int) -> Seat {
   error.found(occasions.filter_map(each => @seats.get((each.service_id, seat_number))).first())
 }

@@ -146,20 +146,21 @@ pub fn conflict_in(reply: Reply) -> Text {
   reply.text_at("error")
 }
 
-pub fn make_programme(service_ids: [Text], by: TestClient = manager()) -> Reply {
-  by.post(
-    "/programmes",
-    json.object().put("title", "Brahms week").put("services", service_ids).finish(),
-  )
+pub fn make_programme(
+  service_ids: [Text],
+  by: TestClient = manager(),
+  title: Str = "Brahms week",
+) -> Reply {
+  by.post("/programmes", json.object().put("title", title).put("services", service_ids).finish())
 }
 
 // `path` is the programme's own, and `services` are the ids of its services.
 pub data Series { path: Text, services: List<Text> }
 
 // Makes a programme of the evenings of those days. The 8th is a Monday.
-pub fn programme_on(days: [Int] = [8, 9, 10]) -> Series {
-  services = days.map(day => schedule(day))
-  Series { path: "/programmes/{make_programme(services).text_at("id")}", services }
+pub fn programme_on(days: [Int] = [8, 9, 10], title: Str = "Brahms week") -> Series {
+  services = days.map(day => schedule(day, title: title))
+  Series { path: "/programmes/{make_programme(services, title: title).text_at("id")}", services }
 }
 
 // The ids of the services in a reply about a programme.
@@ -177,6 +178,10 @@ pub fn Series.rotate(self) -> Reply { manager().post("{@path}/rotation", "") }
 // given.
 pub fn Series.answer(self, person: Person, word: Str, by: TestClient? = none) -> Reply {
   (by else person.client).post("{@path}/calls/{person.id}/{word}", "")
+}
+
+pub fn Series.phone(self, person: Person, seat: Int = 1, by: TestClient = manager()) -> Reply {
+  by.post("{@path}/seats/{seat}/substitute", json.object().put("player", person.id).finish())
 }
 
 // Each service's flutes from the front, and then a dash for each empty seat, as in "Ann Bea -".

@@ -3,8 +3,8 @@
 import server/scenarios { anonymous, move_clock, Reply }
 import server/two_worlds
 import ../scenes {
-  hire, hire_flutes, hire_substitute, manager, need_flutes, Person, phone, player_json, record,
-  reinstate, roster_of, schedule, set_rate, with_server,
+  hire, hire_flutes, hire_substitute, make_programme, manager, need_flutes, programme_on, Person,
+  phone, player_json, record, reinstate, roster_of, schedule, set_rate, with_server,
 }
 
 with scenarios
@@ -29,6 +29,7 @@ fn try_to_answer(sam: Person, called: Person, service_id: Str) {
   }
 
   expect reinstate(called, service_id, by: sam.client).status() == 403
+  expect make_programme([service_id, "unknown"], by: sam.client).status() == 403
 }
 
 test "a substitute can't tell that someone is booked behind them" {
@@ -107,6 +108,24 @@ test "a substitute can't tell that they have a call which they haven't accepted"
     _ = manager().patch("/players/{sam.id}", `{"role":"substitute"}`)
     try_to_answer(sam, sam, later)
     move_clock(2h)
+  })
+}
+
+test "a substitute can't tell that a programme has another service" {
+  has_backed_out = each(false, true)
+  two_worlds.run(with_server, worlds => {
+    (sam, week) = (hire_substitute("Sam"), programme_on([8, 9]))
+    _ = (week.need_flutes(), phone(sam, week.services[1]))
+    if has_backed_out {
+      _ = (phone(sam, week.services[0]), record(sam, week.services[0], "decline"))
+    }
+
+    hide_from(edit worlds, sam, Person { id: "maria", client: manager() }, () => {
+      manager().delete("/services/{week.services[0]}")
+    })
+
+    try_to_answer(sam, sam, week.services[0])
+    expect week.phone(sam, by: sam.client).status() == 403
   })
 }
 
