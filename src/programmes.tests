@@ -1,0 +1,281 @@
+// Compares programmes with a plain model, which is written from the ticket and shares no code with
+// the rota. It keeps a list of every call in the order that they were made.
+
+// Players 0 to 3 are members, in order of rank, and 4 is a substitute. The odd ones don't play the
+// piccolo.
+type Who = Int where 0 <= it <= 4
+type Cap = Int where 0 <= it <= 4
+type Which = Int where 0 <= it <= 1
+type ServiceNumber = Int where 0 <= it <= 6
+type SeatNumber = Int where 1 <= it <= 3
+
+// Hours from a Monday. Programme 0 has the first four, from Saturday to Tuesday. Two of programme
+// 1's clash with those, and one of them does so across the end of the week.
+const hours = [139, 167, 187, 211, 115, 168, 210]
+
+type ProgrammeStep =
+  | add_seat(Which, has_piccolo: Bool)
+  | remove_seat(Which, SeatNumber)
+  | rotate(Which)
+  | accept(Which, Who)
+  | decline(Which, Who)
+  | phone(Which, SeatNumber)
+  | decline_one(ServiceNumber, Who)
+  | rotate_one(ServiceNumber)
+  | cancel(ServiceNumber)
+  | set_cap(Who, Cap)
+  | wait_a_day
+
+data PlainCall { service: Int, player: Int, seat: Int, status: Status }
+data PlainSeat { service: Int, number: Int, has_piccolo: Bool }
+
+// One seat, at each of the services that it's offered for.
+type PlainGap = List<PlainSeat>
+
+data PlainRota {
+  caps: [Cap; 5],
+  hour: Int = 100,
+  services: List<Int> = [0, 1, 2, 3, 4, 5, 6],
+  seats_added: [Int; 2] = [0, 0],
+  seats: List<PlainSeat> = [],
+  calls: List<PlainCall> = [],
+}
+
+fn PlainRota.remaining(self, which: Int) -> List<Int> {
+  @services.filter(service => service / 4 == which and @hour < hours[service])
+}
+
+fn PlainRota.holder(self, wanted: PlainSeat) -> Int? {
+  @calls.first_where(each => {
+    each.service == wanted.service and each.seat == wanted.number and each.status is not :declined
+  })?.player
+}
+
+fn PlainRota.empty_seats(self, services: [Int]) -> List<PlainSeat> {
+  @seats.filter(each => services.has(each.service) and @holder(each) is none)
+}
+
+// Why the player can't play all of it, or "" if they can.
+fn PlainRota.obstacle(self, who: Int, gap: PlainGap) -> Text {
+  if gap[0].has_piccolo and who % 2 == 1 { return "unqualified" }
+
+  booked = @calls
+    .filter(each => each.player == who and each.status is not :declined)
+    .map(each => hours[each.service])
+  wanted = gap.map(each => hours[each.service])
+  if wanted.any(a => booked.any(b => (a - b).abs() < 3)) { return "busy" }
+  if wanted.any(a => (booked + wanted).count(b => b / 168 == a / 168) > @caps[who]) {
+    return "at_weekly_cap"
+  }
+
+  ""
+}
+
+fn PlainRota.can_take(self, who: Int, gap: PlainGap) -> Bool {
+  @obstacle(who, gap) == ""
+    and not @calls.any(made => made.player == who and gap.any(each => each.service == made.service))
+}
+
+// Tries every way to give each of these players a gap of their own.
+fn PlainRota.can_all_sit(self, players: [Int], gaps: [PlainGap]) -> Bool {
+  first = players.first() else return true
+  for at, gap in gaps {
+    if @can_take(first, gap) and @can_all_sit(players[1..], gaps[..at] + gaps[at + 1..]) {
+      return true
+    }
+  }
+
+  false
+}
+
+fn PlainRota.book(edit self, who: Int, gap: PlainGap, status: Status) {
+  @calls.retain(made => made.player != who or not gap.any(each => each.service == made.service))
+  for each in gap {
+    @calls.push(PlainCall { service: each.service, player: who, seat: each.number, status })
+  }
+}
+
+// The ticket says who is called, but not always to which seat. So each of them gets the one that
+// `real` gave them, so long as they can take it and nobody else has.
+fn PlainRota.run(edit self, offered: [PlainSeat], real: State) {
+  var gaps = offered.group_by(each => each.number).values(), chosen = List<Int>()
+  for who in [0, 1, 2, 3].sorted_by(
+    who => @calls.find_last_where(each => each.player == who) else -1
+  ) {
+    if @can_all_sit(chosen + [who], gaps) { chosen.push(who) }
+  }
+
+  for who in chosen {
+    at = gaps.find_where(gap => {
+      @can_take(who, gap)
+        and real.calls.get(("{gap[0].service}", "{who}"))?.seat_number == gap[0].number
+    }) else panic("player {who} should have been called")
+
+    @book(who, gaps.remove(at), :called)
+  }
+}
+
+// Returns the refusal, or "".
+fn PlainRota.answer(edit self, services: [Int], who: Int, status: Status, real: State) -> Text {
+  if not @calls.any(each => each.player == who and services.has(each.service)) {
+    return "not_found"
+  }
+
+  held = @seats.filter(each => services.has(each.service) and @holder(each) == who)
+  if held.is_empty() and status is :accepted { return "declined" }
+  for edit made in @calls {
+    if made.player == who and held.any(each => each.service == made.service) {
+      made.status = status
+    }
+  }
+
+  if status is :declined { @run(held.filter(each => @hour < hours[each.service]), real) }
+  ""
+}
+
+// Takes a step that acts on these remaining services, and returns the refusal, or "".
+fn PlainRota.take_step(edit self, step: ProgrammeStep, services: [Int], real: State) -> Text {
+  if step is :remove_seat(_, number) | :phone(_, number) {
+    if not @seats.any(each => each.number == number and services.has(each.service)) {
+      return "not_found"
+    }
+  }
+
+  match step {
+    :add_seat(which, has_piccolo) => {
+      @seats_added[which] += 1
+      for service in services {
+        @seats.push(PlainSeat { service, number: @seats_added[which], has_piccolo })
+      }
+
+      @run(@empty_seats(services), real)
+    }
+    :remove_seat(_, number) => {
+      @seats.retain(each => each.number != number or not services.has(each.service))
+      @calls.retain(
+        each => each.seat != number or not services.has(each.service) or each.status is :declined
+      )
+    }
+    :rotate(_) | :rotate_one(_) => @run(@empty_seats(services), real)
+    :accept(_, who) => return @answer(services, who, :accepted, real)
+    :decline(_, who) | :decline_one(_, who) => return @answer(services, who, :declined, real)
+    :phone(_, number) => {
+      gap = @empty_seats(services).filter(each => each.number == number)
+      refusal: Text = if gap.is_empty() { "seat_taken" } else { @obstacle(4, gap) }
+      if refusal == "" { @book(4, gap, :accepted) }
+      return refusal
+    }
+    :cancel(service) => {
+      @services.retain(each => each != service)
+      @seats.retain(each => each.service != service)
+      @calls.retain(each => each.service != service)
+    }
+    :set_cap(who, cap) => @caps[who] = cap
+    :wait_a_day => @hour += 24
+  }
+
+  ""
+}
+
+// Returns the refusal, or "".
+fn PlainRota.follow(edit self, step: ProgrammeStep, real: State) -> Text {
+  match step {
+    :add_seat(which, _)
+        | :remove_seat(which, _)
+        | :rotate(which)
+        | :accept(which, _)
+        | :decline(which, _)
+        | :phone(which, _) => {
+      if not @services.any(service => service / 4 == which) { return "not_found" }
+      if @remaining(which).is_empty() { "begun" } else { @take_step(step, @remaining(which), real) }
+    }
+    :rotate_one(service) | :cancel(service) => {
+      if not @services.has(service) { return "not_found" }
+      if @hour >= hours[service] { "begun" } else { @take_step(step, [service], real) }
+    }
+    :decline_one(service, _) => @take_step(step, [service], real)
+    :set_cap(_, _) | :wait_a_day => @take_step(step, [], real)
+  }
+}
+
+// The epoch is a Thursday.
+fn moment_at(hour: Int) -> Moment { Moment.epoch() + 96h + 1h * hour }
+
+fn two_programmes(caps: [Cap; 5]) -> State {
+  var state = State {}
+  state.set_rate("piccolo", 35.50)
+  for who, weekly_cap in caps {
+    state.add_player("{who}", Player {
+      name: "Ann",
+      role: if who == 4 { :substitute } else { :member },
+      section: "flutes",
+      rank: who + 1,
+      instruments: if who % 2 == 0 { ["flute", "piccolo"] } else { ["flute"] },
+      weekly_cap,
+    })
+  }
+
+  for number, hour in hours {
+    when = Slot { starts: moment_at(hour), ends: moment_at(hour + 3), offset: 0 }
+    state.schedule(
+      "{number}",
+      Service { title: "Brahms 2", kind: :concert, venue: "Hall", slot: when },
+      moment_at(0),
+    )
+  }
+
+  state.make_programme("0", Programme { title: "Brahms" }, ["3", "0", "2", "1"], moment_at(0))
+  state.make_programme("1", Programme { title: "Haydn" }, ["4", "5", "6"], moment_at(0))
+  state
+}
+
+fn take_real_step(edit state: State, step: ProgrammeStep, now: Moment) {
+  manager = Viewer { id: "maria", standing: :manager }
+  match step {
+    :add_seat(which, has_piccolo) => {
+      need = Need {
+        section: "flutes",
+        instrument: "flute",
+        doubles: if has_piccolo { ["piccolo"] } else { [] },
+      }
+
+      state.add_programme_seats("{which}", [need], now)
+      state.rotate_programme("{which}", now)
+    }
+    :remove_seat(which, number) => state.remove_programme_seat("{which}", number, now)
+    :rotate(which) => state.rotate_programme("{which}", now)
+    :accept(which, who) => state.accept_programme(manager, "{which}", "{who}", now)
+    :decline(which, who) => state.decline_programme(manager, "{which}", "{who}", now)
+    :phone(which, number) => state.book_programme_substitute("{which}", number, "4", now)
+    :decline_one(service, who) => state.decline(manager, "{service}", "{who}", now)
+    :rotate_one(service) => state.rotate("{service}", now)
+    :cancel(service) => state.cancel("{service}", now)
+    :set_cap(who, cap) => _ = state.players.update("{who}", details => details.weekly_cap = cap)
+    :wait_a_day => {}
+  }
+}
+
+test "programmes book the same players as the plain model" (
+  caps: [Cap; 5],
+  steps: List<ProgrammeStep>,
+) {
+  var state = two_programmes(caps), model = PlainRota { caps }
+  for step in [ProgrammeStep.add_seat(0, false), :add_seat(1, true), :add_seat(0, true)] + steps {
+    var refusal = ""
+    take_real_step(edit state, step, moment_at(model.hour)) catch e {
+      refusal = if e.status == 404 { "not_found" } else { e.code }
+    }
+
+    expect refusal == model.follow(step, state)
+
+    expect state.calls.all()
+        .to_list()
+        .map(((key, made)) => (key, made.seat_number, made.status.name))
+      == model.calls
+        .map(each => (("{each.service}", "{each.player}"), each.seat, each.status.name))
+        .sorted()
+    for which in 0..2 {
+      expect state.programmes.has("{which}") == model.services.any(service => service / 4 == which)
+    }
+  }
+}
