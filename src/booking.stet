@@ -349,11 +349,32 @@ fn State.find_last_turn(self, player_id: Str) -> Int {
 fn State.is_busy(self, player_id: Str, when: Slot) -> Bool {
   claim result == not @is_free(player_id, when)
 
-  @calls
+  not @bookings_during(player_id, when).is_empty()
+}
+
+// The keys of the player's bookings that end after this time starts, and start before it ends. It
+// reads no rows, since a programme's rotation asks this of every player for every service.
+fn State.bookings_during(self, player_id: Str, when: Slot) -> List<(Text, Text)> {
+  claim every key: (Text, Text) {
+    result.has(key)
+      == (key.1 == player_id
+        and @booking(key.0, key.1) is some(made)
+        and not are_apart(made.slot, when))
+  }
+
+  ending = @calls
+    .all_by(it => it.end)
+    .after((player_id, when.starts))
+    .before((player_id, when.ends + slot.longest_service))
+    .keys()
+  if ending.is_empty() { return [] }
+
+  starting = @calls
     .all_by(it => it.start)
     .after((player_id, when.starts - slot.longest_service))
     .before((player_id, when.ends))
-    .any(row => row.value().is_booked() and row.value().slot.overlaps(when))
+    .keys()
+  starting.filter(key => ending.has(key))
 }
 
 // How many more services the player may be given in that week. A cap that's been lowered may be

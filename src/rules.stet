@@ -189,8 +189,7 @@ fn is_answer(was: Call, made: Call) -> Bool {
   was.is_booked() and Call { ..was, status: made.status } == made
 }
 
-// Whether the player is booked at that time for any service but this one. By
-// `slot.overlaps_are_near`, it would be within a week.
+// Whether the player is booked at that time for any service but this one.
 fn State.has_clash(self, service_id: Str, player_id: Str, when: Slot) -> Bool {
   claim result == any other_id: Text {
     other_id != service_id
@@ -198,22 +197,5 @@ fn State.has_clash(self, service_id: Str, player_id: Str, when: Slot) -> Bool {
       and not are_apart(other.slot, when)
   }
 
-  week = when.week()
-  @has_clash_in(week - 1, service_id, player_id, when)
-    or @has_clash_in(week, service_id, player_id, when)
-    or @has_clash_in(week + 1, service_id, player_id, when)
-}
-
-fn State.has_clash_in(self, week: Int, service_id: Str, player_id: Str, when: Slot) -> Bool {
-  claim result == any other_id: Text {
-    other_id != service_id
-      and @booking(other_id, player_id) is some(other)
-      and other.slot.week() == week
-      and not are_apart(other.slot, when)
-  }
-
-  @calls
-    .all_with_key(it => it.week, (player_id, week))
-    .to_list()
-    .any((((other_id, _), other)) => other_id != service_id and other.slot.overlaps(when))
+  @bookings_during(player_id, when).any(((other_id, _)) => other_id != service_id)
 }

@@ -32,11 +32,6 @@ pub fn Slot.day(self) -> Int { (@starts.ms() + @offset * 60_000).floor_div(86_40
 // The local week in which it starts. Day 0 is a Thursday, and each week begins on a Monday.
 pub fn Slot.week(self) -> Int { (@day() + 3).floor_div(7) }
 
-// So a search for a clash only has to look at three weeks.
-pub proof fn overlaps_are_near(a: Slot, b: Slot) {
-  claim if a.overlaps(b) { a.week() - 1 <= b.week() <= a.week() + 1 }
-}
-
 // The days from `from` to `to`, including both.
 pub data Period { from: time.Date, to: time.Date }
 

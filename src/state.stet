@@ -41,6 +41,7 @@ pub data CallIndexes {
   turn: store.Index<(Text, Int)>,         // all calls, by player and turn
   start: store.Index<(Text, Moment)>,     // all calls, by player and time
   accepted: store.Index<(Text, Moment)>,  // accepted calls, in the same order
+  end: store.Index<(Text, Moment)>,       // booked calls, by player and when they end
   doubling: store.Index<(Text, Int)>,     // accepted calls that double, by player and day
 }
 
@@ -57,6 +58,7 @@ pub CallIndexes is store.Indexes<(Text, Text), Call> {
     if made.is_booked() {
       @seat.add_unique((service_id, made.seat_number))  // so no seat is given to two people
       @week.add((player_id, made.slot.week()))
+      @end.add((player_id, made.slot.ends))
     }
   }
 }

@@ -10,6 +10,7 @@ import time
 MANAGER_TOKEN = "a-token-for-this-script-only"
 MAX_PLAYERS, MAX_SEATS, MAX_RATES = 2000, 300, 1000
 SERVICES = int(os.environ.get("SERVICES", "20"))
+PROGRAMMES = int(os.environ.get("PROGRAMMES", "6"))
 
 # The names are as long as they may be and differ only at the end, so they're slow to compare.
 INSTRUMENTS = [f"{number:x>40}" for number in range(24)]
@@ -60,6 +61,11 @@ def need(first, count):
     return {"section": "everyone", "instrument": instrument, "doubles": doubles, "count": count}
 
 
+# The seats that most can play come first, so that players have to be moved to make room.
+NEEDS = [need(first, 20) for first in (7, 8, 6, 9, 5, 10, 4, 11, 3, 12, 2, 13, 1, 14, 15)]
+MONDAY = datetime.datetime(2999, 1, 7, tzinfo=datetime.timezone.utc)
+
+
 def check_limits():
     for number in range(MAX_PLAYERS):
         send("POST", "/players", player(number), 201)
@@ -73,12 +79,9 @@ def check_limits():
 
 
 def fill_services():
-    # The seats that most can play come first, so that players have to be moved to make room.
-    needs = [need(first, 20) for first in (7, 8, 6, 9, 5, 10, 4, 11, 3, 12, 2, 13, 1, 14, 15)]
-    monday = datetime.datetime(2999, 1, 7, tzinfo=datetime.timezone.utc)
     for number in range(SERVICES):
-        service = schedule(monday + datetime.timedelta(hours=number))
-        roster = send("POST", f"{service}/seats", {"needs": needs})
+        service = schedule(MONDAY + datetime.timedelta(hours=number))
+        roster = send("POST", f"{service}/seats", {"needs": NEEDS})
         ranks = [chair["rank"] for chair in roster["sections"][0]["chairs"]]
         assert len(ranks) == MAX_SEATS - 20 and ranks == sorted(ranks)
         assert len(roster["empty_seats"]) == 20
@@ -103,6 +106,45 @@ def check_reinstating(service, chair):
     lacks = [seat["instrument"], *seat["doubles"]]
     assert send("GET", f"{service}/roster")["sections"][1]["chairs"][0]["lacks"] == lacks
     assert send("GET", f"{player_path}/calls?limit=200")["calls"][-1]["lacks"] == lacks
+
+
+def holders(programme):
+    """Who has each seat, which has to be the same at all twelve services."""
+    first, *rest = [
+        {chair["seat"]: chair["player"] for chair in service["roster"]["sections"][0]["chairs"]}
+        for service in programme["services"]
+    ]
+    assert rest == [first] * 11
+    return first
+
+
+def fill_programmes():
+    """They share a week with the other services, and each pair of them is at the same time."""
+    for number in range(PROGRAMMES):
+        hours = [24 + number // 2 % 12 * 12 + hour for hour in range(12)]
+        ids = [schedule(MONDAY + datetime.timedelta(hours=hour)).split("/")[-1] for hour in hours]
+        made = send("POST", "/programmes", {"title": "t" * 200, "services": ids}, 201)
+        programme = f"/programmes/{made['id']}"
+        seated = holders(send("POST", f"{programme}/seats", {"needs": NEEDS}))
+        assert len(set(seated.values())) == MAX_SEATS - 20
+    return programme, seated
+
+
+def check_programme(programme, seated):
+    assert holders(send("GET", programme)) == seated == holders(send("POST", f"{programme}/rotation"))
+    send("POST", f"{programme}/calls/{seated[1]}/accept", status=204)
+    send("POST", f"{programme}/calls/{seated[1]}/decline", status=204)
+    assert holders(send("GET", programme))[1] != seated[1]
+
+    # Only a substitute can take a seat in this section.
+    send("DELETE", f"{programme}/seats/{MAX_SEATS}")
+    send("POST", f"{programme}/seats", {"needs": [{**need(7, 1), "section": "pit"}]})
+    seat = f"{programme}/seats/{MAX_SEATS + 1}"
+    listed = send("GET", f"{seat}/substitutes")["substitutes"]
+    assert len(listed) == MAX_PLAYERS // 10
+    send("POST", f"{seat}/substitute", {"player": listed[0]["id"]})
+    token = send("POST", f"/players/{listed[0]['id']}/token", status=201)["token"]
+    assert holders(send("GET", programme, token=token)) == {MAX_SEATS + 1: listed[0]["id"]}
 
 
 def check_long_queries(player_id):
@@ -134,6 +176,7 @@ try:
     assert len(send("GET", f"{service}/roster")["empty_seats"]) == 20
     check_reinstating(service, roster["sections"][0]["chairs"][0])
     check_long_queries(first)
+    check_programme(*fill_programmes())
     assert send("GET", "/fees")["total"] == 0
     send("DELETE", service, status=204)
 

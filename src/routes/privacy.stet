@@ -4,10 +4,8 @@
 import error
 import server/http { SignedIn }
 import server/saved_state { Tx }
-import ../roster { Roster }
 import ../slot { Period }
 import ../state { State }
-import ../statement { Statement }
 import ./calls
 import ./fees
 import ./players

@@ -14,9 +14,13 @@ import ./views { service_view, ServiceView }
 pub fn add_routes(edit router: http.Router<Text>) {
   router.write("POST /programmes", make)
   router.read("GET /programmes/:id", show)
-  router.write("POST /programmes/:id/seats", add_seats)
   router.write("DELETE /programmes/:id/seats/:seat", remove_seat)
-  router.write("POST /programmes/:id/rotation", rotate)
+
+  // At the limits, these make 3,600 calls, which takes about half of the second that a change gets.
+  router.with(http.Options { cpu: 5s }, group => {
+    group.write("POST /programmes/:id/seats", add_seats)
+    group.write("POST /programmes/:id/rotation", rotate)
+  })
 }
 
 pub data RosteredService { service: Flat<ServiceView>, roster: Roster }
