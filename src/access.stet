@@ -112,6 +112,15 @@ pub fn State.service(self, viewer: Viewer, id: Str) -> Service? {
 
 // A programme and those of its services that the viewer may see, or none if they may see none.
 pub fn State.programme(self, viewer: Viewer, id: Str) -> (Programme, List<(Text, Service)>)? {
+  claim (result is not none) == any service_id: Text {
+    @service(viewer, service_id) is some(found) and found.programme is some(own) and own == id
+  }
+
+  claim if result is some((_, shown)) {
+    (every (service_id, found) in shown { @service(viewer, service_id) == found })
+      and every later in 0..shown.size, earlier in 0..later { shown[earlier].0 != shown[later].0 }
+  }
+
   shown = @services_in(id).filter(((service_id, _)) => @service(viewer, service_id) is not none)
   if shown.is_empty() { return none }
   (@programmes.get(id) else panic("a programme goes only with its last service"), shown)
@@ -179,6 +188,9 @@ fn State.bookings_to_answer(
   player_id: Str,
   now: Moment,
 ) -> Occasions {
+  claim if @could_answer(viewer, programme_id, player_id, now) { succeeds }
+  claim if succeeds { @are_held(result, programme_id, player_id, now) }
+
   viewer.check_may_answer_for(player_id)
   remaining = @remaining(programme_id, now)
   if not remaining.any(each => @calls.has((each.service_id, player_id))) { fail error.not_found() }

@@ -36,7 +36,9 @@ pub fn State.rotate(edit self, service_id: Str, now: Moment) {
   }
 
   when = @upcoming_service(service_id, now).slot
+  spec was = self
   @fill_gaps([Occasion { service_id, slot: when }])
+  proof one_service_is_rotated(self, was, Occasion { service_id, slot: when })
 }
 
 pub fn State.accept(edit self, viewer: Viewer, service_id: Str, player_id: Str, now: Moment) {
@@ -127,10 +129,19 @@ pub fn State.book_substitute(edit self, service_id: Str, seat_number: Int, playe
 }
 
 fn State.give_to_substitute(edit self, player_id: Str, details: Player, offered: Offer) {
+  claim succeeds
+    == (details.role is :substitute
+      and offered.seat.is_playable_by(details)
+      and (old self).has_room_for(player_id, details, offered.gap))
+  claim if succeeds { @has_booked_substitute(old self, player_id, offered) }
+  claim if succeeds { @adds_no_clash(old self, player_id) }
+
   if @substitute_refusal(player_id, details, offered) is some(refusal) { fail refusal }
 
+  spec was = self
   @latest_turn += 1
   @book(player_id, offered, :accepted, @latest_turn)
+  proof gap_adds_no_clash(self, was, player_id, offered, :accepted, @latest_turn)
 }
 
 // Books a member who has declined this service into any of its empty seats, even after it has
@@ -235,13 +246,77 @@ fn State.seat_at(self, service_id: Str, seat_number: Int) -> (Slot, Seat) {
 
 // Runs the rotation for each seat that's empty at any of these services.
 fn State.fill_gaps(edit self, occasions: Occasions) {
-  seats = offer.in_order(occasions.flat_map(each => @seats_of(each.service_id)))
+  claim @adds_only_sound_calls(old self)
+  claim every service_id: Text { @new_calls_share_no_seat(old self, service_id) }
+  claim every service_id: Text, id: Text {
+    if @new_call(old self, service_id, id) is some(made) {
+      occasions.has(Occasion { service_id, slot: made.slot })
+        and (old self).is_empty_seat(service_id, made.seat_number, made.seat)
+    }
+  }
+
+  claim @has_rotated(old self, occasions)
+
+  @call_members(occasions, @gaps(occasions))
+}
+
+fn State.gaps(self, occasions: Occasions) -> List<Offer> {
+  claim every each in result { not each.gap.is_empty() and @is_whole_gap(each, occasions) }
+  claim are_different_offers(result)
+  claim every each in occasions {
+    every number: Int {
+      if @seats.row((each.service_id, number)) is some(wanted)
+          and not @is_occupied(each.service_id, number) {
+        result.any(offered => offered.seat_number == number and offered.seat == wanted)
+      }
+    }
+  }
+
+  seats = offer.in_order(@seats_at(occasions))
   offers = seats.map(((number, wanted)) => @gap_in(occasions, number, wanted))
-  @call_members(occasions, offers.filter(each => not each.gap.is_empty()))
+  prove every (number, wanted) in seats {
+    offers.any(each => each.seat_number == number and each.seat == wanted)
+  }
+
+  prove every offered in offers { @is_whole_gap(offered, occasions) }
+  prove every each in occasions {
+    every number: Int {
+      if @seats.row((each.service_id, number)) is some(wanted)
+          and not @is_occupied(each.service_id, number) {
+        offers.any(
+          offered => offered.seat_number == number
+            and offered.seat == wanted
+            and not offered.gap.is_empty()
+        )
+      }
+    }
+  } by {
+    if @seats.row((each.service_id, number)) is some(wanted) {
+      prove seats.has((number, wanted))
+      if seats.find((number, wanted)) is some(at) { prove offers[at].gap.has(each) }
+    }
+  }
+
+  offers.filter(each => not each.gap.is_empty())
+}
+
+fn State.seats_at(self, occasions: [Occasion]) -> List<(Int, Seat)> {
+  claim every each in occasions {
+    every number: Int {
+      if @seats.row((each.service_id, number)) is some(wanted) { result.has((number, wanted)) }
+    }
+  }
+
+  var seats = List<(Int, Seat)>()
+  for each in occasions { seats.append(@seats_of(each.service_id)) }
+  seats
 }
 
 // The seat, with those of the services at which it's empty.
 fn State.gap_in(self, occasions: Occasions, seat_number: Int, wanted: Seat) -> Offer {
+  claim result.seat_number == seat_number and result.seat == wanted
+  claim @is_whole_gap(result, occasions)
+
   gap = occasions.filter(each => {
     @seats.get((each.service_id, seat_number)) == wanted
       and not @is_taken(each.service_id, seat_number)
@@ -250,9 +325,17 @@ fn State.gap_in(self, occasions: Occasions, seat_number: Int, wanted: Seat) -> O
   Offer { seat_number, seat: wanted, gap }
 }
 
-// One run of the rotation. Each offer's gap is some of `occasions`.
+// One run of the rotation.
 fn State.call_members(edit self, occasions: [Occasion], offers: [Offer]) {
-  claim @has_setup_of(old self) and @latest_turn >= old @latest_turn
+  proved require every each in offers { each.is_among(occasions) }
+  claim @adds_only_sound_calls(old self)
+  claim every service_id: Text, id: Text {
+    if @new_call(old self, service_id, id) is some(made) {
+      any each in offers {
+        each.is_met_by(service_id, made) and @has_called(old self, id, each)
+      }
+    }
+  }
 
   // Each player is given the whole of one offer, or nothing.
   claim every id: Text {
@@ -274,8 +357,34 @@ fn State.call_members(edit self, occasions: [Occasion], offers: [Offer]) {
 
   claim every each in offers { @is_given_in_turn(old self, each) }
 
-  made = rotation.plan(@candidates(occasions), offers.map(each => each.vacancy(occasions)))
+  made = @plan_run(occasions, offers)
+  spec was = self
   @save_calls(offers, made)
+  proof {
+    saved_calls_are_whole(self, was, offers, made)
+    whole_calls_are_sound(self, was, offers)
+    saved_calls_are_in_turn(self, was, offers, made)
+    saved_calls_keep_their_order(self, was, offers, made)
+    saved_calls_share_no_seat(self, was, offers, made)
+  }
+}
+
+fn State.plan_run(self, occasions: [Occasion], offers: [Offer]) -> rotation.Plan {
+  proved require every each in offers { each.is_among(occasions) }
+  claim result.gives_nobody_two_seats() and @is_fair_plan(result, offers)
+
+  candidates = @candidates(occasions)
+  vacancies = offers.map(each => each.vacancy(occasions))
+  prove every who in candidates {
+    every at in 0..offers.size {
+      @could_take(who.id, offers[at])
+        == (who.player.role is :member and can_take(who, vacancies[at]))
+    }
+  } by {
+    room_meets_demand(self, who, offers[at], vacancies[at], occasions)
+  }
+
+  rotation.plan(candidates, vacancies)
 }
 
 fn State.candidates(self, occasions: [Occasion]) -> List<Candidate> {
@@ -289,6 +398,7 @@ fn State.candidates(self, occasions: [Occasion]) -> List<Candidate> {
 }
 
 fn State.save_calls(edit self, offers: [Offer], plan: rotation.Plan) {
+  proved require plan.gives_nobody_two_seats()
   claim @has_saved(old self, offers, plan, plan.holders.size)
   claim @latest_turn == old @latest_turn + plan.queue.size
 
@@ -305,8 +415,29 @@ fn State.save_calls(edit self, offers: [Offer], plan: rotation.Plan) {
 
 // The calls share one turn, however many there are.
 fn State.book(edit self, player_id: Str, offered: Offer, status: Status, turn: Int) {
+  claim @has_given(old self, player_id, offered, status, turn)
+  claim every id: Text { id == player_id or @has_calls_of(old self, id) }
+  claim @has_setup_of(old self) and @latest_turn == old @latest_turn
+
   Offer { seat_number, seat: wanted, gap } = offered
-  for each in gap {
+  for done, each in gap {
+    invariant @has_setup_of(old self) and @latest_turn == old @latest_turn
+    invariant every id: Text { id == player_id or @has_calls_of(old self, id) }
+    invariant every at in 0..done {
+      @calls.row((gap[at].service_id, player_id))
+        == Call { seat_number, seat: wanted, slot: gap[at].slot, status, turn }
+    }
+
+    invariant every service_id: Text {
+      gap[..done].any(earlier => earlier.service_id == service_id)
+        or identical(@calls.row((service_id, player_id)), (old @calls).row((service_id, player_id)))
+    }
+
+    invariant every week: Int {
+      @workload(player_id, week)
+        <= (old self).workload(player_id, week) + share_of_week(gap[..done], week)
+    }
+
     @calls.put((each.service_id, player_id), Call {
       seat_number,
       seat: wanted,
@@ -362,19 +493,45 @@ fn State.bookings_during(self, player_id: Str, when: Slot) -> List<(Text, Text)>
         and not are_apart(made.slot, when))
   }
 
-  ending = @calls
-    .all_by(it => it.end)
-    .after((player_id, when.starts))
-    .before((player_id, when.ends + slot.longest_service))
-    .keys()
+  // Times are whole microseconds, and a booking that ends just as this starts isn't in the way.
+  ending = @bookings_ending(player_id, when.starts + 1us, when.ends + slot.longest_service)
   if ending.is_empty() { return [] }
 
-  starting = @calls
-    .all_by(it => it.start)
-    .after((player_id, when.starts - slot.longest_service))
-    .before((player_id, when.ends))
-    .keys()
-  starting.filter(key => ending.has(key))
+  @calls_starting(player_id, when.starts - slot.longest_service, when.ends)
+    .filter(key => ending.has(key))
+}
+
+fn State.bookings_ending(
+  self,
+  player_id: Str,
+  from: Moment,
+  through: Moment,
+) -> List<(Text, Text)> {
+  claim every key in result { @calls.row(key) is some(made) and made.is_booked() }
+  claim every key in result {
+    key.1 == player_id and @calls.row(key) is some(made) and from <= made.slot.ends
+  }
+
+  claim every service_id: Text {
+    if @calls.row((service_id, player_id)) is some(made)
+        and made.is_booked()
+        and from <= made.slot.ends <= through {
+      result.has((service_id, player_id))
+    }
+  }
+
+  @calls.all_by(it => it.end).from((player_id, from)).through((player_id, through)).keys()
+}
+
+fn State.calls_starting(self, player_id: Str, from: Moment, before: Moment) -> List<(Text, Text)> {
+  claim every key in result { @calls.row(key) is some(made) and made.slot.starts < before }
+  claim every service_id: Text {
+    if @calls.row((service_id, player_id)) is some(made) and from <= made.slot.starts < before {
+      result.has((service_id, player_id))
+    }
+  }
+
+  @calls.all_by(it => it.start).from((player_id, from)).before((player_id, before)).keys()
 }
 
 // How many more services the player may be given in that week. A cap that's been lowered may be

@@ -61,6 +61,8 @@ pub fn State.add_seats(edit self, service_id: Str, needs: [Need], now: Moment) {
 // Numbers them from just after `last_number`. Each seat's fee is fixed here, so a later change of
 // rates doesn't alter what a player was offered.
 fn State.enter_seats(edit self, service_id: Str, needs: [Need], last_number: Int) {
+  claim @only_adds_seats(old self)
+
   var changed = Service { ..error.found(@services.get(service_id)), seats_added: last_number }
   if @seats.count_under(service_id) + needs.sum(need => Int(need.count)) > max_seats {
     fail error.conflict("a service has at most {max_seats} seats", code: "too_many_seats")

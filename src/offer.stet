@@ -1,4 +1,5 @@
 // A seat, and the services at which it's offered to one player.
+import ./call { Call }
 import ./matching { Vacancy }
 import ./seat { Seat }
 import ./slot { Slot }
@@ -19,8 +20,32 @@ pub fn count_in_week(gap: [Occasion], week: Int) -> Int {
   gap.count(each => each.slot.week() == week)
 }
 
+pub spec fn share_of_week(gap: [Occasion], week: Int) -> Int {
+  gap.count(each => each.slot.week() == week)
+}
+
+pub spec fn Offer.is_among(self, occasions: [Occasion]) -> Bool {
+  not @gap.is_empty() and every each in @gap { occasions.has(each) }
+}
+
+// The call is for this seat, at one of the services in its gap.
+pub spec fn Offer.is_met_by(self, service_id: Text, made: Call) -> Bool {
+  made.seat_number == @seat_number
+    and made.seat == @seat
+    and @gap.any(each => each.service_id == service_id and each.slot == made.slot)
+}
+
+pub spec fn Offer.is_described_by(self, wanted: Vacancy, occasions: [Occasion]) -> Bool {
+  wanted.seat == @seat and wanted.demand.size == occasions.size and every at in 0..occasions.size {
+    wanted.demand[at]
+      == if @gap.has(occasions[at]) { share_of_week(@gap, occasions[at].slot.week()) } else { 0 }
+  }
+}
+
 // `occasions` are all of the services that are being filled.
 pub fn Offer.vacancy(self, occasions: [Occasion]) -> Vacancy {
+  claim @is_described_by(result, occasions)
+
   Vacancy {
     seat: @seat,
     demand: occasions.map(each => if @gap.has(each) {

@@ -33,12 +33,18 @@ fn check_outside_programme(found: Service) {
 }
 
 pub fn State.add_programme_seats(edit self, id: Str, needs: [Need], now: Moment) {
+  claim @only_adds_seats(old self)
+
   remaining = @remaining(id, now)
 
   // Their counts differ only if the clock has been set back.
   var last_number = 0
   for (_, each) in @services_in(id) { last_number = max(last_number, each.seats_added) }
-  for each in remaining { @enter_seats(each.service_id, needs, last_number) }
+  for each in remaining {
+    invariant @only_adds_seats(old self)
+
+    @enter_seats(each.service_id, needs, last_number)
+  }
 }
 
 pub fn State.remove_programme_seat(edit self, id: Str, seat_number: Int, now: Moment) {
@@ -48,34 +54,115 @@ pub fn State.remove_programme_seat(edit self, id: Str, seat_number: Int, now: Mo
 }
 
 // Offers each seat's whole gap to one member.
-pub fn State.rotate_programme(edit self, id: Str, now: Moment) { @fill_gaps(@remaining(id, now)) }
+pub fn State.rotate_programme(edit self, id: Str, now: Moment) {
+  claim succeeds == any service_id: Text { (old self).is_remaining(id, service_id, now) }
+  claim if succeeds {
+    any remaining: Occasions {
+      (old self).are_remaining(remaining, id, now) and @has_rotated(old self, remaining)
+    }
+  }
+
+  claim @adds_only_sound_calls(old self)
+  claim every service_id: Text { @new_calls_share_no_seat(old self, service_id) }
+  claim every service_id: Text, player_id: Text {
+    if @new_call(old self, service_id, player_id) is some(made) {
+      (old self).is_open_to(service_id, made)
+    }
+  }
+
+  @fill_gaps(@remaining(id, now))
+}
 
 // It leaves alone the calls that have been declined.
 pub fn State.accept_programme(edit self, viewer: Viewer, id: Str, player_id: Str, now: Moment) {
+  claim if (old self).could_answer(viewer, id, player_id, now) { succeeds }
+  claim if succeeds {
+    any held: Occasions {
+      (old self).are_held(held, id, player_id, now)
+        and @has_answered(old self, player_id, held, :accepted)
+    }
+  }
+
+  claim if succeeds {
+    every other: Text { other == player_id or @has_calls_of(old self, other) }
+  }
+
   held = @bookings_to_answer(viewer, id, player_id, now)
   if held.is_empty() {
     fail error.conflict("the calls have all been declined", code: "declined")
   }
 
-  for each in held { @accept(viewer, each.service_id, player_id, now) }
+  @record_answers(viewer, player_id, held, :accepted, now)
 }
 
 // Each seat that they give up is offered for just the services at which they held it.
 pub fn State.decline_programme(edit self, viewer: Viewer, id: Str, player_id: Str, now: Moment) {
+  claim if (old self).could_answer(viewer, id, player_id, now) { succeeds }
+  claim if succeeds {
+    any held: Occasions {
+      (old self).are_held(held, id, player_id, now)
+        and @has_answered(old self, player_id, held, :declined)
+        and @has_passed_on(old self, player_id, held)
+    }
+  }
+
+  claim if succeeds { @fills_only_seats_of(old self, player_id) }
+  claim if succeeds { @new_calls_are_sound(old self) }
+
   held = @bookings_to_answer(viewer, id, player_id, now)
   if held.is_empty() { return }
 
   given_up = @seats_held(player_id, held)
-  for each in held {
-    made = @call_to_answer(viewer, each.service_id, player_id, now)
-    @calls.put((each.service_id, player_id), Call { ..made, status: :declined })
+  spec was = self
+  @record_answers(viewer, player_id, held, :declined, now)
+  spec between = self
+  @call_members(held, given_up)
+  proof {
+    decline_is_passed_on(self, between, was, player_id, held, given_up)
+    decline_frees_the_seats(self, between, was, player_id, held, given_up)
+  }
+}
+
+fn State.record_answers(
+  edit self,
+  viewer: Viewer,
+  player_id: Str,
+  held: Occasions,
+  status: Status,
+  now: Moment,
+) {
+  claim @has_setup_of(old self) and @latest_turn == old @latest_turn
+  claim every id: Text { id == player_id or @has_calls_of(old self, id) }
+  claim if succeeds { @has_answered(old self, player_id, held, status) }
+  claim succeeds == every each in held {
+    (old self).call_to_answer(viewer, each.service_id, player_id, now) succeeds
   }
 
-  @call_members(held, given_up)
+  for done, each in held {
+    invariant @has_setup_of(old self) and @latest_turn == old @latest_turn
+    invariant every id: Text { id == player_id or @has_calls_of(old self, id) }
+    invariant @has_answered(old self, player_id, held[..done], status)
+    invariant every earlier in held[..done] {
+      (old self).call_to_answer(viewer, earlier.service_id, player_id, now) succeeds
+    }
+
+    made = @call_to_answer(viewer, each.service_id, player_id, now)
+    @calls.put((each.service_id, player_id), Call { ..made, status })
+  }
 }
 
 // Each seat that the player has a call for, with those of the services at which they do.
 fn State.seats_held(self, player_id: Str, occasions: Occasions) -> List<Offer> {
+  claim every each in result {
+    each.is_among(occasions) and @is_held_by(each, player_id, occasions)
+  }
+
+  claim are_different_offers(result)
+  claim every each in occasions {
+    @calls.row((each.service_id, player_id)) is none
+      or result.any(offered => @holds(player_id, each.service_id, offered))
+  }
+
   seats = offer.in_order(occasions.filter_map(each => @seat_held(each.service_id, player_id)))
   seats.map(((seat_number, wanted)) => Offer {
     seat_number,
@@ -101,6 +188,26 @@ pub fn State.book_programme_substitute(
   player_id: Str,
   now: Moment,
 ) {
+  claim if succeeds {
+    any remaining: Occasions, offered: Offer {
+      (old self).are_remaining(remaining, id, now)
+        and offered.seat_number == seat_number
+        and not offered.gap.is_empty()
+        and (old self).is_whole_gap(offered, remaining)
+        and @has_booked_substitute(old self, player_id, offered)
+    }
+  }
+
+  claim if succeeds {
+    every service_id: Text {
+      identical(@calls.row((service_id, player_id)), (old @calls).row((service_id, player_id)))
+        or (@calls.row((service_id, player_id)) is some(made)
+          and (old self).is_open_to(service_id, made))
+    }
+  }
+
+  claim if succeeds { @adds_no_clash(old self, player_id) }
+
   offered = @programme_gap(id, seat_number, now)
   details = @player_to_book(player_id)
   if offered.gap.is_empty() { fail seat_taken() }
@@ -118,6 +225,9 @@ fn State.seat_in(self, occasions: [Occasion], seat_number: Int) -> Seat {
 
 // Those of a programme's services that haven't begun. It fails if there are none.
 fn State.remaining(self, programme_id: Str, now: Moment) -> Occasions {
+  claim succeeds == any service_id: Text { @is_remaining(programme_id, service_id, now) }
+  claim if succeeds { @are_remaining(result, programme_id, now) }
+
   services = @services_in(programme_id)
   if services.is_empty() { fail error.not_found() }
 
@@ -132,6 +242,23 @@ fn State.remaining(self, programme_id: Str, now: Moment) -> Occasions {
 
 // A programme's services, in order of time. There are none if the id is unknown.
 fn State.services_in(self, programme_id: Str) -> List<(Text, Service)> {
+  claim every (service_id, found) in result {
+    @services.row(service_id) == found and found.programme is some(id) and id == programme_id
+  }
+
+  claim every service_id: Text {
+    if @services.row(service_id) is some(found)
+        and found.programme is some(id)
+        and id == programme_id {
+      result.has((service_id, found))
+    }
+  }
+
+  claim every later in 0..result.size, earlier in 0..later {
+    result[earlier].0 != result[later].0
+      and result[earlier].1.slot.starts <= result[later].1.slot.starts
+  }
+
   @services
     .all_with_key(it => it.programme, programme_id)
     .to_list()

@@ -36,6 +36,18 @@ fn line_up(candidates: [Candidate]) -> List<Candidate> {
 // `holders` gives each seat's player as a place in `queue`, or none if the seat stays empty.
 pub data Plan { queue: List<Candidate>, holders: Holders }
 
+pub spec fn Plan.holder_of(self, at: Int) -> Candidate? {
+  if @holders.get(at) is some(some(place)) { @queue.get(place) } else { none }
+}
+
+pub spec fn Plan.gives_nobody_two_seats(self) -> Bool {
+  every at in 0..@holders.size, other in 0..at {
+    if @holders[at] is some(place) and @holders[other] is some(other_place) {
+      @queue.get(place) is some(a) and @queue.get(other_place) is some(b) and a.id != b.id
+    }
+  }
+}
+
 pub fn plan(candidates: [Candidate], seats: [Vacancy]) -> Plan {
   claim result.holders.size == seats.size
 
@@ -54,14 +66,7 @@ pub fn plan(candidates: [Candidate], seats: [Vacancy]) -> Plan {
     if each.player.role is :member { result.queue.has(each) }
   }
 
-  // Nobody gets two seats.
-  claim if are_different_people(candidates) {
-    every at in 0..seats.size, other in 0..at {
-      if result.holders[at] is some(place) and result.holders[other] is some(other_place) {
-        result.queue[place].id != result.queue[other_place].id
-      }
-    }
-  }
+  claim if are_different_people(candidates) { result.gives_nobody_two_seats() }
 
   // The queue is in order of turn, and then of rank.
   claim every later in 0..result.queue.size, earlier in 0..later {

@@ -1,6 +1,6 @@
 // The stored data. Its tables are private, so a route can only reach them through this module's
 // parts, which ask who is calling.
-part access, booking, changes, earnings, programmes, rules, seating, terms
+part access, booking, changes, earnings, lemmas, programmes, rules, seating, terms
 
 import codec
 import error
@@ -9,8 +9,8 @@ import server/http { Request, Response, SignedIn, Staff }
 import server/saved_state { Tx }
 import server/store
 import ./call { Call, Status }
-import ./matching { Candidate, fits }
-import ./offer { Occasion, Occasions, Offer }
+import ./matching { can_take, Candidate, fits, Vacancy }
+import ./offer { Occasion, Occasions, Offer, share_of_week }
 import ./player { Label, Player }
 import ./programme { Programme, ServiceIds }
 import ./roster { Chair, Occupant, Roster }

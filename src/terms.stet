@@ -120,6 +120,15 @@ spec fn State.only_adds_calls(self, was: State, service_id: Str) -> Bool {
   }
 }
 
+// There may be new seats, but no seat or call has changed, and nor has any service's time.
+spec fn State.only_adds_seats(self, was: State) -> Bool {
+  identical(self, State { ..was, services: @services, seats: @seats })
+    and (every id: Text { @services.row(id)?.slot == was.services.row(id)?.slot })
+    and every key: (Text, Int) {
+      was.seats.row(key) is none or identical(@seats.row(key), was.seats.row(key))
+    }
+}
+
 // The player could be called for the seat that they've been given, and is still within their cap.
 // They've yet to answer, and have gone to the back of the queue.
 spec fn State.is_proper_call(
@@ -174,8 +183,38 @@ spec fn have_different_numbers(seats: [(Int, Seat)]) -> Bool {
 
 // ## Offers of several services
 
-spec fn share_of_week(gap: [Occasion], week: Int) -> Int {
-  gap.count(each => each.slot.week() == week)
+spec fn State.is_empty_seat(self, service_id: Str, seat_number: Int, wanted: Seat) -> Bool {
+  @seats.row((service_id, seat_number)) == wanted and not @is_occupied(service_id, seat_number)
+}
+
+// The call has its service's time, and is for a seat that's empty there.
+spec fn State.is_open_to(self, service_id: Str, made: Call) -> Bool {
+  @services.row(service_id)?.slot == made.slot
+    and @is_empty_seat(service_id, made.seat_number, made.seat)
+}
+
+// No call of the player's that has changed overlaps another of their bookings.
+spec fn State.adds_no_clash(self, was: State, player_id: Str) -> Bool {
+  every service_id: Text, other_id: Text {
+    if @calls.row((service_id, player_id)) is some(made)
+        and @booking(other_id, player_id) is some(other) {
+      identical(@calls.row((service_id, player_id)), was.calls.row((service_id, player_id)))
+        or other_id == service_id
+        or are_apart(other.slot, made.slot)
+    }
+  }
+}
+
+// Its gap has just those of these services at which its seat is empty.
+spec fn State.is_whole_gap(self, offered: Offer, occasions: [Occasion]) -> Bool {
+  (every each in offered.gap {
+    occasions.has(each) and @is_empty_seat(each.service_id, offered.seat_number, offered.seat)
+  })
+    and every each in occasions {
+      if @is_empty_seat(each.service_id, offered.seat_number, offered.seat) {
+        offered.gap.has(each)
+      }
+    }
 }
 
 // With all of these services, they wouldn't be in two places at once, or be over their cap.
@@ -244,6 +283,14 @@ spec fn State.has_called(self, was: State, player_id: Str, offered: Offer) -> Bo
     and was.latest_turn < made.turn <= @latest_turn
 }
 
+// The player has accepted the whole of this offer, and nothing else has changed.
+spec fn State.has_booked_substitute(self, was: State, player_id: Str, offered: Offer) -> Bool {
+  @has_setup_of(was)
+    and @latest_turn == was.latest_turn + 1
+    and @has_given(was, player_id, offered, :accepted, @latest_turn)
+    and every id: Text { id == player_id or @has_calls_of(was, id) }
+}
+
 // Rule 3 in NOTES.md. If someone could have taken the offer and was given nothing, then it has gone
 // to someone who isn't behind them.
 spec fn State.is_given_in_turn(self, was: State, offered: Offer) -> Bool {
@@ -252,6 +299,64 @@ spec fn State.is_given_in_turn(self, was: State, offered: Offer) -> Bool {
       any chosen: Text {
         @has_called(was, chosen, offered) and was.may_go_before(chosen, left_out)
       }
+    }
+  }
+}
+
+// Each player has been called to the whole of one seat's gap among these services, or to nothing,
+// and each gap has been offered in turn.
+spec fn State.has_rotated(self, was: State, occasions: [Occasion]) -> Bool {
+  are_whole = every id: Text {
+    @has_calls_of(was, id) or any offered: Offer {
+      was.is_whole_gap(offered, occasions) and @has_called(was, id, offered)
+    }
+  }
+
+  are_all_offered = every each in occasions {
+    every number: Int {
+      if was.seats.row((each.service_id, number)) is some(wanted)
+          and not was.is_occupied(each.service_id, number) {
+        any offered: Offer {
+          offered.seat_number == number
+            and offered.seat == wanted
+            and was.is_whole_gap(offered, occasions)
+            and @is_given_in_turn(was, offered)
+        }
+      }
+    }
+  }
+
+  are_whole and are_all_offered
+}
+
+// Nothing has changed but that there are new calls, which are sound.
+spec fn State.adds_only_sound_calls(self, was: State) -> Bool {
+  old_calls_stay = every key: (Text, Text) {
+    was.calls.row(key) is none or identical(@calls.row(key), was.calls.row(key))
+  }
+
+  @has_setup_of(was)
+    and @latest_turn >= was.latest_turn
+    and old_calls_stay
+    and @new_calls_are_sound(was)
+}
+
+// No new call puts its player in two places at once or past their cap, or asks for an instrument
+// that they don't play.
+spec fn State.new_calls_are_sound(self, was: State) -> Bool {
+  are_allowed = every service_id: Text, id: Text {
+    if @new_call(was, service_id, id) is some(made) {
+      made.status is :called
+        and was.latest_turn < made.turn <= @latest_turn
+        and @players.row(id) is some(details)
+        and made.seat.is_playable_by(details)
+        and @workload(id, made.slot.week()) <= details.weekly_cap
+    }
+  }
+
+  are_allowed and every service_id: Text, other_id: Text, id: Text {
+    if @new_call(was, service_id, id) is some(made) and @booking(other_id, id) is some(other) {
+      other_id == service_id or are_apart(other.slot, made.slot)
     }
   }
 }
@@ -280,6 +385,32 @@ spec fn State.is_true_candidate(self, who: Candidate, occasions: [Occasion]) -> 
     }
 }
 
+// Each offer goes to someone who could take it, and passes over nobody who's given nothing.
+spec fn State.is_fair_plan(self, plan: rotation.Plan, offers: [Offer]) -> Bool {
+  if plan.holders.size != offers.size { return false }
+
+  are_able = every at in 0..offers.size {
+    if plan.holders[at] is some(place) {
+      plan.queue.get(place) is some(chosen) and @could_take(chosen.id, offers[at])
+    }
+  }
+
+  is_in_order = every later in 0..plan.queue.size, earlier in 0..later {
+    @may_go_before(plan.queue[earlier].id, plan.queue[later].id)
+  }
+
+  passes_nobody = every at in 0..offers.size {
+    every left_out: Text {
+      if @could_take(left_out, offers[at]) {
+        (plan.holder_of(at) is some(chosen) and @may_go_before(chosen.id, left_out))
+          or any other in 0..offers.size { plan.holder_of(other)?.id == left_out }
+      }
+    }
+  }
+
+  are_able and is_in_order and passes_nobody
+}
+
 // The new calls are just those that the plan makes for its first `count` offers.
 spec fn State.has_saved(
   self,
@@ -297,10 +428,137 @@ spec fn State.has_saved(
   }
 
   are_all_planned = every id: Text {
-    @has_calls_of(was, id) or any at in 0..count {
-      plan.holders.get(at) is some(some(place)) and plan.queue.get(place)?.id == id
-    }
+    @has_calls_of(was, id) or any at in 0..count { plan.holder_of(at)?.id == id }
   }
 
   @has_setup_of(was) and are_all_saved and are_all_planned
+}
+
+// ## Programmes
+
+// The service is in that programme, and hasn't begun.
+spec fn State.is_remaining(self, programme_id: Str, service_id: Str, now: Moment) -> Bool {
+  @services.row(service_id) is some(found)
+    and found.programme is some(id)
+    and id == programme_id
+    and now < found.slot.starts
+}
+
+// These are just the programme's remaining services, with their true times.
+spec fn State.are_remaining(self, occasions: [Occasion], programme_id: Str, now: Moment) -> Bool {
+  (every each in occasions {
+    @is_remaining(programme_id, each.service_id, now)
+      and @services.row(each.service_id)?.slot == each.slot
+  })
+    and every service_id: Text {
+      if @is_remaining(programme_id, service_id, now) {
+        occasions.any(each => each.service_id == service_id)
+      }
+    }
+}
+
+// It's a manager or the member themselves, and they're booked at one of the remaining services.
+spec fn State.could_answer(
+  self,
+  viewer: Viewer,
+  programme_id: Str,
+  player_id: Str,
+  now: Moment,
+) -> Bool {
+  @has_true_copies()
+    and (viewer.standing is :manager or (viewer.standing is :member and viewer.id == player_id))
+    and any service_id: Text {
+      @is_remaining(programme_id, service_id, now) and @booking(service_id, player_id) is not none
+    }
+}
+
+// These are just those of the programme's remaining services at which the player is booked.
+spec fn State.are_held(
+  self,
+  occasions: [Occasion],
+  programme_id: Str,
+  player_id: Str,
+  now: Moment,
+) -> Bool {
+  (every each in occasions {
+    @is_remaining(programme_id, each.service_id, now)
+      and @services.row(each.service_id)?.slot == each.slot
+      and @booking(each.service_id, player_id) is not none
+  })
+    and every service_id: Text {
+      if @is_remaining(programme_id, service_id, now)
+          and @booking(service_id, player_id) is not none {
+        occasions.any(each => each.service_id == service_id)
+      }
+    }
+}
+
+// The player's bookings at these services now have that status, and their other calls are
+// unchanged.
+spec fn State.has_answered(
+  self,
+  was: State,
+  player_id: Str,
+  occasions: [Occasion],
+  status: Status,
+) -> Bool {
+  (every each in occasions {
+    was.calls.row((each.service_id, player_id)) is some(made)
+      and @calls.row((each.service_id, player_id)) == Call { ..made, status }
+  })
+    and every service_id: Text {
+      occasions.any(each => each.service_id == service_id)
+        or identical(@calls.row((service_id, player_id)), was.calls.row((service_id, player_id)))
+    }
+}
+
+spec fn State.holds(self, player_id: Str, service_id: Str, offered: Offer) -> Bool {
+  @calls.row((service_id, player_id)) is some(made)
+    and made.seat_number == offered.seat_number
+    and made.seat == offered.seat
+}
+
+// Its gap has just those of these services at which the player has its seat.
+spec fn State.is_held_by(self, offered: Offer, player_id: Str, occasions: [Occasion]) -> Bool {
+  (every each in offered.gap {
+    occasions.has(each) and @holds(player_id, each.service_id, offered)
+  })
+    and every each in occasions {
+      if @holds(player_id, each.service_id, offered) { offered.gap.has(each) }
+    }
+}
+
+// Each seat that the player had at these services has been offered in turn, for just those at which
+// they had it. Everyone else has been called to the whole of one such offer, or to nothing.
+spec fn State.has_passed_on(self, was: State, player_id: Str, occasions: [Occasion]) -> Bool {
+  are_whole = every id: Text {
+    id == player_id or @has_calls_of(was, id) or any offered: Offer {
+      was.is_held_by(offered, player_id, occasions) and @has_called(was, id, offered)
+    }
+  }
+
+  are_all_offered = every each in occasions {
+    any offered: Offer {
+      was.holds(player_id, each.service_id, offered)
+        and was.is_held_by(offered, player_id, occasions)
+        and @is_given_in_turn(was, offered)
+    }
+  }
+
+  are_whole and are_all_offered
+}
+
+// Each new call is for a seat that this player has given up, and no two are for the same one.
+spec fn State.fills_only_seats_of(self, was: State, player_id: Str) -> Bool {
+  were_given_up = every service_id: Text, other: Text {
+    if @new_call(was, service_id, other) is some(next) {
+      was.booking(service_id, player_id) is some(made)
+        and @booking(service_id, player_id) is none
+        and next.seat_number == made.seat_number
+        and next.seat == made.seat
+        and was.services.row(service_id)?.slot == next.slot
+    }
+  }
+
+  were_given_up and every service_id: Text { @new_calls_share_no_seat(was, service_id) }
 }

@@ -142,3 +142,22 @@ pub proof fn lists_show_only_their_own(
     state.has_accepted(caller.id, id) and state.is_own_part_of_roster(reply, id, caller.id)
   }
 }
+
+// A programme has each service once at most, so its length tells them nothing more.
+pub proof fn programmes_show_only_their_own(state: State, caller: SignedIn<Text>, id: Str) {
+  require state.is_substitute(caller.id, caller.role)
+  claim if programmes.show_reply(state, caller, id) returns reply {
+    every each in reply.services {
+      shown = each.service.value
+      state.accepted_engagement(caller.id, shown.id) is some(own)
+        and shown == service_view(shown.id, own.service)
+        and state.is_own_part_of_roster(each.roster, shown.id, caller.id)
+    }
+  }
+
+  claim if programmes.show_reply(state, caller, id) returns reply {
+    every later in 0..reply.services.size, earlier in 0..later {
+      reply.services[earlier].service.value.id != reply.services[later].service.value.id
+    }
+  }
+}
