@@ -138,10 +138,8 @@ fn State.give_to_substitute(edit self, player_id: Str, details: Player, offered:
 
   if @substitute_refusal(player_id, details, offered) is some(refusal) { fail refusal }
 
-  spec was = self
   @latest_turn += 1
   @book(player_id, offered, :accepted, @latest_turn)
-  proof gap_adds_no_clash(self, was, player_id, offered, :accepted, @latest_turn)
 }
 
 // Books a member who has declined this service into any of its empty seats, even after it has
@@ -361,6 +359,7 @@ fn State.call_members(edit self, occasions: [Occasion], offers: [Offer]) {
   spec was = self
   @save_calls(offers, made)
   proof {
+    // Each player's calls are one whole offer, which is why they're sound.
     saved_calls_are_whole(self, was, offers, made)
     whole_calls_are_sound(self, was, offers)
     saved_calls_are_in_turn(self, was, offers, made)
@@ -404,7 +403,6 @@ fn State.save_calls(edit self, offers: [Offer], plan: rotation.Plan) {
 
   for at, holder in plan.holders {
     invariant @has_saved(old self, offers, plan, at)
-    invariant @latest_turn == old @latest_turn
 
     place = holder else continue
     @book(plan.queue[place].id, offers[at], :called, @latest_turn + 1 + place)

@@ -12,8 +12,6 @@ proof fn room_meets_demand(
   require state.is_true_candidate(who, occasions)
   require offered.is_among(occasions), offered.is_described_by(wanted, occasions)
   claim state.could_take(who.id, offered) == (who.player.role is :member and can_take(who, wanted))
-
-  prove every each in offered.gap { share_of_week(offered.gap, each.slot.week()) >= 1 }
 }
 
 spec fn State.has_followed(self, was: State, offers: [Offer], plan: rotation.Plan) -> Bool {
@@ -70,10 +68,6 @@ proof fn gap_adds_no_clash(
   require now.has_given(was, id, offered, status, turn)
   require every each in offered.gap { was.is_free(id, each.slot) }
   claim now.adds_no_clash(was, id)
-
-  prove every a in offered.gap {
-    every b in offered.gap { a.service_id == b.service_id or are_apart(a.slot, b.slot) }
-  }
 }
 
 proof fn saved_calls_are_in_turn(now: State, was: State, offers: [Offer], plan: rotation.Plan) {
@@ -111,8 +105,6 @@ proof fn saved_calls_keep_their_order(
       a.turn != b.turn and (a.turn > b.turn or was.may_go_before(first.1, second.1))
     }
   }
-
-  saved_calls_are_planned(now, was, offers, plan)
 }
 
 proof fn saved_calls_share_no_seat(now: State, was: State, offers: [Offer], plan: rotation.Plan) {

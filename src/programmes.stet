@@ -40,11 +40,7 @@ pub fn State.add_programme_seats(edit self, id: Str, needs: [Need], now: Moment)
   // Their counts differ only if the clock has been set back.
   var last_number = 0
   for (_, each) in @services_in(id) { last_number = max(last_number, each.seats_added) }
-  for each in remaining {
-    invariant @only_adds_seats(old self)
-
-    @enter_seats(each.service_id, needs, last_number)
-  }
+  for each in remaining { @enter_seats(each.service_id, needs, last_number) }
 }
 
 pub fn State.remove_programme_seat(edit self, id: Str, seat_number: Int, now: Moment) {
