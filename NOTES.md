@@ -12,7 +12,8 @@ None.
    service begins offers the seat that was given up. At that moment, nobody loses their turn to
    someone behind them, and an offered seat is left empty only if nobody who's left fits it. A seat
    that someone comes to fit later, as when another service is canceled, stays empty until the
-   rotation is run again. A programme's rotation and declines do the same with each seat's whole gap.
+   rotation is run again. A programme's rotation and declines do the same with each seat's whole
+   gap.
 4. Each section sits in its ranked order.
 5. Whoever doubles is paid the fee exactly once per service, and nobody else is paid it. However
    often someone declines and is booked again, they're paid once at most, for the seat that they end
@@ -82,8 +83,9 @@ None.
 - Seats with doubles are offered first, so that those left for substitutes tend to be plain ones.
 
 ### Programmes
-- A programme is made of 2 to 12 different services. It's refused for the first of these that applies
-  to any of them: `begun`, `in_programme`, `has_seats` (even one that's been removed), `overlap`.
+- A programme is made of 2 to 12 different services. It's refused for the first of these that
+  applies to any of them: `begun`, `in_programme`, `has_seats` (even one that's been removed),
+  `overlap`.
 - A service outside a programme has no `programme` field. A member sees the whole of any programme.
 - A programme's routes act on its remaining services, which are those that haven't begun. With none
   left they give `begun`, even to a manager who's recording an answer.

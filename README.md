@@ -2,8 +2,9 @@
 
 An HTTP service for calling an orchestra's players to rehearsals and concerts. A manager enters the
 instruments needed and gets a roster that rotates the work through each section. Members accept or
-decline, substitutes fill the seats that are left, and doubling earns a fee. NOTES.md has the
-choices that were made where the spec is silent.
+decline, substitutes fill the seats that are left, and doubling earns a fee. A concert and its
+rehearsals can be booked as one programme, so that the same players are at all of them. NOTES.md has
+the choices that were made where the spec is silent.
 
 ## Running it
 
@@ -51,6 +52,12 @@ choices that were made where the spec is silent.
 | `POST /services/:id/seats/:seat/reinstate` | Managers | Books a member who has declined the service into an empty seat, as accepted. Send their id as `player` |
 | `GET /players/:id/calls` | That player, and managers | A player's calls |
 | `POST /services/:id/calls/:player/accept`, `…/decline` | That member, and managers | Answers a call |
+| `POST /programmes` | Managers | Makes a programme from a `title` and the ids of 2 to 12 `services` that have never had seats |
+| `GET /programmes/:id` | Everyone, but a substitute only for what they've accepted | Its services in order of time, each with its `roster` |
+| `POST /programmes/:id/seats`, `DELETE /programmes/:id/seats/:seat` | Managers | Adds `needs` to each remaining service and runs the rotation, or removes a seat from them |
+| `POST /programmes/:id/rotation` | Managers | Offers each seat's whole gap to one member |
+| `GET /programmes/:id/seats/:seat/substitutes`, `POST …/substitute` | Managers | Who could take the seat's whole gap, and books one of them for it |
+| `POST /programmes/:id/calls/:player/accept`, `…/decline` | That member, and managers | Answers all of the player's remaining calls |
 | `GET /players/:id/fees` | That player, and managers | The doubling fees that a player has earned |
 | `GET /fees` | Managers | Each player's total |
 | `GET /healthz` | Anyone | Whether the server is up |
@@ -58,6 +65,12 @@ choices that were made where the spec is silent.
 Write each service's times with the hall's own UTC offset, since that decides its day and its week.
 **Writing a hall's time in UTC can move it into another week.** A Sunday evening in Los Angeles is
 Monday in UTC, so it would count toward the next week's cap, and its fee would be dated Monday.
+
+Make a programme before you enter any seats for its services. Its routes act on the *remaining*
+services, which are those that haven't begun, and a seat's *gap* is those of them at which it's
+empty. A gap that nobody can take whole stays empty. To split it, or to let someone miss one
+rehearsal, use that service's own routes. Each write to a programme, except an answer, replies as
+its `GET` does.
 
 When a player leaves, set their `weekly_cap` to 0, revoke their token, and decline each of their
 upcoming calls. They stay on the list of players, with their past calls and fees.
@@ -67,11 +80,12 @@ Each chair, and each of a player's calls, has `lacks`, which lists the seat's in
 player doesn't play now. It's `[]` unless a manager has since changed their instruments.
 
 The lists of services, calls and fees take `?from=2035-03-01&to=2035-03-31`. Services and calls come
-in pages of up to `limit`, so pass a reply's `next` as `cursor`. Those lists refuse any other name in
-the query with 400 `unknown_name`, and put the name in `field`.
+in pages of up to `limit`, so pass a reply's `next` as `cursor`. Those lists refuse any other name
+in the query with 400 `unknown_name`, and put the name in `field`.
 
 A write can be retried safely for a day under the same `Idempotency-Key` header, though a new token
-is only ever sent once. A refusal looks like `{"error": "busy", "message": "…"}`.
+is only ever sent once. Nor is a reply of over 1 MiB kept, as for a very large programme, so its
+retry gets 409 `already_done`. A refusal looks like `{"error": "busy", "message": "…"}`.
 
 There can be 2,000 players, 1,000 rates, and 300 seats at a service. A request's body can be 64 KiB.
 
@@ -83,9 +97,9 @@ take the store's word for how its tables and indexes behave, and sign-in's for w
 **Proved for every route, including any that's added later** (src/rules.stet)
 - No new booking overlaps another of the player's, passes their cap, or asks for an instrument that
   they don't play. A booking stays if their cap or their instruments change later.
-- Only a manager changes players, tokens, rates, services or seats. A substitute changes no call. A
-  member can only accept or decline their own call before its service begins, and have new calls
-  made that are still unanswered.
+- Only a manager changes players, tokens, rates, services, programmes or seats. A substitute changes
+  no call. A member can only accept or decline their own call before its service begins, and have
+  new calls made that are still unanswered.
 - Starting from an empty store, nobody is ever booked for two services at once, no seat is held by
   two people, and each booking has its service's time and its seat's instruments and fee. Once its
   service has begun, a booking isn't deleted, but a manager can still mark it declined, which takes
@@ -94,19 +108,28 @@ take the store's word for how its tables and indexes behave, and sign-in's for w
 The rows that a change writes are also checked against those rules before they're saved.
 
 **Proved of the stored data**
-- *The rotation* (src/booking.stet). A run offers all of a service's empty seats, and a decline
-  before the service begins offers just the seat that was given up. The calls that are saved go only
-  to members of the section who play the seat's instruments, are free, are under their cap, and have
-  no call for that service yet. Nobody gets two seats, and no other call changes. If such a member
-  is left out, no offered seat that they fit stays empty, or goes to someone who was called more
-  recently, or in a tie to someone they outrank. Whoever is called goes to the back of the queue.
+- *A service's rotation* (src/booking.stet). A run offers all of a service's empty seats, and a
+  decline before the service begins offers just the seat that was given up. The calls that are saved
+  go only to members of the section who play the seat's instruments, are free, are under their cap,
+  and have no call for that service yet. Nobody gets two seats, and no other call changes. If such a
+  member is left out, no offered seat that they fit stays empty, or goes to someone who was called
+  more recently, or in a tie to someone they outrank. Whoever is called goes to the back of the
+  queue.
+- *A programme's rotation* (src/programmes.stet). A run offers each seat's whole gap. A player is
+  called to all of one gap, in one seat and with one turn, or to nothing, and no other call changes.
+  They're a member who fits the seat, has no call at any of those services, is free for them all,
+  and stays within their cap in each week. If such a member is given nothing, that gap has gone to
+  someone who isn't behind them.
+- *Answering a programme* changes just that player's bookings at the remaining services. A decline
+  offers each seat that was given up in the same way, for just the services at which it was.
+- *A programme's substitute* gets the seat's whole gap, as accepted, and no other call changes.
 - *Reinstating* (src/booking.stet) succeeds just when the seat is empty, and the player is a member
   who has declined that service, is in the seat's section, plays its instruments, is free and is
   under their cap. Their one call for the service is then accepted, with that seat's instruments and
   fee. No other call changes, and nobody's place in the rotation does.
 - *Fair requests aren't refused by the rota.* That covers running the rotation before a service
   begins, answering one's own open call in time, and booking a qualified substitute who has room
-  into an empty seat.
+  into an empty seat. For a programme, it covers the first two.
 - *A roster* (src/seating.stet) has each booked player once, in their seat's section, with their
   present name, role and rank and their call's status. Each section is in ranked order, with members
   ahead of substitutes. The seats that it lists as empty are just those that nobody holds.
@@ -124,12 +147,15 @@ The rows that a change writes are also checked against those rules before they'r
 - Each item in their lists of services, calls and fees comes from an engagement that they've
   accepted. Their roster has only their own chair. Its number does depend on who sits ahead of them
   (NOTES.md), and the rest comes from their own details and booking.
+- A programme lists only services that they've accepted, each once, with only their own chair.
+  Beside those, it has just its id and title.
 - Every other route but /healthz is for managers only (src/main.stet).
 
 These stop at the value that a `_reply` function returns.
 
 **Only checked on every change**
 - The limits on players and rates, and that the caller's token hasn't just been revoked.
+- That a programme's remaining services don't overlap each other, whenever its routes use them.
 
 **Only tested**
 - That each handler passes on its real caller, inputs and time, and sends the value that it gets.
@@ -141,6 +167,10 @@ These stop at the value that a `_reply` function returns.
 - That a list refuses a query name that it doesn't take, and has only the calls of the player that a
   manager asked about.
 - Which refusal a reinstatement gets, and that `lacks` is in order and has nothing twice.
+- Making a programme, and that it goes with its last service. That its seats are added and removed
+  at just the remaining services, under one number, and never at one alone. That it lists all that
+  the caller may see, in order. Which refusal its routes give, and that a fair substitute isn't
+  refused.
 - Which day and week a service falls in. The proofs about caps and periods rely on that.
 - That an instrument or a section has just one spelling, and that older rows are read in it. The
   proofs take two spellings for two instruments, and nothing catches a typo or a synonym.
@@ -150,4 +180,4 @@ These stop at the value that a `_reply` function returns.
 - That a cancellation or a removed seat gives turns back, the phone list, and that equal ranks and
   the payroll go by name.
 - Sign-in, requests at the same time, crashes and disk failures, and the limits above
-  (test/largest.py).
+  (test/largest.py). That includes a programme's booking being saved whole or not at all.
