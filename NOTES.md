@@ -1,11 +1,14 @@
 # Notes
 
 ## Open questions for the owner
-None.
+- The ticket on editing a service says that its calls are kept, but not what happens if a player
+  can't make the new time. Rule 1 wins, so the move is refused with 409 `busy` or `at_weekly_cap`,
+  and the manager has to decline that call or raise that cap first. Is that what you want?
 
 ## Rules that must always hold
 1. Nobody is booked for two services at the same time, or given a booking past their weekly cap.
-   That includes a member who's reinstated, and anyone who's booked through a programme.
+   That includes a member who's reinstated, anyone who's booked through a programme, and anyone
+   whose service is moved.
 2. Nobody is given a seat that they can't play, and no seat is given to two people, even by
    reinstating someone.
 3. Each run of the rotation offers all of a service's empty seats, and each decline before the
@@ -23,6 +26,10 @@ None.
 7. Only a manager changes players, rates or the schedule, and a member answers only their own calls.
 8. Booking through a programme gives a player all of the services that were offered, in one seat, or
    none of them, even if the server stops midway.
+9. A service has the same time and details wherever it's shown, even if the server stops midway
+   through an edit.
+10. A refused edit changes nothing, and no edit alters a service that has begun, or a fee that's
+    been earned.
 
 ## Other rules
 - A service has to start in the future, and lasts 24 hours at most.
@@ -78,9 +85,20 @@ None.
 - Canceling a service deletes its calls, and removing a seat deletes its holder's, but not that of
   someone who declined it. Each player's place then goes by their latest call that's left, so they
   get their turn back unless they've been called since.
-- Once a service has begun it can't be canceled, its seats are fixed, and the rotation calls nobody
-  to it.
+- Once a service has begun it can't be edited or canceled, its seats are fixed, and the rotation
+  calls nobody to it.
 - Seats with doubles are offered first, so that those left for substitutes tend to be plain ones.
+
+### Editing a service
+- An edit keeps the service's id, seats and programme, and each call's seat, answer, fee and turn.
+  Every call takes the new time, even a declined one. It doesn't run the rotation, here or at the
+  services that its players are now free for.
+- It's refused for the first of these that applies: 404, `begun`, a new service's 400s, `overlap`,
+  `busy`, `at_weekly_cap`. For the last two, the message names the seat of a player who can't move.
+- `overlap` means that it would overlap another service in its programme, even one that has begun.
+- Only those who are booked, answered or not, can be `busy` or `at_weekly_cap`. The cap is asked
+  only if the week changes, which a new offset alone can do. So a cap that's been lowered doesn't
+  stop a move within the week, and an instrument that's been lost stops none.
 
 ### Programmes
 - A programme is made of 2 to 12 different services. It's refused for the first of these that
