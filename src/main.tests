@@ -19,7 +19,7 @@ const managers_routes: List<Text> = [
   "/rates",
   "/fees",
   "POST /services",
-  "DELETE /services/:id",
+  "PATCH DELETE /services/:id",
   "/services/:id/seats/*",
   "/services/:id/rotation",
   "POST /programmes",
@@ -81,6 +81,7 @@ test "a member is refused all of the managers' work" {
       ("POST", "/rates"),
       ("GET", "/fees"),
       ("POST", "/services"),
+      ("PATCH", "/services/{concert}"),
       ("DELETE", "/services/{concert}"),
       ("POST", "/services/{concert}/rotation"),
       ("POST", "/services/{concert}/seats"),

@@ -105,6 +105,16 @@ pub State is saved_state.Stored {
 
     tx.guard_rule("no booking is removed once its service has begun", played_calls_stay)
 
+    played_services_stay = services.all_changes(before.services, (_, earlier, current) => {
+      was = earlier else return true
+      tx.now < was.slot.starts
+        or (current is some(found) and Service { ..was, seats_added: found.seats_added } == found)
+    })
+
+    kept_played_services =
+      tx.keeps_rule("a service isn't edited or removed once it has begun", played_services_stay)
+    proved require kept_played_services
+
     tx.guard_rule(
       "the players fit their quota",
       players.size() <= max_players,

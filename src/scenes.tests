@@ -64,6 +64,10 @@ pub fn schedule(day: Int, hour: Int = 19, title: Str = "Brahms 2") -> Text {
   manager().post("/services", body).text_at("id")
 }
 
+pub fn edit_service(service_id: Str, changes: Str, by: TestClient = manager()) -> Reply {
+  by.patch("/services/{service_id}", changes)
+}
+
 pub fn set_rate(instrument: Str, rate: Str) {
   body = `{"instrument":"` + instrument + `","rate":` + rate + "}"
   expect manager().post("/rates", body).status() == 200

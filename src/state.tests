@@ -93,6 +93,18 @@ test "a booking can't be removed once its service has begun" {
     .contains("has begun")
 }
 
+fn move_noon_to_annex(edit state: State) {
+  _ = state.services.update("noon", found => found.venue = "Annex")
+}
+
+test "a service can't be edited or removed once it has begun" {
+  begins = at(11h).starts
+  expect broken_rule("manager", now: begins - 1us, move_noon_to_annex) == ""
+  expect broken_rule("manager", now: begins, move_noon_to_annex).contains("isn't edited")
+  expect broken_rule("manager", now: begins, state => state.services.remove("noon"))
+    .contains("isn't edited")
+}
+
 test "a player can only answer their own call" {
   expect broken_rule("ann", state => force_call(edit state, "morning", "ann", :accepted)) == ""
   expect broken_rule("bo", state => force_call(edit state, "morning", "ann", :accepted))

@@ -1,7 +1,7 @@
 // The routes for the schedule of rehearsals and concerts.
 import error
 import json { Json }
-import server/http { Created, Later, Reply, Request, Response, SignedIn, Staff }
+import server/http { Created, Later, Patch, Reply, Request, Response, SignedIn, Staff }
 import server/verbs { Verbs }
 import ../player { Name }
 import ../service { Kind, Service }
@@ -14,6 +14,7 @@ pub fn add_routes(edit router: http.Router<Text>) {
   router.write("POST /services", schedule)
   router.read("GET /services", list)
   router.read("GET /services/:id", show)
+  router.write("PATCH /services/:id", change)
   router.write("DELETE /services/:id", cancel)
 }
 
@@ -53,6 +54,22 @@ fn show(caller: SignedIn<Text>, request: Request, id: Str) -> ServiceView {
 
 pub fn show_reply(state: State, caller: SignedIn<Text>, id: Str) -> ServiceView {
   service_view(id, error.found(state.service(state.viewer(caller), id)))
+}
+
+data Correction is Json { title: Name, kind: Kind, venue: Name }
+
+fn change(manager: Staff<Text>, request: Request, id: Str, patch: Patch<Correction>) -> Response {
+  write_as_manager(request, manager, (state, tx) => {
+    current = state.service_to_edit(manager, id, tx.now)
+    Correction { title, kind, venue } = patch.applied_to(Correction {
+      title: current.title,
+      kind: current.kind,
+      venue: current.venue,
+    })
+
+    edited = state.edit_service(id, Service { ..current, title, kind, venue }, tx.now)
+    http.json_of(200, service_view(id, edited))
+  })
 }
 
 fn cancel(manager: Staff<Text>, request: Request, id: Str) -> Response {
