@@ -43,7 +43,7 @@ the choices that were made where the spec is silent.
 | `GET /me`, `GET /players/:id` | That player, and managers by id | A player's details |
 | `POST /rates`, `GET /rates` | Managers | Sets and lists each instrument's doubling rate |
 | `POST /services`, `DELETE /services/:id` | Managers | Schedules or cancels a `rehearsal` or a `concert` |
-| `PATCH /services/:id` | Managers | Changes any of its `title`, `kind` and `venue`, until it begins |
+| `PATCH /services/:id` | Managers | Changes any of its `title`, `kind`, `venue`, `starts` and `ends`, until it begins |
 | `GET /services`, `GET /services/:id`, `GET /services/:id/roster` | Everyone, but a substitute only for what they've accepted | The schedule, and who sits where |
 | `POST /services/:id/seats` | Managers | Adds `needs`, each with an optional `count` and `doubles`, and fills the empty seats by rotation |
 | `DELETE /services/:id/seats/:seat` | Managers | Removes a seat and its call |

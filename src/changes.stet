@@ -25,11 +25,14 @@ pub fn State.revoke_token(edit self, player_id: Str) {
 }
 
 pub fn State.schedule(edit self, id: Str, take new: Service, now: Moment) {
-  if new.slot.has_begun(now) {
+  check_in_future(new.slot, now)
+  @services.insert(id, new)
+}
+
+fn check_in_future(when: Slot, now: Moment) {
+  if when.has_begun(now) {
     fail error.with_field(error.bad_request("a service has to start in the future"), "starts")
   }
-
-  @services.insert(id, new)
 }
 
 pub fn State.set_rate(edit self, instrument: Label, rate: Rate) { @rates.put(instrument, rate) }

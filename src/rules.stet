@@ -48,10 +48,11 @@ pub State is saved_state.Stored {
     proved require kept_own_answers
 
     // These look only at new bookings, since a manager may lower a cap or take away an instrument
-    // without undoing the calls that were already made.
+    // without undoing the calls that were already made. For the same reason, a booking that's moved
+    // is only held to what the move changes.
     kept_apart = tx.keeps_rule(
       "nobody is booked for two services at the same time",
-      all_new_bookings(before, after, (service_id, player_id, made) => {
+      all_new_bookings(before, after, (service_id, player_id, made, _) => {
         not after.has_clash(service_id, player_id, made.slot)
       }),
     )
@@ -59,22 +60,25 @@ pub State is saved_state.Stored {
 
     kept_cap = tx.keeps_rule(
       "nobody is booked past their weekly cap",
-      all_new_bookings(before, after, (_, player_id, made) => {
-        players.get(player_id) is some(booked)
-          and calls.count_by(it => it.week, (player_id, made.slot.week())) <= booked.weekly_cap
+      all_new_bookings(before, after, (_, player_id, made, moved_from) => {
+        week = made.slot.week()
+        (moved_from is some(earlier) and earlier.week() == week)
+          or (players.get(player_id) is some(booked)
+            and calls.count_by(it => it.week, (player_id, week)) <= booked.weekly_cap)
       }),
     )
     proved require kept_cap
 
     kept_qualified = tx.keeps_rule(
       "nobody is booked for a seat that they can't play",
-      all_new_bookings(before, after, (_, player_id, made) => {
-        players.get(player_id) is some(booked) and made.seat.is_playable_by(booked)
+      all_new_bookings(before, after, (_, player_id, made, moved_from) => {
+        moved_from is not none
+          or (players.get(player_id) is some(booked) and made.seat.is_playable_by(booked))
       }),
     )
     proved require kept_qualified
 
-    copies_match = all_new_bookings(before, after, (service_id, _, made) => {
+    copies_match = all_new_bookings(before, after, (service_id, _, made, _) => {
       services.get(service_id)?.slot == made.slot
         and seats.get((service_id, made.seat_number)) == made.seat
     })
@@ -90,11 +94,13 @@ pub State is saved_state.Stored {
     })
 
     services_stay = services.all_changes(before.services, (id, earlier, current) => {
-      earlier is none or current?.slot == earlier?.slot or calls.count_under(id) == 0
+      earlier is none or current?.slot == earlier?.slot or after.calls_are_at(id, current?.slot)
     })
 
-    kept_originals =
-      tx.keeps_rule("a booking's seat and service stay as they were", seats_stay and services_stay)
+    kept_originals = tx.keeps_rule(
+      "a booking's seat stays as it was, and a call stays with its service",
+      seats_stay and services_stay,
+    )
     proved require kept_originals
 
     // A fee that's been earned would go with it.
@@ -184,19 +190,34 @@ spec fn State.has_no_future_turn(self) -> Bool {
 }
 
 // Tests each call that the change has booked, with the ids of its service and its player. Accepting
-// a call doesn't book it again.
-inline fn all_new_bookings(before: State, after: State, rule: fn(Str, Str, Call) -> Bool) -> Bool {
+// a call doesn't book it again, but moving it does, and then the rule is also given its old time.
+inline fn all_new_bookings(
+  before: State,
+  after: State,
+  rule: fn(Str, Str, Call, Slot?) -> Bool,
+) -> Bool {
   after.calls.all_changes(before.calls, ((service_id, player_id), earlier, current) => {
     made = current else return true
     (earlier is some(was) and is_answer(was, made))
       or not made.is_booked()
-      or rule(service_id, player_id, made)
+      or rule(service_id, player_id, made, time_moved_from(earlier, made))
   })
 }
 
 // Only the status has changed, and not that of a call which was declined.
 fn is_answer(was: Call, made: Call) -> Bool {
   was.is_booked() and Call { ..was, status: made.status } == made
+}
+
+// The time that the call had, if nothing else about it has changed.
+fn time_moved_from(earlier: Call?, made: Call) -> Slot? {
+  was = try earlier
+  if Call { ..was, slot: made.slot } == made { was.slot } else { none }
+}
+
+// Whether all of the service's calls have that time. If it has no time, it may have no calls.
+fn State.calls_are_at(self, service_id: Str, when: Slot?) -> Bool {
+  @calls.all().under(service_id).to_list().all(((_, made)) => when == made.slot)
 }
 
 // Whether the player is booked at that time for any service but this one.

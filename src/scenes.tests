@@ -1,6 +1,7 @@
 // Helpers for the tests that run the real server on a simulated network, disk and clock. Each of
 // those starts on Monday 2027-03-01, just after 09:00 UTC.
 import json
+import time
 import server/scenarios { Reply, TestClient, as_user }
 import ./main
 
@@ -66,6 +67,17 @@ pub fn schedule(day: Int, hour: Int = 19, title: Str = "Brahms 2") -> Text {
 
 pub fn edit_service(service_id: Str, changes: Str, by: TestClient = manager()) -> Reply {
   by.patch("/services/{service_id}", changes)
+}
+
+// Moves a service to three hours on that day of March 2027.
+pub fn move_to(service_id: Str, day: Int, hour: Int = 19, by: TestClient = manager()) -> Reply {
+  starts = time.parse("2027-03-{day.zero_pad(2)}T{hour.zero_pad(2)}:00:00Z")
+    else panic("there's no such time")
+  edit_service(service_id, times_json("{starts}", "{starts + 3h}"), by)
+}
+
+pub fn times_json(starts: Str, ends: Str) -> Text {
+  json.object().put("starts", starts).put("ends", ends).finish()
 }
 
 pub fn set_rate(instrument: Str, rate: Str) {

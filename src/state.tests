@@ -87,6 +87,45 @@ test "a booking and its seat can't drift apart" {
   expect broken_rule("manager", state => state.services.remove("morning")).contains("stay")
 }
 
+// Moves a service and Ann's call for it, with none of the checks that a route makes.
+fn force_move(edit state: State, service_id: Str, start: Duration) {
+  _ = state.services.update(service_id, found => found.slot = at(start))
+  _ = state.calls.update((service_id, "ann"), made => made.slot = at(start))
+}
+
+test "a booking isn't moved into a clash, or into a week that's full" {
+  var before = one_call()
+  force_call(edit before, "evening", "ann")
+  expect broken_rule("manager", before, state => force_move(edit state, "morning", 16h)) == ""
+  expect broken_rule("manager", before, state => force_move(edit state, "morning", 17h))
+    .contains("same time")
+
+  // The next week begins 96 hours after the epoch.
+  _ = before.players.update("ann", details => {
+    details.weekly_cap = 0
+    details.instruments = ["oboe"]
+  })
+
+  expect broken_rule("manager", before, state => force_move(edit state, "morning", 95h)) == ""
+  expect broken_rule("manager", before, state => force_move(edit state, "morning", 96h))
+    .contains("weekly cap")
+
+  // A call that was declined is a new booking, wherever it's moved to.
+  force_call(edit before, "morning", "ann", :declined)
+  expect broken_rule("manager", before, state => {
+    force_move(edit state, "morning", 10h)
+    force_call(edit state, "morning", "ann", :accepted)
+  }).contains("weekly cap")
+}
+
+test "a service isn't moved without its calls, even the declined ones" {
+  var before = one_call()
+  force_call(edit before, "morning", "ann", each(Status.all))
+  expect broken_rule("manager", before, state => {
+    _ = state.services.update("morning", found => found.slot = at(10h))
+  }).contains("stays with its service")
+}
+
 test "a booking can't be removed once its service has begun" {
   expect broken_rule("manager", state => state.calls.remove(("morning", "ann"))) == ""
   expect broken_rule("manager", now: at(9h).starts, state => state.calls.remove(("morning", "ann")))

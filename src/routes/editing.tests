@@ -51,6 +51,8 @@ test "an edit with a null, another field or a bad value is refused, and changes 
       ("title", "null"),
       ("kind", "null"),
       ("venue", "null"),
+      ("starts", "null"),
+      ("ends", "null"),
       ("title", `" "`),
       ("title", `{}`),
       ("kind", `"gala"`),

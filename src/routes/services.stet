@@ -7,7 +7,7 @@ import ../player { Name }
 import ../service { Kind, Service }
 import ../slot { Period }
 import ../state { database, new_id, write_as_manager, State }
-import ./times { PagedDates, Paging, read_paged_period }
+import ./times { local_text, PagedDates, Paging, read_paged_period }
 import ./views { service_view, ServiceView }
 
 pub fn add_routes(edit router: http.Router<Text>) {
@@ -20,10 +20,20 @@ pub fn add_routes(edit router: http.Router<Text>) {
 
 data NewService is Json { title: Name, kind: Kind, venue: Name, starts: Text, ends: Text }
 
+fn NewService.service(self) -> Service {
+  Service { title: @title, kind: @kind, venue: @venue, slot: times.read_slot(@starts, @ends) }
+}
+
+// What a manager would send to enter this service, so that an edit is checked as a new one is.
+fn as_entered(found: Service) -> NewService {
+  Service { title, kind, venue, slot, .. } = found
+  (starts, ends) = (local_text(slot.starts, slot.offset), local_text(slot.ends, slot.offset))
+  NewService { title, kind, venue, starts, ends }
+}
+
 fn schedule(manager: Staff<Text>, request: Request, new: NewService) -> Response {
   id = new_id()
-  slot = times.read_slot(new.starts, new.ends)
-  scheduled = Service { title: new.title, kind: new.kind, venue: new.venue, slot }
+  scheduled = new.service()
   write_as_manager(request, manager, (state, tx) => {
     state.schedule(id, scheduled, tx.now)
     Created(service_view(id, scheduled)).respond()
@@ -56,18 +66,10 @@ pub fn show_reply(state: State, caller: SignedIn<Text>, id: Str) -> ServiceView 
   service_view(id, error.found(state.service(state.viewer(caller), id)))
 }
 
-data Correction is Json { title: Name, kind: Kind, venue: Name }
-
-fn change(manager: Staff<Text>, request: Request, id: Str, patch: Patch<Correction>) -> Response {
+fn change(manager: Staff<Text>, request: Request, id: Str, patch: Patch<NewService>) -> Response {
   write_as_manager(request, manager, (state, tx) => {
-    current = state.service_to_edit(manager, id, tx.now)
-    Correction { title, kind, venue } = patch.applied_to(Correction {
-      title: current.title,
-      kind: current.kind,
-      venue: current.venue,
-    })
-
-    edited = state.edit_service(id, Service { ..current, title, kind, venue }, tx.now)
+    current = as_entered(state.service_to_edit(manager, id, tx.now))
+    edited = state.edit_service(id, patch.applied_to(current).service(), tx.now)
     http.json_of(200, service_view(id, edited))
   })
 }
