@@ -6,7 +6,7 @@ import server/request_search
 import server/scenarios { anonymous, checkpoint, Reply, move_clock }
 import server/two_worlds
 import ./scenes {
-  answer, hire, hire_flutes, hire_substitute, manager, need_flutes, phone, player_json,
+  answer, hire, hire_flutes, hire_substitute, manager, move_to, need_flutes, phone, player_json,
   programme_on, reinstate, roster_of, schedule, seated, service_json, set_rate, with_server,
 }
 
@@ -119,6 +119,7 @@ fn set_up_section(name: Str) -> Customer {
   _ = (week.need_flutes(2, doubles: ["piccolo"]), week.answer(first, "accept"))
   _ = (week.answer(first, "decline"), week.phone(substitute), week.need_flutes())
   _ = (manager().delete("{week.path}/seats/2"), week.rotate())
+  _ = (move_to(week.services[0], 16), move_to(concert, 4))
   Customer { people: [manager(), first.client, second.client, substitute.client] }
 }
 

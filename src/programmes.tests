@@ -11,7 +11,14 @@ type SeatNumber = Int where 1 <= it <= 3
 
 // Hours from a Monday. Programme 0 has the first four, from Saturday to Tuesday. Two of programme
 // 1's clash with those, and one of them does so across the end of the week.
-const hours = [139, 167, 187, 211, 115, 168, 210]
+const first_hours = [139, 167, 187, 211, 115, 168, 210]
+
+// A service is moved to within a few hours of where one of them began, or a week after that.
+type Shift = Int where -3 <= it <= 3
+
+fn hour_near(service: ServiceNumber, shift: Shift, is_week_later: Bool) -> Int {
+  first_hours[service] + shift + if is_week_later { 168 } else { 0 }
+}
 
 type ProgrammeStep =
   | add_seat(Which, has_piccolo: Bool)
@@ -23,6 +30,7 @@ type ProgrammeStep =
   | decline_one(ServiceNumber, Who)
   | rotate_one(ServiceNumber)
   | cancel(ServiceNumber)
+  | move(ServiceNumber, near: ServiceNumber, shift: Shift, is_week_later: Bool)
   | set_cap(Who, Cap)
   | wait_a_day
 
@@ -36,13 +44,14 @@ data PlainRota {
   caps: [Cap; 5],
   hour: Int = 100,
   services: List<Int> = [0, 1, 2, 3, 4, 5, 6],
+  hours: [Int; 7] = first_hours,
   seats_added: [Int; 2] = [0, 0],
   seats: List<PlainSeat> = [],
   calls: List<PlainCall> = [],
 }
 
 fn PlainRota.remaining(self, which: Int) -> List<Int> {
-  @services.filter(service => service / 4 == which and @hour < hours[service])
+  @services.filter(service => service / 4 == which and @hour < @hours[service])
 }
 
 fn PlainRota.holder(self, wanted: PlainSeat) -> Int? {
@@ -61,8 +70,8 @@ fn PlainRota.obstacle(self, who: Int, gap: PlainGap) -> Text {
 
   booked = @calls
     .filter(each => each.player == who and each.status is not :declined)
-    .map(each => hours[each.service])
-  wanted = gap.map(each => hours[each.service])
+    .map(each => @hours[each.service])
+  wanted = gap.map(each => @hours[each.service])
   if wanted.any(a => booked.any(b => (a - b).abs() < 3)) { return "busy" }
   if wanted.any(a => (booked + wanted).count(b => b / 168 == a / 168) > @caps[who]) {
     return "at_weekly_cap"
@@ -129,7 +138,32 @@ fn PlainRota.answer(edit self, services: [Int], who: Int, status: Status, real: 
     }
   }
 
-  if status is :declined { @run(held.filter(each => @hour < hours[each.service]), real) }
+  if status is :declined {
+    @run(held.filter(each => @hour < @hours[each.service]), real)
+  }
+
+  ""
+}
+
+// Returns the refusal, or "". A call has no time of its own here, so none has to be changed.
+fn PlainRota.move(edit self, service: Int, hour: Int) -> Text {
+  if hour <= @hour { return "starts" }
+
+  others = @services.filter(each => each != service)
+  clashing = others.filter(each => (@hours[each] - hour).abs() < 3)
+  if clashing.any(each => each / 4 == service / 4) { return "overlap" }
+
+  booked = @calls.filter(each => each.status is not :declined)
+  players = booked.filter(each => each.service == service).map(each => each.player)
+  if booked.any(each => players.has(each.player) and clashing.has(each.service)) { return "busy" }
+
+  in_week = booked.filter(each => @hours[each.service] / 168 == hour / 168)
+  if @hours[service] / 168 != hour / 168
+      and players.any(who => in_week.count(each => each.player == who) >= @caps[who]) {
+    return "at_weekly_cap"
+  }
+
+  @hours[service] = hour
   ""
 }
 
@@ -170,6 +204,8 @@ fn PlainRota.take_step(edit self, step: ProgrammeStep, services: [Int], real: St
       @seats.retain(each => each.service != service)
       @calls.retain(each => each.service != service)
     }
+    :move(service, near, shift, is_week_later) =>
+      return @move(service, hour_near(near, shift, is_week_later))
     :set_cap(who, cap) => @caps[who] = cap
     :wait_a_day => @hour += 24
   }
@@ -189,9 +225,9 @@ fn PlainRota.follow(edit self, step: ProgrammeStep, real: State) -> Text {
       if not @services.any(service => service / 4 == which) { return "not_found" }
       if @remaining(which).is_empty() { "begun" } else { @take_step(step, @remaining(which), real) }
     }
-    :rotate_one(service) | :cancel(service) => {
+    :rotate_one(service) | :cancel(service) | :move(service, _, _, _) => {
       if not @services.has(service) { return "not_found" }
-      if @hour >= hours[service] { "begun" } else { @take_step(step, [service], real) }
+      if @hour >= @hours[service] { "begun" } else { @take_step(step, [service], real) }
     }
     :decline_one(service, _) => @take_step(step, [service], real)
     :set_cap(_, _) | :wait_a_day => @take_step(step, [], real)
@@ -200,6 +236,11 @@ fn PlainRota.follow(edit self, step: ProgrammeStep, real: State) -> Text {
 
 // The epoch is a Thursday.
 fn moment_at(hour: Int) -> Moment { Moment.epoch() + 96h + 1h * hour }
+
+fn concert_at(hour: Int) -> Service {
+  when = Slot { starts: moment_at(hour), ends: moment_at(hour + 3), offset: 0 }
+  Service { title: "Brahms 2", kind: :concert, venue: "Hall", slot: when }
+}
 
 fn two_programmes(caps: [Cap; 5]) -> State {
   var state = State {}
@@ -215,14 +256,7 @@ fn two_programmes(caps: [Cap; 5]) -> State {
     })
   }
 
-  for number, hour in hours {
-    when = Slot { starts: moment_at(hour), ends: moment_at(hour + 3), offset: 0 }
-    state.schedule(
-      "{number}",
-      Service { title: "Brahms 2", kind: :concert, venue: "Hall", slot: when },
-      moment_at(0),
-    )
-  }
+  for number, hour in first_hours { state.schedule("{number}", concert_at(hour), moment_at(0)) }
 
   state.make_programme("0", Programme { title: "Brahms" }, ["3", "0", "2", "1"], moment_at(0))
   state.make_programme("1", Programme { title: "Haydn" }, ["4", "5", "6"], moment_at(0))
@@ -250,6 +284,8 @@ fn take_real_step(edit state: State, step: ProgrammeStep, now: Moment) {
     :decline_one(service, who) => state.decline(manager, "{service}", "{who}", now)
     :rotate_one(service) => state.rotate("{service}", now)
     :cancel(service) => state.cancel("{service}", now)
+    :move(service, near, shift, is_week_later) =>
+      _ = state.edit_service("{service}", concert_at(hour_near(near, shift, is_week_later)), now)
     :set_cap(who, cap) => _ = state.players.update("{who}", details => details.weekly_cap = cap)
     :wait_a_day => {}
   }
@@ -263,7 +299,11 @@ test "programmes book the same players as the plain model" (
   for step in [ProgrammeStep.add_seat(0, false), :add_seat(1, true), :add_seat(0, true)] + steps {
     var refusal = ""
     take_real_step(edit state, step, moment_at(model.hour)) catch e {
-      refusal = if e.status == 404 { "not_found" } else { e.code }
+      refusal = match e.status {
+        400 => error.field_of(e)
+        404 => "not_found"
+        else => e.code
+      }
     }
 
     expect refusal == model.follow(step, state)
@@ -274,6 +314,12 @@ test "programmes book the same players as the plain model" (
       == model.calls
         .map(each => (("{each.service}", "{each.player}"), each.seat, each.status.name))
         .sorted()
+    for ((service_id, _), made) in state.calls.all().to_list() {
+      expect state.services.get(service_id)?.slot == made.slot
+    }
+
+    expect state.services.all().values().map(each => each.slot.starts)
+      == model.services.map(service => moment_at(model.hours[service]))
     for which in 0..2 {
       expect state.programmes.has("{which}") == model.services.any(service => service / 4 == which)
     }

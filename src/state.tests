@@ -245,6 +245,7 @@ type Step =
   | decline(Few, Few)
   | reinstate(Few, Few)
   | cancel(Few)
+  | move(Few, day: Day, hour: Hour)
   | rotate_again(Few)
 
 data ModelService { id: Int, start_hour: Int, seats: Int }
@@ -272,6 +273,23 @@ fn Model.reinstate(edit self, service: ModelService, who: Int) -> Text {
   refusal
 }
 
+// Returns the refusal, or "". The calls keep their places in the list, so no turn is used.
+fn Model.move(edit self, service: ModelService, start_hour: Int) -> Text {
+  without = Model { caps: @caps, calls: @calls.filter(each => each.service != service.id) }
+  obstacles = @calls
+    .filter(each => each.service == service.id and not each.is_declined)
+    .map(each => without.obstacle(each.player, start_hour))
+  for refusal in ["busy", "at_weekly_cap"] {
+    if obstacles.has(refusal) { return refusal }
+  }
+
+  for edit made in @calls {
+    if made.service == service.id { made.start_hour = start_hour }
+  }
+
+  ""
+}
+
 fn Model.call_next(edit self, service: Int, start_hour: Int) {
   able = [0, 1, 2, 3].filter(who => {
     not @calls.any(each => each.player == who and each.service == service)
@@ -285,6 +303,13 @@ fn Model.call_next(edit self, service: Int, start_hour: Int) {
 // Returns the code of the refusal, or "" if there's none.
 fn try_reinstating(edit state: State, service_id: Str, seat_number: Int, player_id: Str) -> Text {
   state.reinstate(service_id, seat_number, player_id) catch refusal { return refusal.code }
+  ""
+}
+
+// Returns the code of the refusal, or "" if there's none.
+fn try_moving(edit state: State, service_id: Str, when: Slot) -> Text {
+  moved = Service { title: "Brahms 2", kind: :concert, venue: "Hall", slot: when }
+  _ = state.edit_service(service_id, moved, Moment.epoch()) catch refusal { return refusal.code }
   ""
 }
 
@@ -342,6 +367,12 @@ test "the rota calls the same players as the plain model" (caps: [Few; 4], steps
         id = upcoming.remove(which).id
         state.cancel("{id}", now)
         model.calls.retain(each => each.service != id)
+      }
+      :move(which, day, hour) => {
+        (chosen, start_hour) = (upcoming.get(which) else continue, day * 24 + hour)
+        refusal = model.move(chosen, start_hour)
+        expect try_moving(edit state, "{chosen.id}", at(96h + 1h * start_hour)) == refusal
+        if refusal == "" { upcoming[which].start_hour = start_hour }
       }
       :rotate_again(which) => {
         ModelService { id, start_hour, seats } = upcoming.get(which) else continue

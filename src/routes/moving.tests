@@ -1,4 +1,5 @@
 // Tests of moving a service.
+import tasks
 import server/scenarios { checkpoint, kill, move_clock, start }
 import ../scenes {
   answer, conflict_in, edit_service, hire_flutes, hire_section, hire_substitute, manager, move_to,
@@ -218,5 +219,60 @@ test "a programme's services can't be made to overlap, even with no seats or onc
     expect conflict_in(move_to(week.services[2], 1, hour: 21)) == "overlap"
     expect move_to(week.services[2], 1, hour: 22).status() == 200
     expect week.rotate().status() == 200
+  })
+}
+
+// ## Crashes, and requests that arrive together
+
+// This runs many times, with a crash, a power loss or a bad disk at each write in turn.
+test "whatever fails, a service and its calls move together or not at all" {
+  with_server(() => {
+    (players, week) = (hire_flutes(["Ann", "Bea"]), programme_on())
+    _ = (week.need_flutes(), answer(players[0], week.services[0], "decline"))
+    retrying = manager().with_header("idempotency-key", "once")
+    reply = simulate(() => move_to(week.services[0], 15, by: retrying))
+
+    shown = manager().get("/services/{week.services[0]}")
+    is_moved = shown.text_at("starts") == "2027-03-15T19:00:00Z"
+    expect is_moved or reply.end is not :status(200)
+    expect service_ids(manager().get(week.path)).find(week.services[0])
+      == if is_moved { 2 } else { 0 }
+
+    day = on_day(if is_moved { 15 } else { 8 })
+    expect manager().get("/services{day}").json_at("services.0") == shown.body
+    for who in players {
+      expect who.client.get("/players/{who.id}/calls{day}").json_at("calls.0.service") == shown.body
+    }
+
+    expect move_to(week.services[0], 15, by: retrying).status() == 200
+  })
+}
+
+test "of two moves and a rotation at once that all want one evening, a player gets just one" {
+  with_server(() => {
+    (ann, services) = (hire_flutes(["Ann"])[0], [5, 6, 7].map(day => schedule(day)))
+    for id in services[..2] { _ = need_flutes(id) }
+    replies = simulate(only: [], () => tasks.map_index(3, i => {
+      if i < 2 { move_to(services[i], 7) } else { need_flutes(services[2]) }
+    }))
+
+    moves = replies[..2].map(each => each.status()).sorted()
+    expect moves == if seated(replies[2]).is_empty() { [200, 409] } else { [409, 409] }
+    expect ann.client.get("/players/{ann.id}/calls{on_day(7)}").int_at("calls.size") == 1
+  })
+}
+
+test "edits of different fields at once are all kept" {
+  with_server(() => {
+    concert = schedule(5)
+    edits = [
+      `{"venue":"Annex"}`,
+      `{"starts":"2027-03-05T18:00:00Z"}`,
+      `{"ends":"2027-03-05T23:00:00Z"}`,
+    ]
+    _ = simulate(only: [], () => tasks.map_index(3, i => edit_service(concert, edits[i])))
+    shown = manager().get("/services/{concert}")
+    expect ["venue", "starts", "ends"].map(field => shown.text_at(field)).join(" ")
+      == "Annex 2027-03-05T18:00:00Z 2027-03-05T23:00:00Z"
   })
 }
