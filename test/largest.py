@@ -11,6 +11,7 @@ MANAGER_TOKEN = "a-token-for-this-script-only"
 MAX_PLAYERS, MAX_SEATS, MAX_RATES = 2000, 300, 1000
 SERVICES = int(os.environ.get("SERVICES", "20"))
 PROGRAMMES = int(os.environ.get("PROGRAMMES", "6"))
+CALL_EVERYONE = "CALL_EVERYONE" in os.environ
 
 # The names are as long as they may be and differ only at the end, so they're slow to compare.
 INSTRUMENTS = [f"{number:x>40}" for number in range(24)]
@@ -48,10 +49,13 @@ def player(number):
     }
 
 
+def hour_from(starts):
+    return {"starts": starts.isoformat(), "ends": (starts + datetime.timedelta(hours=1)).isoformat()}
+
+
 def schedule(starts):
-    ends = starts + datetime.timedelta(hours=1)
-    times = {"starts": starts.isoformat(), "ends": ends.isoformat()}
-    added = send("POST", "/services", {"title": "Mahler 8", "kind": "concert", "venue": "Hall", **times}, 201)
+    details = {"title": "Mahler 8", "kind": "concert", "venue": "Hall", **hour_from(starts)}
+    added = send("POST", "/services", details, 201)
     return f"/services/{added['id']}"
 
 
@@ -88,6 +92,41 @@ def fill_services():
         for chair in roster["sections"][0]["chairs"]:
             send("POST", f"{service}/calls/{chair['player']}/accept", status=204)
     return service, send("GET", f"{service}/roster")
+
+
+def call_everyone(service):
+    """Everyone declines, and then each seat is filled again, so the service has 2,000 calls."""
+    while chairs := send("GET", f"{service}/roster")["sections"][0]["chairs"]:
+        for chair in chairs:
+            send("POST", f"{service}/calls/{chair['player']}/decline", status=204)
+
+    everyone = send("GET", "/players")["players"]
+    for each in everyone:
+        if each["role"] == "substitute":
+            send("POST", f"{service}/seats/1/substitute", {"player": each["id"]})
+            send("POST", f"{service}/calls/{each['id']}/decline", status=204)
+    for seat in range(1, MAX_SEATS + 1):
+        send("POST", f"{service}/seats/{seat}/reinstate", {"player": everyone[seat]["id"]})
+    return [each["id"] for each in everyone]
+
+
+def check_moving():
+    service = schedule(MONDAY - datetime.timedelta(days=7))
+    chairs = send("POST", f"{service}/seats", {"needs": [need(7, MAX_SEATS)]})["sections"][0]["chairs"]
+    called = call_everyone(service) if CALL_EVERYONE else [chair["player"] for chair in chairs]
+    roster = send("GET", f"{service}/roster")
+    assert roster["empty_seats"] == []
+
+    last = roster["sections"][0]["chairs"][-1]["player"]
+    other = send("GET", f"/players/{last}/calls?from={MONDAY.date()}")["calls"][0]["service"]
+    assert send("PATCH", service, {"starts": other["starts"], "ends": other["ends"]}, 409)["error"] == "busy"
+
+    changes = {"title": "t" * 200, "venue": "v" * 200, **hour_from(MONDAY - datetime.timedelta(days=14))}
+    moved = send("PATCH", service, changes)
+    assert send("GET", f"{service}/roster") == roster
+    for player_id in called:
+        calls = send("GET", f"/players/{player_id}/calls?to={moved['starts'][:10]}")["calls"]
+        assert [call["service"] for call in calls] == [moved]
 
 
 def check_reinstating(service, chair):
@@ -136,6 +175,10 @@ def check_programme(programme, seated):
     send("POST", f"{programme}/calls/{seated[1]}/decline", status=204)
     assert holders(send("GET", programme))[1] != seated[1]
 
+    first = f"/services/{send('GET', programme)['services'][0]['id']}"
+    moved = send("PATCH", first, hour_from(MONDAY + datetime.timedelta(days=14)))
+    assert send("GET", programme)["services"][-1]["id"] == moved["id"]
+
     # Only a substitute can take a seat in this section.
     send("DELETE", f"{programme}/seats/{MAX_SEATS}")
     send("POST", f"{programme}/seats", {"needs": [{**need(7, 1), "section": "pit"}]})
@@ -174,6 +217,7 @@ try:
     assert send("GET", f"/players/{first}/calls", token=token)["calls"]
     send("POST", f"{service}/calls/{first}/decline", status=204, token=token)
     assert len(send("GET", f"{service}/roster")["empty_seats"]) == 20
+    check_moving()
     check_reinstating(service, roster["sections"][0]["chairs"][0])
     check_long_queries(first)
     check_programme(*fill_programmes())
