@@ -8,6 +8,34 @@ pub fn State.service_to_edit(self, _manager: Staff<Text>, id: Str, now: Moment) 
 
 // Gives the service the title, kind, venue and time of `new`, and returns it as it now is.
 pub fn State.edit_service(edit self, id: Str, new: Service, now: Moment) -> Service {
+  claim succeeds == (old self).could_edit(id, new.slot, now)
+  claim if fails { identical(self, old self) }
+  claim if succeeds {
+    @services.row(id) == result and @has_edited(old self, id, new)
+  }
+
+  // Nobody is taken into a week in which they're then past their cap.
+  claim every player_id: Text {
+    if succeeds
+        and (old self).booking(id, player_id) is some(made)
+        and made.slot.week() != new.slot.week()
+        and new.slot != (old @services).row(id)?.slot {
+      @players.row(player_id) is some(details)
+        and @workload(player_id, new.slot.week()) <= details.weekly_cap
+    }
+  }
+
+  // Nobody gains or loses a place in the rotation.
+  claim every player_id: Text { @last_turn(player_id) == (old self).last_turn(player_id) }
+
+  // Nobody loses a fee that they've earned, or is owed one that they weren't a moment ago.
+  claim if (old self).has_true_times() {
+    every service_id: Text, player_id: Text, period: Period {
+      @fee_owed(service_id, player_id, period, now)
+        == (old self).fee_owed(service_id, player_id, period, now)
+    }
+  }
+
   current = @upcoming_service(id, now)
   check_in_future(new.slot, now)
   if new.slot != current.slot {
@@ -23,6 +51,8 @@ pub fn State.edit_service(edit self, id: Str, new: Service, now: Moment) -> Serv
 
 // One player has to be able to play all of a programme.
 fn State.check_programme_room(self, programme_id: Str, service_id: Str, when: Slot) {
+  claim succeeds == @fits_in_programme(programme_id, service_id, when)
+
   if @services_in(programme_id)
       .any(((id, other)) => id != service_id and other.slot.overlaps(when)) {
     fail error.conflict("it would overlap another service in its programme", code: "overlap")
@@ -31,6 +61,8 @@ fn State.check_programme_room(self, programme_id: Str, service_id: Str, when: Sl
 
 // Everyone who's booked goes with the service, so they all need room for its new time.
 fn State.check_players_room(self, service_id: Str, when: Slot) {
+  claim succeeds == every player_id: Text { @could_move(service_id, player_id, when) }
+
   booked = @occupants(service_id)
   if booked.first_where(who => @has_clash(service_id, who.id, when)) is some(who) {
     fail error.conflict(
@@ -53,5 +85,34 @@ fn State.check_players_room(self, service_id: Str, when: Slot) {
 
 // Declined calls move too, since a player's list goes by each call's own copy of the time.
 fn State.move_calls(edit self, service_id: Str, when: Slot) {
-  for key in @calls.keys_in(:under(service_id)) { _ = @calls.update(key, made => made.slot = when) }
+  claim @has_setup_of(old self) and @latest_turn == old @latest_turn
+  claim @has_moved_calls(old self, service_id, when)
+  claim every id: Text, week: Int { @workload(id, week) <= (old self).workload(id, week) + 1 }
+
+  keys = @calls.keys_in(:under(service_id))
+  prove every key in keys { key.0 == service_id }
+  prove every id: Text {
+    @calls.row((service_id, id)) is none or keys.has((service_id, id))
+  }
+
+  for done, key in keys {
+    invariant @has_setup_of(old self) and @latest_turn == old @latest_turn
+    invariant every at in 0..done { @has_moved_call(old self, keys[at], when) }
+    invariant every at in done..keys.size {
+      identical(@calls.row(keys[at]), (old @calls).row(keys[at]))
+    }
+
+    invariant every other: (Text, Text) {
+      keys.has(other) or identical(@calls.row(other), (old @calls).row(other))
+    }
+
+    invariant every id: Text, week: Int {
+      @workload(id, week)
+        <= (old self).workload(id, week)
+          + if @calls.row((service_id, id))?.slot == when { 1 } else { 0 }
+    }
+
+    made = @calls.get(key) else panic("its key was just listed")
+    @calls.put(key, Call { ..made, slot: when })
+  }
 }

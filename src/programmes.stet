@@ -23,7 +23,13 @@ pub fn State.make_programme(
   }
 
   @programmes.insert(id, new)
-  for each in service_ids { _ = @services.update(each, found => found.programme = id) }
+  for each in service_ids {
+    invariant every other: Text {
+      @services.row(other)?.slot == (old @services).row(other)?.slot
+    }
+
+    _ = @services.update(each, found => found.programme = id)
+  }
 }
 
 fn check_outside_programme(found: Service) {

@@ -138,6 +138,7 @@ pub State is saved_state.Stored {
       proved require if before.is_valid() { copies_match }
       proved require if before.is_valid() { played_calls_stay }
       proved require if before.is_valid() { after.has_true_copies() }
+      proved require if before.is_valid() { after.has_true_times() }
       proved require if before.is_valid() { after.has_no_double_booking() }
       proved require if before.is_valid() { after.has_no_shared_seat() }
       proved require if before.is_valid() { after.has_no_future_turn() }
@@ -148,6 +149,7 @@ pub State is saved_state.Stored {
 // What's true of all of the rows, and not just of those that a change writes.
 spec fn State.is_valid(self) -> Bool {
   @has_true_copies()
+    and @has_true_times()
     and @has_no_double_booking()
     and @has_no_shared_seat()
     and @has_no_future_turn()
@@ -162,6 +164,15 @@ spec fn State.has_true_copies(self) -> Bool {
       @players.row(player_id) is not none
         and @services.row(service_id)?.slot == made.slot
         and @seats.row((service_id, made.seat_number)) == made.seat
+    }
+  }
+}
+
+// Even a declined call has its service's time, so a player's list has it on the right day.
+spec fn State.has_true_times(self) -> Bool {
+  every service_id: Text, player_id: Text {
+    if @calls.row((service_id, player_id)) is some(made) {
+      @services.row(service_id)?.slot == made.slot
     }
   }
 }
@@ -217,7 +228,13 @@ fn time_moved_from(earlier: Call?, made: Call) -> Slot? {
 
 // Whether all of the service's calls have that time. If it has no time, it may have no calls.
 fn State.calls_are_at(self, service_id: Str, when: Slot?) -> Bool {
-  @calls.all().under(service_id).to_list().all(((_, made)) => when == made.slot)
+  claim result == every player_id: Text {
+    if @calls.row((service_id, player_id)) is some(made) { when == made.slot }
+  }
+
+  rows = @calls.all().under(service_id).to_list()
+  prove every (key, made) in rows { @calls.row((service_id, key.1)) == made }
+  rows.all(((_, made)) => when == made.slot)
 }
 
 // Whether the player is booked at that time for any service but this one.
