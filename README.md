@@ -73,6 +73,12 @@ empty. A gap that nobody can take whole stays empty. To split it, or to let some
 rehearsal, use that service's own routes. Each write to a programme, except an answer, replies as
 its `GET` does.
 
+Editing a service keeps its seats, its programme and everyone's answers, and doesn't run the
+rotation. What you leave out stays as it is, so to move a service, send both `starts` and `ends`. A
+move gets 409 `overlap` if it would overlap another service in its programme. It gets `busy` or
+`at_weekly_cap` if someone who's booked has no room at the new time, and the message names their
+seat. Decline one of their calls, or raise their cap, and try again.
+
 When a player leaves, set their `weekly_cap` to 0, revoke their token, and decline each of their
 upcoming calls. They stay on the list of players, with their past calls and fees.
 
@@ -97,14 +103,16 @@ take the store's word for how its tables and indexes behave, and sign-in's for w
 
 **Proved for every route, including any that's added later** (src/rules.stet)
 - No new booking overlaps another of the player's, passes their cap, or asks for an instrument that
-  they don't play. A booking stays if their cap or their instruments change later.
+  they don't play. A booking stays if their cap or their instruments change later. One that's moved
+  overlaps no other, and doesn't pass their cap if it goes to another week.
+- A service that has begun isn't edited or removed.
 - Only a manager changes players, tokens, rates, services, programmes or seats. A substitute changes
   no call. A member can only accept or decline their own call before its service begins, and have
   new calls made that are still unanswered.
 - Starting from an empty store, nobody is ever booked for two services at once, no seat is held by
-  two people, and each booking has its service's time and its seat's instruments and fee. Once its
-  service has begun, a booking isn't deleted, but a manager can still mark it declined, which takes
-  away its fee. Nothing checks a store's older rows against these.
+  two people, each booking has its seat's instruments and fee, and each call has its service's time,
+  even a declined one. Once its service has begun, a booking isn't deleted, but a manager can still
+  mark it declined, which takes away its fee. Nothing checks a store's older rows against these.
 
 The rows that a change writes are also checked against those rules before they're saved.
 
@@ -128,6 +136,10 @@ The rows that a change writes are also checked against those rules before they'r
   who has declined that service, is in the seat's section, plays its instruments, is free and is
   under their cap. Their one call for the service is then accepted, with that seat's instruments and
   fee. No other call changes, and nobody's place in the rotation does.
+- *An edit* (src/editing.stet) succeeds just when the service hasn't begun, its start is still in the
+  future, and any new time suits its programme and everyone who's booked. The service then has the
+  new details and time, its calls have that time, and nothing else changes. Nobody's place in the
+  rotation does, nor any fee that's been earned. A refused edit changes nothing.
 - *Fair requests aren't refused by the rota.* That covers running the rotation before a service
   begins, answering one's own open call in time, and booking a qualified substitute who has room
   into an empty seat. For a programme, it covers the first two.
@@ -172,6 +184,8 @@ These stop at the value that a `_reply` function returns.
   at just the remaining services, under one number, and never at one alone. That it lists all that
   the caller may see, in order. Which refusal its routes give, and that a fair substitute isn't
   refused.
+- That an edit keeps the fields that it leaves out, that its fields are checked as a new service's
+  are, and which refusal it gets.
 - Which day and week a service falls in. The proofs about caps and periods rely on that.
 - That an instrument or a section has just one spelling, and that older rows are read in it. The
   proofs take two spellings for two instruments, and nothing catches a typo or a synonym.
@@ -181,4 +195,5 @@ These stop at the value that a `_reply` function returns.
 - That a cancellation or a removed seat gives turns back, the phone list, and that equal ranks and
   the payroll go by name.
 - Sign-in, requests at the same time, crashes and disk failures, and the limits above
-  (test/largest.py). That includes a programme's booking being saved whole or not at all.
+  (test/largest.py, and slow/largest_move.sh by hand). That includes a programme's booking, or a
+  service's move, being saved whole or not at all.
