@@ -98,14 +98,16 @@ There can be 2,000 players, 1,000 rates, and 300 seats at a service. A request's
 
 ## How the rules are checked
 
-The proofs are about calls that return, so they don't rule out a request that ends in a 500. They
-take the store's word for how its tables and indexes behave, and sign-in's for who is calling.
+The proofs are about requests that finish, so they don't rule out one that ends in a 500. They
+take the store's word for how its tables and indexes behave, and sign-in's for who is calling. A
+*booking* is a call that hasn't been declined, even if it's unanswered.
 
 **Proved for every route, including any that's added later** (src/rules.stet)
 - No new booking overlaps another of the player's, passes their cap, or asks for an instrument that
-  they don't play. A booking stays if their cap or their instruments change later. One that's moved
-  overlaps no other, and doesn't pass their cap if it goes to another week.
-- A service that has begun isn't edited or removed.
+  they don't play. One that's moved overlaps no other, and doesn't pass their cap if it goes to
+  another week.
+- A service that has begun keeps its time and details, and isn't removed. That its seats are fixed
+  too is only tested.
 - Only a manager changes players, tokens, rates, services, programmes or seats. A substitute changes
   no call. A member can only accept or decline their own call before its service begins, and have
   new calls made that are still unanswered.
@@ -136,23 +138,25 @@ The rows that a change writes are also checked against those rules before they'r
   who has declined that service, is in the seat's section, plays its instruments, is free and is
   under their cap. Their one call for the service is then accepted, with that seat's instruments and
   fee. No other call changes, and nobody's place in the rotation does.
-- *An edit* (src/editing.stet) succeeds just when the service hasn't begun, its start is still in the
-  future, and any new time suits its programme and everyone who's booked. The service then has the
-  new details and time, its calls have that time, and nothing else changes. Nobody's place in the
-  rotation does, nor any fee that's been earned. A refused edit changes nothing.
-- *Fair requests aren't refused by the rota.* That covers running the rotation before a service
-  begins, answering one's own open call in time, and booking a qualified substitute who has room
-  into an empty seat. For a programme, it covers the first two.
+- *An edit* with valid fields (src/editing.stet) succeeds just when the old and new starts are both
+  in the future, and any move is allowed. A move can't overlap another service in the programme or
+  another booking of its players, or take one of them into a week in which they've reached their
+  cap. The service then has the new details and time, and its calls have that time. Nothing else
+  changes, including turns and earned fees. A refused edit changes nothing.
+- *These aren't refused by the rota:* running the rotation before a service begins, a member's
+  answer to their own booking before it begins, and giving an empty seat to a qualified substitute
+  who is free and under their cap. For a programme, the last of those is only tested.
 - *A roster* (src/seating.stet) has each booked player once, in their seat's section, with their
   present name, role and rank and their call's status. Each section is in ranked order, with members
   ahead of substitutes. The seats that it lists as empty are just those that nobody holds.
 - *`lacks`* (src/seat.stet), on a chair or a call, has just those of the seat's instruments that the
-  call's player doesn't play now. For calls, that's proved of each item's view, and putting those
-  views in the reply is only tested.
+  call's player doesn't play now. Putting the calls into a list is only tested.
 - *Fees* (src/earnings.stet). A statement has the stored fee exactly once for each of the player's
   accepted doubling calls that's in the period and has begun, and nothing else. The payroll has one
-  line for each player who's owed a fee, with their statement's total, and adds those up.
-  `seat.doubling_fee` gives the highest of the doubles' rates.
+  line for each player who's owed a fee, with their statement's total, and adds those up. That it
+  leaves out those who are owed nothing is only tested.
+- *A doubling fee* (src/seat.stet) is worked out as the highest of the doubles' rates. That a new
+  seat is stored with that fee, from the rates of the moment, is only tested.
 
 **Proved of a substitute's replies** (src/routes/privacy.stet)
 - Whether they're refused, and in what words, depends only on their own details and the engagements
@@ -160,11 +164,12 @@ The rows that a change writes are also checked against those rules before they'r
 - Each item in their lists of services, calls and fees comes from an engagement that they've
   accepted. Their roster has only their own chair. Its number does depend on who sits ahead of them
   (NOTES.md), and the rest comes from their own details and booking.
-- A programme lists only services that they've accepted, each once, with only their own chair.
-  Beside those, it has just its id and title.
-- Every other route but /healthz is for managers only (src/main.stet).
+- A programme lists only services that they've accepted, each once, with only their own chair. That
+  the rest of the reply tells them nothing of its other services, or how many there are, is only
+  tested.
+- They can't answer a call. Every other route but /healthz is for managers only (src/main.stet).
 
-These stop at the value that a `_reply` function returns.
+These cover working out a reply, and not sending it.
 
 **Only checked on every change**
 - The limits on players and rates, and that the caller's token hasn't just been revoked.
@@ -182,14 +187,15 @@ These stop at the value that a `_reply` function returns.
 - Which refusal a reinstatement gets, and that `lacks` is in order and has nothing twice.
 - Making a programme, and that it goes with its last service. That its seats are added and removed
   at just the remaining services, under one number, and never at one alone. That it lists all that
-  the caller may see, in order. Which refusal its routes give, and that a fair substitute isn't
-  refused.
+  the caller may see, in order. Which refusal its routes give.
 - That an edit keeps the fields that it leaves out, that its fields are checked as a new service's
   are, and which refusal it gets.
-- Which day and week a service falls in. The proofs about caps and periods rely on that.
-- That an instrument or a section has just one spelling, and that older rows are read in it. The
-  proofs take two spellings for two instruments, and nothing catches a typo or a synonym.
-- That a new seat is stored with the fee from the rates of the moment.
+- How times are read and shown, and which day and week a service falls in. The proofs about
+  overlaps, caps and dates rely on that.
+- That capitals and common look-alikes are refused in an instrument or a section, and that older
+  rows are read in the usual spelling. The proofs take two spellings for two instruments. Some
+  look-alikes get through (REVIEWS.md), and nothing catches a typo or a synonym.
+- That a booking stays when its player's cap is lowered, or they lose an instrument.
 - That the rotation fills as many of the empty seats as any arrangement could, and offers seats with
   doubles first.
 - That a cancellation or a removed seat gives turns back, the phone list, and that equal ranks and
