@@ -99,8 +99,9 @@ There can be 2,000 players, 1,000 rates, and 300 seats at a service. A request's
 ## How the rules are checked
 
 The proofs are about requests that finish, so they don't rule out one that ends in a 500. They
-take the store's word for how its tables and indexes behave, and sign-in's for who is calling. A
-*booking* is a call that hasn't been declined, even if it's unanswered.
+take the store's word for how its tables and indexes behave. They also rely on sign-in, which is only
+tested, to say who is calling and whether they're a manager. A *booking* is a call that hasn't been
+declined, even if it's unanswered.
 
 **Proved for every route, including any that's added later** (src/rules.stet)
 - No new booking overlaps another of the player's, passes their cap, or asks for an instrument that
@@ -109,23 +110,27 @@ take the store's word for how its tables and indexes behave, and sign-in's for w
 - A service that has begun keeps its time and details, and isn't removed. That its seats are fixed
   too is only tested.
 - Only a manager changes players, tokens, rates, services, programmes or seats. A substitute changes
-  no call. A member can only accept or decline their own call before its service begins, and have
-  new calls made that are still unanswered.
+  no call. A member can only accept or decline their own call, before its service begins. Any new
+  call that comes of their request starts out unanswered.
 - Starting from an empty store, nobody is ever booked for two services at once, no seat is held by
   two people, each booking has its seat's instruments and fee, and each call has its service's time,
-  even a declined one. Once its service has begun, a booking isn't deleted, but a manager can still
-  mark it declined, which takes away its fee. Nothing checks a store's older rows against these.
+  even a declined one. Once its service has begun, a booking isn't deleted. Nothing checks a store's
+  older rows against these.
 
 The rows that a change writes are also checked against those rules before they're saved.
+
+Those rules don't protect an earned fee from a manager's request, since a manager may record a
+decline at any time. No other request takes a fee away, but that isn't proved of every route, and
+only some routes are tested for it.
 
 **Proved of the stored data**
 - *A service's rotation* (src/booking.stet). A run offers all of a service's empty seats, and a
   decline before the service begins offers just the seat that was given up. The calls that are saved
   go only to members of the section who play the seat's instruments, are free, are under their cap,
   and have no call for that service yet. Nobody gets two seats, and no other call changes. If such a
-  member is left out, no offered seat that they fit stays empty, or goes to someone who was called
-  more recently, or in a tie to someone they outrank. Whoever is called goes to the back of the
-  queue.
+  member is left out, each offered seat that they fit has gone to someone who isn't behind them in
+  the queue. The queue starts with whoever was called longest ago, and a tie goes by rank. Whoever is
+  called goes to the back.
 - *A programme's rotation* (src/programmes.stet). A run offers each seat's whole gap. A player is
   called to all of one gap, in one seat and with one turn, or to nothing, and no other call changes.
   They're a member who fits the seat, has no call at any of those services, is free for them all,
@@ -134,6 +139,8 @@ The rows that a change writes are also checked against those rules before they'r
 - *Answering a programme* changes just that player's bookings at the remaining services. A decline
   offers each seat that was given up in the same way, for just the services at which it was.
 - *A programme's substitute* gets the seat's whole gap, as accepted, and no other call changes.
+- *One service's substitute* (src/booking.stet) gets the seat, as accepted. That no other call
+  changes is only tested.
 - *Reinstating* (src/booking.stet) succeeds just when the seat is empty, and the player is a member
   who has declined that service, is in the seat's section, plays its instruments, is free and is
   under their cap. Their one call for the service is then accepted, with that seat's instruments and
@@ -143,14 +150,14 @@ The rows that a change writes are also checked against those rules before they'r
   another booking of its players, or take one of them into a week in which they've reached their
   cap. The service then has the new details and time, and its calls have that time. Nothing else
   changes, including turns and earned fees. A refused edit changes nothing.
-- *These aren't refused by the rota:* running the rotation before a service begins, a member's
-  answer to their own booking before it begins, and giving an empty seat to a qualified substitute
-  who is free and under their cap. For a programme, the last of those is only tested.
+- *What's always allowed.* Until a service begins, its rotation can be run, and a member can answer
+  their own booking. An empty seat can be given to any qualified substitute who is free and under
+  their cap, though for a programme's gap that's only tested.
 - *A roster* (src/seating.stet) has each booked player once, in their seat's section, with their
   present name, role and rank and their call's status. Each section is in ranked order, with members
   ahead of substitutes. The seats that it lists as empty are just those that nobody holds.
 - *`lacks`* (src/seat.stet), on a chair or a call, has just those of the seat's instruments that the
-  call's player doesn't play now. Putting the calls into a list is only tested.
+  call's player doesn't play now.
 - *Fees* (src/earnings.stet). A statement has the stored fee exactly once for each of the player's
   accepted doubling calls that's in the period and has begun, and nothing else. The payroll has one
   line for each player who's owed a fee, with their statement's total, and adds those up. That it
@@ -178,6 +185,8 @@ These cover working out a reply, and not sending it.
 **Only tested**
 - That each handler passes on its real caller, inputs and time, and sends the value that it gets.
   That includes running the rotation when seats are added.
+- That a reply shows a service's details as they're stored, and that a player's list does so for
+  each call, including whether it's been accepted.
 - That a list leaves nothing out, its order, and its pages and cursors. For a substitute, these are
   compared byte for byte with and without other people's bookings, answers and fees, at a shared
   service and at another, and with and without a call of their own that they haven't accepted.
