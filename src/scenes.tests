@@ -227,6 +227,14 @@ pub fn hire_section() -> [Person; 4] {
   ]
 }
 
+// Adds members who play the flute and the piccolo, ranked in that order.
+pub fn hire_doublers(names: [Str]) -> List<Person> {
+  set_rate("piccolo", "35.50")
+  List.filled_by(names.size, i => hire(player_json(names[i], i + 1, instruments: [
+    "flute", "piccolo",
+  ])))
+}
+
 pub fn set_cap(person: Person, weekly_cap: Int) {
   body = json.object().put("weekly_cap", weekly_cap).finish()
   expect manager().patch("/players/{person.id}", body).status() == 200

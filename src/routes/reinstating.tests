@@ -1,9 +1,9 @@
-// Tests of booking a member again after they've declined.
+// Tests of booking a member again after they've declined, or when they step in on the night.
 import tasks
 import server/scenarios { kill, move_clock, Reply, start }
 import ../scenes {
-  answer, conflict_in, hire, hire_substitute, manager, need_flutes, Person, phone, player_json,
-  record, reinstate, roster_of, schedule, seated, set_rate, with_server,
+  answer, conflict_in, hire, hire_doublers, hire_substitute, manager, need_flutes, Person, phone,
+  player_json, record, reinstate, roster_of, schedule, seated, set_cap, set_rate, with_server,
 }
 
 with scenarios
@@ -187,5 +187,72 @@ test "whatever fails, an acknowledged reinstatement is kept, and a retry doesn't
     reply = simulate(() => reinstate(ann, concert, by: retrying))
     expect reply.end is not :status(200) or payroll_total() == "35.50"
     expect reinstate(ann, concert, by: retrying).status() == 200 and payroll_total() == "35.50"
+  })
+}
+
+// ## Stepping in
+
+test "a member who steps in on the night is paid, and uses a turn" {
+  with_server(() => {
+    [ann, bea, _] = hire_doublers(["Ann", "Bea", "Cy"]) else panic("three were hired")
+    tonight = with_piccolo_seat(1, hour: 10)
+    expect answer(ann, tonight, "accept") == 204
+    move_clock(1h)
+    expect conflict_in(reinstate(bea, tonight)) == "seat_taken"
+
+    _ = record(ann, tonight, "decline")
+    booked = reinstate(bea, tonight)
+    expect booked.status() == 200 and seated(booked) == ["Bea"]
+    expect booked.text_at("sections.0.chairs.0.status") == "accepted"
+
+    payroll = manager().get("/fees")
+    expect payroll.int_at("players.size") == 1 and payroll.text_at("players.0.name") == "Bea"
+    expect payroll.json_at("players.0.total") == "35.50" and payroll_total() == "35.50"
+    expect [8, 9, 10].flat_map(day => seated(need_flutes(schedule(day)))) == ["Cy", "Ann", "Bea"]
+  })
+}
+
+test "a member steps in only after the start, under their cap, and if they aren't booked there" {
+  with_server(() => {
+    [ann, bea] = hire_doublers(["Ann", "Bea"]) else panic("two were hired")
+    set_cap(bea, 0)
+    tonight = schedule(1, hour: 10)
+    expect need_flutes(tonight, 2, doubles: ["piccolo"]).int_at("empty_seats.0.seat") == 2
+    expect [bea, ann].map(each => conflict_in(reinstate(each, tonight, 2)))
+      == ["not_declined", "not_declined"]
+
+    move_clock(1h)
+    expect [bea, ann].map(each => conflict_in(reinstate(each, tonight, 2)))
+      == ["at_weekly_cap", "not_declined"]
+  })
+}
+
+test "whoever steps in has to be a member who's qualified and free" {
+  with_server(() => {
+    ((ann, bea), sam) = (hire_ann_and_bea(), hire_substitute("Sam", instruments: both))
+    (tonight, clashing) = (with_piccolo_seat(1, hour: 10), schedule(1, hour: 11))
+    expect seated(need_flutes(clashing)) == ["Bea"]
+    _ = answer(ann, tonight, "decline")
+    set_cap(bea, 1)
+    move_clock(1h)
+    expect conflict_in(reinstate(sam, tonight)) == "not_declined"
+    expect conflict_in(reinstate(bea, tonight)) == "unqualified"
+
+    _ = manager().patch("/players/{bea.id}", `{"instruments":["flute","piccolo"]}`)
+    expect conflict_in(reinstate(bea, tonight)) == "busy"
+  })
+}
+
+test "a member who steps in to two seats at once has one of them, and one fee" {
+  with_server(() => {
+    set_rate("piccolo", "35.50")
+    tonight = schedule(1, hour: 10)
+    _ = need_flutes(tonight, 2, doubles: ["piccolo"])
+    ann = hire_doublers(["Ann"])[0]
+    move_clock(1h)
+
+    statuses =
+      simulate(only: [], () => tasks.map_index(2, i => reinstate(ann, tonight, i + 1).status()))
+    expect statuses.sorted() == [200, 409] and payroll_total() == "35.50"
   })
 }
