@@ -144,8 +144,8 @@ fn State.give_to_substitute(edit self, player_id: Str, details: Player, offered:
 
 // Books a member who has declined this service into any of its empty seats, even after it has
 // begun. The declined call is replaced, so they still have one call, one turn and one fee at most.
-pub fn State.reinstate(edit self, service_id: Str, seat_number: Int, player_id: Str) {
-  claim succeeds == (old self).could_reinstate(service_id, seat_number, player_id)
+pub fn State.reinstate(edit self, service_id: Str, seat_number: Int, player_id: Str, now: Moment) {
+  claim succeeds == (old self).could_reinstate(service_id, seat_number, player_id, now)
   claim if succeeds {
     @calls.row((service_id, player_id)) is some(made)
       and made.status is :accepted
@@ -158,9 +158,16 @@ pub fn State.reinstate(edit self, service_id: Str, seat_number: Int, player_id: 
       or identical(@calls.row(key), (old @calls).row(key))
   }
 
-  // Nobody gains or loses a place in the rotation.
-  claim @latest_turn == old @latest_turn
-  claim every id: Text { @last_turn(id) == (old self).last_turn(id) }
+  // Someone who steps in goes to the back of the queue. Nobody else gains or loses a place in it.
+  claim if @new_call(old self, service_id, player_id) is some(made) {
+    made.turn == @latest_turn and @latest_turn == old @latest_turn + 1
+  } else {
+    @latest_turn == old @latest_turn
+  }
+
+  claim every id: Text {
+    if @new_call(old self, service_id, id) is none { @last_turn(id) == (old self).last_turn(id) }
+  }
 
   (when, wanted, details) = @empty_seat_for(service_id, seat_number, player_id)
   earlier = @calls.get((service_id, player_id)) else fail not_declined()

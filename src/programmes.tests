@@ -29,6 +29,7 @@ type ProgrammeStep =
   | phone(Which, SeatNumber)
   | decline_one(ServiceNumber, Who)
   | rotate_one(ServiceNumber)
+  | reinstate(ServiceNumber, SeatNumber, Who)
   | cancel(ServiceNumber)
   | move(ServiceNumber, near: ServiceNumber, shift: Shift, is_week_later: Bool)
   | set_cap(Who, Cap)
@@ -145,6 +146,25 @@ fn PlainRota.answer(edit self, services: [Int], who: Int, status: Status, real: 
   ""
 }
 
+// Returns the refusal, or "". A declined call keeps its place in the list, so it uses no more
+// turns.
+fn PlainRota.reinstate(edit self, service: Int, number: Int, who: Int) -> Text {
+  wanted = @seats.first_where(each => each.service == service and each.number == number)
+    else return "not_found"
+  if @holder(wanted) is not none { return "seat_taken" }
+
+  own = @calls.find_where(each => each.service == service and each.player == who)
+  may_ask = if own is some(at) { @calls[at].status is :declined } else { @hour >= @hours[service] }
+  if who == 4 or not may_ask { return "not_declined" }
+
+  refusal = @obstacle(who, [wanted])
+  if refusal != "" { return refusal }
+
+  made = PlainCall { service, player: who, seat: number, status: :accepted }
+  if own is some(at) { @calls[at] = made } else { @calls.push(made) }
+  ""
+}
+
 // Returns the refusal, or "". A call has no time of its own here, so none has to be changed.
 fn PlainRota.move(edit self, service: Int, hour: Int) -> Text {
   if hour <= @hour { return "starts" }
@@ -193,6 +213,7 @@ fn PlainRota.take_step(edit self, step: ProgrammeStep, services: [Int], real: St
     :rotate(_) | :rotate_one(_) => @run(@empty_seats(services), real)
     :accept(_, who) => return @answer(services, who, :accepted, real)
     :decline(_, who) | :decline_one(_, who) => return @answer(services, who, :declined, real)
+    :reinstate(service, number, who) => return @reinstate(service, number, who)
     :phone(_, number) => {
       gap = @empty_seats(services).filter(each => each.number == number)
       refusal: Text = if gap.is_empty() { "seat_taken" } else { @obstacle(4, gap) }
@@ -229,7 +250,7 @@ fn PlainRota.follow(edit self, step: ProgrammeStep, real: State) -> Text {
       if not @services.has(service) { return "not_found" }
       if @hour >= @hours[service] { "begun" } else { @take_step(step, [service], real) }
     }
-    :decline_one(service, _) => @take_step(step, [service], real)
+    :decline_one(service, _) | :reinstate(service, _, _) => @take_step(step, [service], real)
     :set_cap(_, _) | :wait_a_day => @take_step(step, [], real)
   }
 }
@@ -283,6 +304,7 @@ fn take_real_step(edit state: State, step: ProgrammeStep, now: Moment) {
     :phone(which, number) => state.book_programme_substitute("{which}", number, "4", now)
     :decline_one(service, who) => state.decline(manager, "{service}", "{who}", now)
     :rotate_one(service) => state.rotate("{service}", now)
+    :reinstate(service, number, who) => state.reinstate("{service}", number, "{who}", now)
     :cancel(service) => state.cancel("{service}", now)
     :move(service, near, shift, is_week_later) =>
       _ = state.edit_service("{service}", concert_at(hour_near(near, shift, is_week_later)), now)

@@ -301,8 +301,14 @@ fn Model.call_next(edit self, service: Int, start_hour: Int) {
 }
 
 // Returns the code of the refusal, or "" if there's none.
-fn try_reinstating(edit state: State, service_id: Str, seat_number: Int, player_id: Str) -> Text {
-  state.reinstate(service_id, seat_number, player_id) catch refusal { return refusal.code }
+fn try_reinstating(
+  edit state: State,
+  service_id: Str,
+  seat_number: Int,
+  player_id: Str,
+  now: Moment,
+) -> Text {
+  state.reinstate(service_id, seat_number, player_id, now) catch refusal { return refusal.code }
   ""
 }
 
@@ -359,7 +365,7 @@ test "the rota calls the same players as the plain model" (caps: [Few; 4], steps
         // The model's seats are all alike, so it asks for an empty one if there is one.
         chosen = upcoming.get(which) else continue
         empty = state.roster_of("{chosen.id}").empty_seats.last()?.seat else 1
-        expect try_reinstating(edit state, "{chosen.id}", empty, "{who}")
+        expect try_reinstating(edit state, "{chosen.id}", empty, "{who}", now)
           == model.reinstate(chosen, who)
       }
       :cancel(which) => {
@@ -438,7 +444,7 @@ test "however often someone is booked again, they're paid once, for the seat tha
         held = none
       }
       :book_in(number) => {
-        _ = try_reinstating(edit state, "gala", number, "ann")
+        _ = try_reinstating(edit state, "gala", number, "ann", after)
 
         // Her role allows just one of these.
         state.book_substitute("gala", number, "ann") catch _ {}

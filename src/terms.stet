@@ -79,14 +79,22 @@ spec fn State.could_book_substitute(
     and @has_room(player_id, details, found.slot)
 }
 
-// The seat is empty, and this is a member who has declined the service, fits the seat and has room.
-spec fn State.could_reinstate(self, service_id: Str, seat_number: Int, player_id: Str) -> Bool {
+// The seat is empty, and this is a member who isn't booked at the service, fits the seat and has
+// room. Until the service begins, they also have to have declined it.
+spec fn State.could_reinstate(
+  self,
+  service_id: Str,
+  seat_number: Int,
+  player_id: Str,
+  now: Moment,
+) -> Bool {
   @services.row(service_id) is some(found)
     and @seats.row((service_id, seat_number)) is some(wanted)
     and not @is_occupied(service_id, seat_number)
     and @players.row(player_id) is some(details)
     and details.role is :member
-    and @calls.row((service_id, player_id))?.status == :declined
+    and @booking(service_id, player_id) is none
+    and (found.slot.starts <= now or @calls.row((service_id, player_id)) is not none)
     and fits(details, wanted)
     and @has_room(player_id, details, found.slot)
 }

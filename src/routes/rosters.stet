@@ -56,8 +56,8 @@ fn reinstate(
   seat: Int,
   sent: Reinstatement,
 ) -> Response {
-  write_as_manager(request, manager, (state, _) => {
-    state.reinstate(id, seat, sent.player)
+  write_as_manager(request, manager, (state, tx) => {
+    state.reinstate(id, seat, sent.player, tx.now)
     http.json_of(200, state.whole_roster(manager, id))
   })
 }
