@@ -7,10 +7,10 @@
 
 ## Rules that must always hold
 1. Nobody is booked for two services at the same time, or given a booking past their weekly cap.
-   That includes a member who's reinstated, anyone who's booked through a programme, and anyone
-   whose service is moved.
-2. Nobody is given a seat that they can't play, and no seat is given to two people, even by
-   reinstating someone.
+   That includes a member who's reinstated or steps in, anyone who's booked through a programme, and
+   anyone whose service is moved.
+2. Nobody is given a seat that they can't play, and no seat is given to two people, even when someone
+   is reinstated or steps in.
 3. Each run of the rotation offers all of a service's empty seats, and each decline before the
    service begins offers the seat that was given up. At that moment, nobody loses their turn to
    someone behind them, and an offered seat is left empty only if nobody who's left fits it. A seat
@@ -19,8 +19,8 @@
    gap.
 4. Each section sits in its ranked order.
 5. Whoever doubles is paid the fee exactly once per service, and nobody else is paid it. However
-   often someone declines and is booked again, they're paid once at most, for the seat that they end
-   up in.
+   often someone steps in, declines or is booked again, they're paid once at most, for the seat that
+   they end up in.
 6. A substitute sees only the engagements that they've accepted, whatever identifier they guess. A
    programme shows them no other service, nor how many there are.
 7. Only a manager changes players, rates or the schedule, and a member answers only their own calls.
@@ -65,8 +65,11 @@
 - A manager may reinstate a member who has declined a service, in any of its empty seats, before or
   after it begins. Their one call becomes an accepted one, with that seat's instruments and fee, and
   their place in the rotation stays as it is. The player's role at that moment is what counts.
+- Once a service has begun, reinstating also takes a member who has no call there. They step in with
+  an accepted call and that seat's fee, and it uses a turn.
 - A reinstatement is refused for the first of these that applies: `seat_taken`, `not_declined`,
-  `unqualified` (by section or by instrument), `busy`, `at_weekly_cap`.
+  `unqualified` (by section or by instrument), `busy`, `at_weekly_cap`. `not_declined` covers a
+  substitute, a member who's booked there already, and before the start, one who has no call there.
 - A reinstated call is a booking like any other, and its decline is forgotten. So it may be declined
   again, and if its seat is removed, the call goes and the rotation may call that member afresh.
 - A member may answer, or decline what they'd accepted, until the service begins. A manager may

@@ -50,7 +50,7 @@ the choices that were made where the spec is silent.
 | `POST /services/:id/rotation` | Managers | Tries the rotation again for the empty seats |
 | `GET /services/:id/seats/:seat/substitutes` | Managers | Who could take the seat, in the order to phone them |
 | `POST /services/:id/seats/:seat/substitute` | Managers | Records a substitute's acceptance |
-| `POST /services/:id/seats/:seat/reinstate` | Managers | Books a member who has declined the service into an empty seat, as accepted. Send their id as `player` |
+| `POST /services/:id/seats/:seat/reinstate` | Managers | Books a member who has declined the service into an empty seat, as accepted. Once it has begun, it also takes a member who wasn't called. Send their id as `player` |
 | `GET /players/:id/calls` | That player, and managers | A player's calls |
 | `POST /services/:id/calls/:player/accept`, `…/decline` | That member, and managers | Answers a call |
 | `POST /programmes` | Managers | Makes a programme from a `title` and the ids of 2 to 12 `services` that have never had seats |
@@ -142,9 +142,10 @@ only some routes are tested for it.
 - *One service's substitute* (src/booking.stet) gets the seat, as accepted. That no other call
   changes is only tested.
 - *Reinstating* (src/booking.stet) succeeds just when the seat is empty, and the player is a member
-  who has declined that service, is in the seat's section, plays its instruments, is free and is
-  under their cap. Their one call for the service is then accepted, with that seat's instruments and
-  fee. No other call changes, and nobody's place in the rotation does.
+  who is in the seat's section, plays its instruments, is free and is under their cap. They have to
+  have declined that service, or to have no call at one that has begun. Their one call for the
+  service is then accepted, with that seat's instruments and fee. No other call changes. Someone who
+  had no call goes to the back of the queue, and nobody else's place in it changes.
 - *An edit* with valid fields (src/editing.stet) succeeds just when the old and new starts are both
   in the future, and any move is allowed. A move can't overlap another service in the programme or
   another booking of its players, or take one of them into a week in which they've reached their

@@ -142,8 +142,9 @@ fn State.give_to_substitute(edit self, player_id: Str, details: Player, offered:
   @book(player_id, offered, :accepted, @latest_turn)
 }
 
-// Books a member who has declined this service into any of its empty seats, even after it has
-// begun. The declined call is replaced, so they still have one call, one turn and one fee at most.
+// Books a member who has declined this service into any of its empty seats. Once it has begun, one
+// who wasn't called may step in too. A declined call is replaced, so either way they have one call,
+// one turn and one fee at most.
 pub fn State.reinstate(edit self, service_id: Str, seat_number: Int, player_id: Str, now: Moment) {
   claim succeeds == (old self).could_reinstate(service_id, seat_number, player_id, now)
   claim if succeeds {
@@ -170,8 +171,12 @@ pub fn State.reinstate(edit self, service_id: Str, seat_number: Int, player_id: 
   }
 
   (when, wanted, details) = @empty_seat_for(service_id, seat_number, player_id)
-  earlier = @calls.get((service_id, player_id)) else fail not_declined()
-  if details.role is not :member or earlier.is_booked() { fail not_declined() }
+  earlier = @calls.get((service_id, player_id))
+  is_eligible = if earlier is some(made) { not made.is_booked() } else { when.has_begun(now) }
+  if details.role is not :member or not is_eligible {
+    fail error.conflict("they aren't a member who has declined this service", code: "not_declined")
+  }
+
   if not fits(details, wanted) {
     fail error.conflict(
       "they aren't in the seat's section, or don't play all of its instruments",
@@ -182,17 +187,14 @@ pub fn State.reinstate(edit self, service_id: Str, seat_number: Int, player_id: 
   gap = [Occasion { service_id, slot: when }]
   if @room_refusal(player_id, details, gap) is some(refusal) { fail refusal }
 
+  if earlier is none { @latest_turn += 1 }
   @calls.put((service_id, player_id), Call {
     seat_number,
     seat: wanted,
     slot: when,
     status: :accepted,
-    turn: earlier.turn,
+    turn: earlier?.turn else @latest_turn,
   })
-}
-
-fn not_declined() -> error.Error {
-  error.conflict("they aren't a member who has declined this service", code: "not_declined")
 }
 
 // Looks up a seat and the player whom a manager wants in it, and fails if somebody holds it.
