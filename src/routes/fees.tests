@@ -1,7 +1,7 @@
 import server/scenarios { move_clock }
 import ../scenes {
-  answer, hire, hire_substitute, manager, need_flutes, Person, phone, player_json, schedule, seated,
-  service_json, set_rate, with_server,
+  answer, hire, hire_doublers, hire_substitute, manager, need_flutes, Person, phone, player_json,
+  record, schedule, seated, service_json, set_rate, with_server,
 }
 
 with scenarios
@@ -93,6 +93,46 @@ test "the payroll lists each player who's owed a fee for those dates, by name, a
 
     hers = zoe.client.get("/players/{zoe.id}/fees")
     expect [0, 1, 2].map(i => hers.text_at("fees.{i}.service")) == [morning, evening, next_day]
+  })
+}
+
+fn line_for(person: Person, name: Str, services: Int, total: Str) -> Text {
+  "\{\"player\":\"{person.id}\",\"name\":\"{name}\",\"services\":{services},\"total\":{total}}"
+}
+
+test "a doubler who never answered is listed apart, until a manager records their acceptance" {
+  with_server(() => {
+    [ann, bea] = hire_doublers(["Ann", "Bea"]) else panic("two were hired")
+    tonight = schedule(1, hour: 10)
+    _ = (need_flutes(tonight, 2, doubles: ["piccolo"]), answer(ann, tonight, "accept"))
+    expect manager().get("/fees").json_at("unanswered") == "[]"
+
+    move_clock(1h)
+    payroll = manager().get("/fees")
+    expect payroll.json_at("players") == "[{line_for(ann, "Ann", 1, "35.50")}]"
+    expect payroll.json_at("unanswered") == "[{line_for(bea, "Bea", 1, "35.50")}]"
+    expect payroll.json_at("total") == "35.50" and total_for(bea) == "0.00"
+    expect manager().get("/fees?from=2035-03-05&to=2035-03-05").json_at("unanswered") == "[]"
+
+    _ = record(bea, tonight, "accept")
+    settled = manager().get("/fees")
+    expect settled.json_at("total") == "71.00" and settled.json_at("unanswered") == "[]"
+  })
+}
+
+test "unanswered calls are added up by name, without those that are plain, declined or to come" {
+  with_server(() => {
+    [zoe, emile] = hire_doublers(["Zoe", "Émile"]) else panic("two were hired")
+    days = [2, 3, 4, 20].map(day => schedule(day))
+    for id in days { _ = need_flutes(id, 2, doubles: ["piccolo"]) }
+    _ = need_flutes(schedule(5), 2)
+    _ = (answer(emile, days[0], "accept"), answer(emile, days[1], "decline"))
+
+    move_clock(24h * 7)
+    payroll = manager().get("/fees")
+    expect payroll.json_at("unanswered")
+      == "[{line_for(emile, "Émile", 1, "35.50")},{line_for(zoe, "Zoe", 3, "106.50")}]"
+    expect payroll.json_at("players") == "[{line_for(emile, "Émile", 1, "35.50")}]"
   })
 }
 
