@@ -67,13 +67,25 @@ pub fn State.payroll(self, manager: Staff<Text>, period: Period, now: Moment) ->
   claim every each in result.players { @is_true_line(each, period, now) }
   claim result.total == result.players.sum(each => each.total)
 
+  // Whoever held a doubling seat when its service began is on it somewhere, answered or not.
+  claim every service_id: Text, player_id: Text {
+    if @players.row(player_id) is not none
+        and @booking(service_id, player_id) is some(made)
+        and made.seat.doubles.size > 0
+        and period.has(made.slot)
+        and made.slot.starts <= now {
+      result.players.any(each => each.player == player_id)
+        or result.unanswered.any(each => each.player == player_id)
+    }
+  }
+
   everyone = @all_players(manager).map(((id, details)) => @payee(id, details, period, now))
   prove every player_id: Text {
     @players.row(player_id) is none or everyone.any(each => each.player == player_id)
   }
 
   payees = everyone.filter(each => each.services > 0).sorted_by(each => text_search.fold(each.name))
-  Payroll { players: payees, total: payees.sum(each => each.total) }
+  Payroll { players: payees, total: payees.sum(each => each.total), unanswered: [] }
 }
 
 // It sums up that player's statement.

@@ -8,7 +8,10 @@ pub data Statement { fees: List<Fee>, total: Money }
 pub Statement is Json
 
 pub data Payee { player: Text, name: Text, services: Int, total: Money }
-pub data Payroll { players: List<Payee>, total: Money }
+
+// `unanswered` is what each player would be owed if their acceptances were recorded. It isn't part
+// of the total.
+pub data Payroll { players: List<Payee>, total: Money, unanswered: List<Payee> }
 pub Payroll is Json
 
 // Until a service begins it could still be declined or canceled, so its fee isn't owed yet.
