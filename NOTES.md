@@ -85,6 +85,9 @@
   that each service's start is written with.
 - The payroll goes by name, and leaves out whoever is owed no fee. The order of names ignores
   capitals and accents.
+- The payroll's `unanswered` lists, in the same way, the doubling calls that are still unanswered at
+  services that have begun. They aren't owed until a manager records the acceptance, so they're in
+  no total or statement.
 - Canceling a service deletes its calls, and removing a seat deletes its holder's, but not that of
   someone who declined it. Each player's place then goes by their latest call that's left, so they
   get their turn back unless they've been called since.

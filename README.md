@@ -60,7 +60,7 @@ the choices that were made where the spec is silent.
 | `GET /programmes/:id/seats/:seat/substitutes`, `POST …/substitute` | Managers | Who could take the seat's whole gap, and books one of them for it |
 | `POST /programmes/:id/calls/:player/accept`, `…/decline` | That member, and managers | Answers all of the player's remaining calls |
 | `GET /players/:id/fees` | That player, and managers | The doubling fees that a player has earned |
-| `GET /fees` | Managers | Each player's total |
+| `GET /fees` | Managers | Each player's total, and in `unanswered`, what would be owed for doubling calls that were never answered |
 | `GET /healthz` | Anyone | Whether the server is up |
 
 Write each service's times with the hall's own UTC offset, since that decides its day and its week.
@@ -161,8 +161,10 @@ only some routes are tested for it.
   call's player doesn't play now.
 - *Fees* (src/earnings.stet). A statement has the stored fee exactly once for each of the player's
   accepted doubling calls that's in the period and has begun, and nothing else. The payroll has one
-  line for each player who's owed a fee, with their statement's total, and adds those up. That it
-  leaves out those who are owed nothing is only tested.
+  line for each player who's owed a fee, with their statement's total, and adds those up. Its
+  `unanswered` has such a line for each player who has an unanswered doubling call in the period
+  that has begun, with just those calls' fees. That each list leaves out everyone else is only
+  tested.
 - *A doubling fee* (src/seat.stet) is worked out as the highest of the doubles' rates. That a new
   seat is stored with that fee, from the rates of the moment, is only tested.
 

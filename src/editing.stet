@@ -31,8 +31,8 @@ pub fn State.edit_service(edit self, id: Str, new: Service, now: Moment) -> Serv
   // Nobody loses a fee that they've earned, or is owed one that they weren't a moment ago.
   claim if (old self).has_true_times() {
     every service_id: Text, player_id: Text, period: Period {
-      @fee_owed(service_id, player_id, period, now)
-        == (old self).fee_owed(service_id, player_id, period, now)
+      @fee_at(service_id, player_id, :accepted, period, now)
+        == (old self).fee_at(service_id, player_id, :accepted, period, now)
     }
   }
 

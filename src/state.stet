@@ -42,7 +42,7 @@ pub data CallIndexes {
   start: store.Index<(Text, Moment)>,     // all calls, by player and time
   accepted: store.Index<(Text, Moment)>,  // accepted calls, in the same order
   end: store.Index<(Text, Moment)>,       // booked calls, by player and when they end
-  doubling: store.Index<(Text, Int)>,     // accepted calls that double, by player and day
+  doubling: store.Index<(Text, Int)>,     // calls that double, by player and day
 }
 
 pub CallIndexes is store.Indexes<(Text, Text), Call> {
@@ -50,10 +50,8 @@ pub CallIndexes is store.Indexes<(Text, Text), Call> {
     (service_id, player_id) = key
     @turn.add((player_id, made.turn))
     @start.add((player_id, made.slot.starts))
-    if made.status is :accepted {
-      @accepted.add((player_id, made.slot.starts))
-      if made.seat.is_doubling() { @doubling.add((player_id, made.slot.day())) }
-    }
+    if made.status is :accepted { @accepted.add((player_id, made.slot.starts)) }
+    if made.seat.is_doubling() { @doubling.add((player_id, made.slot.day())) }
 
     if made.is_booked() {
       @seat.add_unique((service_id, made.seat_number))  // so no seat is given to two people

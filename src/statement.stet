@@ -14,20 +14,13 @@ pub data Payee { player: Text, name: Text, services: Int, total: Money }
 pub data Payroll { players: List<Payee>, total: Money, unanswered: List<Payee> }
 pub Payroll is Json
 
-// Until a service begins it could still be declined or canceled, so its fee isn't owed yet.
-fn is_owed(made: Call, now: Moment) -> Bool {
-  claim result
-    == (made.status is :accepted and made.seat.doubles.size > 0 and made.slot.starts <= now)
-
-  made.status is :accepted and made.seat.is_doubling() and made.slot.has_begun(now)
-}
-
-// `calls` are one player's, by the id of their service.
+// `calls` are one player's doubling calls, by the id of their service. Until a service begins it
+// could still be declined or canceled, so its fee doesn't count yet.
 pub fn draw_up(calls: Map<Text, Call>, now: Moment) -> Statement {
-  // Each service at which they doubled has one fee, and no other has any.
+  // Each of those services that has begun has one fee, and no other has any.
   claim every id: Text {
     result.fees.count(fee => fee.service == id)
-      == if calls.get(id) is some(made) and is_owed(made, now) { 1 } else { 0 }
+      == if calls.get(id) is some(made) and made.slot.starts <= now { 1 } else { 0 }
   }
 
   claim every fee in result.fees { calls.get(fee.service)?.seat.doubling_fee == fee.amount }
@@ -35,7 +28,7 @@ pub fn draw_up(calls: Map<Text, Call>, now: Moment) -> Statement {
 
   var fees = List<Fee>()
   for id, made in calls {
-    if is_owed(made, now) {
+    if made.slot.has_begun(now) {
       fees.push(Fee { service: id, amount: made.seat.doubling_fee })
     }
   }

@@ -134,7 +134,7 @@ pub proof fn lists_show_only_their_own(
   }
 
   claim if fees.statement_reply(state, caller, id, period, now) returns reply {
-    state.is_statement_of(reply, caller.id, period, now)
+    state.is_statement_of(reply, caller.id, :accepted, period, now)
   }
 
   // The chair's number does depend on who sits ahead of them. NOTES.md allows that.
