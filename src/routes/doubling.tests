@@ -1,0 +1,107 @@
+// Tests of who gets the doubling seats, of those whom one run calls.
+import json
+import server/scenarios { kill, Reply, start }
+import ../scenes {
+  answer, hire_doublers, manager, need_flutes, programme_on, schedule, seated, set_cap, with_server,
+}
+
+with scenarios
+
+// Enters a flute seat for each of these at once. Each is the seat's double, or "" for a plain one.
+fn enter(path: Str, doubles: [Str]) -> Reply {
+  needs = doubles.map(double => {
+    json.object()
+      .put("section", "flutes")
+      .put("instrument", "flute")
+      .put("doubles", [double].filter(each => each != ""))
+      .finish()
+  })
+
+  manager().post("{path}/seats", "\{\"needs\":[{needs.join(",")}]}")
+}
+
+const pair: [Str] = ["", "piccolo"]
+
+// Who sits at the service, from the front, and what they double, as in `Ann["piccolo"] Bea[]`.
+fn parts_at(service_id: Str) -> Text {
+  roster = manager().get("/services/{service_id}/roster")
+  names = seated(roster)
+  List
+    .filled_by(names.size, i => names[i] + roster.json_at("sections.0.chairs.{i}.doubles"))
+    .join(" ")
+}
+
+// Enters a plain seat and a piccolo seat at a new service on that day.
+fn give_pair(day: Int) -> Text {
+  id = schedule(day)
+  _ = enter("/services/{id}", pair)
+  parts_at(id)
+}
+
+const ann_doubles = `Ann["piccolo"] Bea[]`
+const bea_doubles = `Ann[] Bea["piccolo"]`
+
+test "the piccolo seat goes round the section, even across a restart" {
+  with_server(() => {
+    _ = hire_doublers(["Ann", "Bea", "Cy", "Di"])
+    before = [8, 9].map(day => give_pair(day))
+    kill()
+    start([])
+    after = [10, 11, 12, 13, 14, 15].map(day => give_pair(day))
+
+    round: List<Text> = [ann_doubles, `Cy["piccolo"] Di[]`, bea_doubles, `Cy[] Di["piccolo"]`]
+    expect before + after == round + round
+  })
+}
+
+test "a programme's piccolo seat counts once, and not at all when it's been canceled" {
+  with_server(() => {
+    _ = hire_doublers(["Ann", "Bea"])
+    (first, second) = (programme_on([8, 9]), programme_on([10, 11]))
+    for week in [first, second] { _ = enter(week.path, pair) }
+    expect first.services.map(id => parts_at(id)) == [ann_doubles, ann_doubles]
+    expect second.services.map(id => parts_at(id)) == [bea_doubles, bea_doubles]
+
+    for id in second.services { expect manager().delete("/services/{id}").status() == 204 }
+    expect give_pair(12) == bea_doubles
+  })
+}
+
+test "a doubling call that was declined counts" {
+  with_server(() => {
+    ann = hire_doublers(["Ann", "Bea"])[0]
+    first = schedule(8)
+    _ = (enter("/services/{first}", pair), answer(ann, first, "decline"))
+    expect give_pair(9) == bea_doubles
+  })
+}
+
+test "the latest doubling call is the last to be made, whenever its service is" {
+  with_server(() => {
+    _ = hire_doublers(["Ann", "Bea"])
+    expect [20, 8, 9].map(day => give_pair(day)) == [ann_doubles, bea_doubles, ann_doubles]
+  })
+}
+
+test "of two who have never doubled, the next in turn does, whatever their ranks" {
+  with_server(() => {
+    _ = hire_doublers(["Ann", "Bea"])
+    expect seated(need_flutes(schedule(8))) == ["Ann"]
+    expect give_pair(9) == bea_doubles
+  })
+}
+
+test "someone who's due a doubling seat isn't called out of turn, or moved from an earlier call" {
+  with_server(() => {
+    bea = hire_doublers(["Ann", "Bea"])[1]
+    set_cap(bea, 0)
+    expect seated(need_flutes(schedule(8), doubles: ["piccolo"])) == ["Ann"]
+    set_cap(bea, 8)
+    expect seated(need_flutes(schedule(9))) == ["Bea"]
+    expect seated(need_flutes(schedule(10), doubles: ["piccolo"])) == ["Ann"]
+
+    later = schedule(11)
+    _ = (need_flutes(later), need_flutes(later, doubles: ["piccolo"]))
+    expect parts_at(later) == ann_doubles
+  })
+}
