@@ -1,8 +1,9 @@
 // Compares programmes with a plain model, which is written from the ticket and shares no code with
 // the rota. It keeps a list of every call in the order that they were made.
 
-// Players 0 to 3 are members, in order of rank, and 4 is a substitute. The odd ones don't play the
-// piccolo.
+import arrays
+
+// Players 0 to 3 are members, in order of rank, and 4 is a substitute.
 type Who = Int where 0 <= it <= 4
 type Cap = Int where 0 <= it <= 4
 type Which = Int where 0 <= it <= 1
@@ -35,7 +36,7 @@ type ProgrammeStep =
   | set_cap(Who, Cap)
   | wait_a_day
 
-data PlainCall { service: Int, player: Int, seat: Int, status: Status }
+data PlainCall { service: Int, player: Int, seat: Int, has_piccolo: Bool, status: Status }
 data PlainSeat { service: Int, number: Int, has_piccolo: Bool }
 
 // One seat, at each of the services that it's offered for.
@@ -43,6 +44,7 @@ type PlainGap = List<PlainSeat>
 
 data PlainRota {
   caps: [Cap; 5],
+  plays_piccolo: [Bool; 5],
   hour: Int = 100,
   services: List<Int> = [0, 1, 2, 3, 4, 5, 6],
   hours: [Int; 7] = first_hours,
@@ -67,7 +69,7 @@ fn PlainRota.empty_seats(self, services: [Int]) -> List<PlainSeat> {
 
 // Why the player can't play all of it, or "" if they can.
 fn PlainRota.obstacle(self, who: Int, gap: PlainGap) -> Text {
-  if gap[0].has_piccolo and who % 2 == 1 { return "unqualified" }
+  if gap[0].has_piccolo and not @plays_piccolo[who] { return "unqualified" }
 
   booked = @calls
     .filter(each => each.player == who and each.status is not :declined)
@@ -100,13 +102,13 @@ fn PlainRota.can_all_sit(self, players: [Int], gaps: [PlainGap]) -> Bool {
 
 fn PlainRota.book(edit self, who: Int, gap: PlainGap, status: Status) {
   @calls.retain(made => made.player != who or not gap.any(each => each.service == made.service))
-  for each in gap {
-    @calls.push(PlainCall { service: each.service, player: who, seat: each.number, status })
+  for PlainSeat { service, number, has_piccolo } in gap {
+    @calls.push(PlainCall { service, player: who, seat: number, has_piccolo, status })
   }
 }
 
 // The ticket says who is called, but not always to which seat. So each of them gets the one that
-// `real` gave them, so long as they can take it and nobody else has.
+// `real` gave them, so long as they can take it, nobody else has, and the seating is fair.
 fn PlainRota.run(edit self, offered: [PlainSeat], real: State) {
   var gaps = offered.group_by(each => each.number).values(), chosen = List<Int>()
   for who in [0, 1, 2, 3].sorted_by(
@@ -115,13 +117,33 @@ fn PlainRota.run(edit self, offered: [PlainSeat], real: State) {
     if @can_all_sit(chosen + [who], gaps) { chosen.push(who) }
   }
 
+  var given = List<PlainGap>()
   for who in chosen {
     at = gaps.find_where(gap => {
       @can_take(who, gap)
         and real.calls.get(("{gap[0].service}", "{who}"))?.seat_number == gap[0].number
     }) else panic("player {who} should have been called")
 
-    @book(who, gaps.remove(at), :called)
+    given.push(gaps.remove(at))
+  }
+
+  @check_doubling_is_shared(chosen, given)
+  for place, who in chosen { @book(who, given[place], :called) }
+}
+
+// `chosen` are in order of turn, and `given` has the gap of each.
+fn PlainRota.check_doubling_is_shared(self, chosen: [Int], given: [PlainGap]) {
+  last_doubled = chosen.map(
+    who => @calls.find_last_where(each => each.player == who and each.has_piccolo) else -1
+  )
+  for doubler in 0..chosen.size {
+    for other in 0..chosen.size {
+      could_swap =
+        @can_take(chosen[doubler], given[other]) and @can_take(chosen[other], given[doubler])
+      if could_swap and given[doubler][0].has_piccolo and not given[other][0].has_piccolo {
+        expect (last_doubled[doubler], doubler) < (last_doubled[other], other)
+      }
+    }
   }
 }
 
@@ -160,7 +182,14 @@ fn PlainRota.reinstate(edit self, service: Int, number: Int, who: Int) -> Text {
   refusal = @obstacle(who, [wanted])
   if refusal != "" { return refusal }
 
-  made = PlainCall { service, player: who, seat: number, status: :accepted }
+  made = PlainCall {
+    service,
+    player: who,
+    seat: number,
+    has_piccolo: wanted.has_piccolo,
+    status: :accepted,
+  }
+
   if own is some(at) { @calls[at] = made } else { @calls.push(made) }
   ""
 }
@@ -263,7 +292,7 @@ fn concert_at(hour: Int) -> Service {
   Service { title: "Brahms 2", kind: :concert, venue: "Hall", slot: when }
 }
 
-fn two_programmes(caps: [Cap; 5]) -> State {
+fn two_programmes(caps: [Cap; 5], plays_piccolo: [Bool; 5]) -> State {
   var state = State {}
   state.set_rate("piccolo", 35.50)
   for who, weekly_cap in caps {
@@ -272,7 +301,7 @@ fn two_programmes(caps: [Cap; 5]) -> State {
       role: if who == 4 { :substitute } else { :member },
       section: "flutes",
       rank: who + 1,
-      instruments: if who % 2 == 0 { ["flute", "piccolo"] } else { ["flute"] },
+      instruments: if plays_piccolo[who] { ["flute", "piccolo"] } else { ["flute"] },
       weekly_cap,
     })
   }
@@ -313,12 +342,9 @@ fn take_real_step(edit state: State, step: ProgrammeStep, now: Moment) {
   }
 }
 
-test "programmes book the same players as the plain model" (
-  caps: [Cap; 5],
-  steps: List<ProgrammeStep>,
-) {
-  var state = two_programmes(caps), model = PlainRota { caps }
-  for step in [ProgrammeStep.add_seat(0, false), :add_seat(1, true), :add_seat(0, true)] + steps {
+fn compare_with_model(caps: [Cap; 5], plays_piccolo: [Bool; 5], steps: [ProgrammeStep]) {
+  var state = two_programmes(caps, plays_piccolo), model = PlainRota { caps, plays_piccolo }
+  for step in steps {
     var refusal = ""
     take_real_step(edit state, step, moment_at(model.hour)) catch e {
       refusal = match e.status {
@@ -346,4 +372,38 @@ test "programmes book the same players as the plain model" (
       expect state.programmes.has("{which}") == model.services.any(service => service / 4 == which)
     }
   }
+}
+
+test "programmes book the same players as the plain model" (
+  caps: [Cap; 5],
+  steps: List<ProgrammeStep>,
+) {
+  opening = [ProgrammeStep.add_seat(0, false), :add_seat(1, true), :add_seat(0, true)]
+  compare_with_model(caps, [true, false, true, false, true], opening + steps)
+}
+
+type FewSeats = List<(Which, Bool)> where it.size <= 6
+type FewSteps = List<ProgrammeStep> where it.size <= 20
+
+// The seats are entered while every cap is 0, so that later runs offer several of them at once.
+test "runs of several seats give out the doubling as the plain model does" (
+  lacks_piccolo: [Bool; 5],
+  more_seats: FewSeats,
+  steps: FewSteps,
+  rotated_alone: [Bool; 7],
+) {
+  var all_steps = List<ProgrammeStep>()
+  for which in 0..2 {
+    all_steps.extend([:add_seat(which, false), :add_seat(which, true)])
+  }
+
+  for (which, has_piccolo) in more_seats { all_steps.push(:add_seat(which, has_piccolo)) }
+  for who in 0..5 { all_steps.push(:set_cap(who, 4)) }
+  all_steps.extend(steps)
+  for service, is_alone in rotated_alone {
+    if is_alone { all_steps.push(:rotate_one(service)) }
+  }
+
+  all_steps.extend([:rotate(0), :rotate(1)])
+  compare_with_model([0; 5], arrays.map(lacks_piccolo, lacks => not lacks), all_steps)
 }

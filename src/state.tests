@@ -544,3 +544,35 @@ test "each list has just the period's services, in order of time" (
     expect expected == earned.fees.map(fee => fee.service)
   }
 }
+
+// ## Sharing out the doubling seats
+
+test "members who all play the piccolo have equal shares of its seat at 120 services" {
+  (members, plain_seats) = (each(1..=6), each(0..=4))
+  var state = State {}
+  state.set_rate("piccolo", 35.50)
+  for rank in 1..=members {
+    state.add_player("{rank}", Player {
+      name: "Ann",
+      role: :member,
+      section: "flutes",
+      rank,
+      instruments: ["flute", "piccolo"],
+      weekly_cap: 8,
+    })
+  }
+
+  plain = Need { section: "flutes", instrument: "flute" }
+  needs = List.filled(plain_seats, plain) + [Need { ..plain, doubles: ["piccolo"] }]
+  for day in 1..=120 {
+    concert = Service { title: "Brahms 2", kind: :concert, venue: "Hall", slot: at(24h * day) }
+    state.schedule("{day}", concert, Moment.epoch())
+    state.add_seats("{day}", needs, Moment.epoch())
+    state.rotate("{day}", Moment.epoch())
+  }
+
+  doubling = state.calls.all().to_list().filter(((_, made)) => made.seat.is_doubling())
+  for rank in 1..=members {
+    expect doubling.count(((key, _)) => key.1 == "{rank}") == 120 / members
+  }
+}
