@@ -4,6 +4,10 @@
 - The ticket on editing a service says that its calls are kept, but not what happens if a player
   can't make the new time. Rule 1 wins, so the move is refused with 409 `busy` or `at_weekly_cap`,
   and the manager has to decline that call or raise that cap first. Is that what you want?
+- The rule for sharing the doubling seats can still be uneven when a service has several of them.
+  If three flutes play 120 services that each have two piccolo seats and a plain one, the first gets
+  120 piccolo seats and the others 60 each, since the first in the queue always counts as called
+  first. The program follows the rule as it's written. Should it go by how many each has had instead?
 
 ## Rules that must always hold
 1. Nobody is booked for two services at the same time, or given a booking past their weekly cap.
@@ -30,6 +34,7 @@
    through an edit.
 10. A refused edit changes nothing, and no edit alters a service that has begun, or a fee that's
     been earned.
+11. Sharing out the doubling seats never changes whom a run calls, or anyone's turn.
 
 ## Other rules
 - A service has to start in the future, and lasts 24 hours at most.
@@ -94,6 +99,11 @@
 - Once a service has begun it can't be edited or canceled, its seats are fixed, and the rotation
   calls nobody to it.
 - Seats with doubles are offered first, so that those left for substitutes tend to be plain ones.
+- If two members whom one run calls could swap a doubling seat and a plain one, the doubling seat goes
+  to whoever's latest doubling call was made longer ago. Someone who has had none comes first, and a
+  tie goes to whoever was next in turn. In a programme, a gap counts as one seat.
+- Doubling calls count as they do for turns. So declined ones do, deleted ones don't, and those of
+  one run are in the order of its queue. A reinstated call goes by the seat that it has now.
 
 ### Editing a service
 - An edit keeps the service's id, seats and programme, and each call's seat, answer, fee and turn.

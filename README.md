@@ -136,6 +136,10 @@ only some routes are tested for it.
   They're a member who fits the seat, has no call at any of those services, is free for them all,
   and stays within their cap in each week. If such a member is given nothing, that gap has gone to
   someone who isn't behind them.
+- *Doubling seats* (src/doubling.stet), in the plan that any run saves. If two of its players could
+  swap a doubling seat and a plain one, the doubler is the one whose latest doubling call is older,
+  or if those are equal, one who isn't behind the other. The plan calls the same players, with the
+  same turns, as it did before those seats were shared out.
 - *Answering a programme* changes just that player's bookings at the remaining services. A decline
   offers each seat that was given up in the same way, for just the services at which it was.
 - *A programme's substitute* gets the seat's whole gap, as accepted, and no other call changes.

@@ -380,6 +380,7 @@ fn State.call_members(edit self, occasions: [Occasion], offers: [Offer]) {
 fn State.plan_run(self, occasions: [Occasion], offers: [Offer]) -> rotation.Plan {
   proved require every each in offers { each.is_among(occasions) }
   claim result.gives_nobody_two_seats() and @is_fair_plan(result, offers)
+  claim @shares_out_doubling(result, offers)
 
   candidates = @candidates(occasions)
   vacancies = offers.map(each => each.vacancy(occasions))
@@ -465,7 +466,13 @@ fn State.candidate(self, id: Str, details: Player, occasions: [Occasion]) -> Can
     @left_in_cap(id, details, each.slot.week())
   })
 
-  Candidate { id, player: details, room, last_turn: @find_last_turn(id) }
+  Candidate {
+    id,
+    player: details,
+    room,
+    last_turn: @find_last_turn(id),
+    last_doubling: @find_last_doubling(id),
+  }
 }
 
 fn State.find_last_turn(self, player_id: Str) -> Int {
@@ -475,6 +482,24 @@ fn State.find_last_turn(self, player_id: Str) -> Int {
   prove every (key, made) in latest { @calls.row(key) == made and key.1 == player_id }
   prove every service_id: Text {
     if @calls.row((service_id, player_id)) is some(made) {
+      latest.size > 0 and made.turn <= latest[0].1.turn
+    }
+  }
+
+  (_, made) = latest.first() else return 0
+  made.turn
+}
+
+fn State.find_last_doubling(self, player_id: Str) -> Int {
+  claim result == @last_doubling(player_id)
+
+  latest = @calls.all_by(it => it.doubling_turn).under(player_id).reversed().limit(1).to_list()
+  prove every (key, made) in latest {
+    @calls.row(key) == made and key.1 == player_id and made.seat.doubles.size > 0
+  }
+
+  prove every service_id: Text {
+    if @calls.row((service_id, player_id)) is some(made) and made.seat.doubles.size > 0 {
       latest.size > 0 and made.turn <= latest[0].1.turn
     }
   }

@@ -10,8 +10,9 @@ pub type Holders = List<Size?>
 // `room` and `demand` have a number for each of the services that are being filled. `room` is how
 // many more services the player can take on in that one's week, or 0 if they can't play that one.
 // `demand` is how many the seat would give them in that week, or 0 if it isn't offered at that one.
-// `last_turn` numbers the player's latest call, and is 0 if they've had none.
-pub data Candidate { id: Text, player: Player, room: List<Int>, last_turn: Int }
+// `last_turn` numbers the player's latest call, and `last_doubling` their latest that doubles. Each
+// is 0 if they've had none.
+pub data Candidate { id: Text, player: Player, room: List<Int>, last_turn: Int, last_doubling: Int }
 pub data Vacancy { seat: Seat, demand: List<Int> }
 
 pub fn can_take(who: Candidate, wanted: Vacancy) -> Bool {
@@ -51,33 +52,74 @@ spec fn are_filled(marked: [Bool], holders: [Size?]) -> Bool {
   }
 }
 
-pub fn fill(queue: [Candidate], seats: [Vacancy]) -> Holders {
-  claim is_sound(result, queue, seats, queue.size)
-
-  // Someone is left out only if every seat that they can take went to a player ahead of them.
-  claim every place in 0..queue.size {
-    result.has(some(place)) or every at in 0..seats.size {
-      if can_take(queue[place], seats[at]) { result[at] is some(holder) and holder < place }
+// `closed_from` gives each seat a place in the queue, from which on nobody could be let into it.
+// Someone ahead of that place has the seat, and can only move to seats that close no later.
+spec fn are_closed(
+  closed_from: [Int],
+  holders: [Size?],
+  queue: [Candidate],
+  seats: [Vacancy],
+) -> Bool {
+  closed_from.size == seats.size and every at in 0..seats.size {
+    if closed_from[at] < queue.size {
+      holders.get(at) is some(some(holder))
+        and holder < closed_from[at]
+        and every other in 0..seats.size {
+          if can_take(queue[holder], seats[other]) { closed_from[other] <= closed_from[at] }
+        }
     }
   }
+}
+
+// Each of the first `count` players has a seat, or can only take those that are closed to them.
+spec fn are_seated_or_shut_out(
+  closed_from: [Int],
+  holders: [Size?],
+  queue: [Candidate],
+  seats: [Vacancy],
+  count: Int,
+) -> Bool {
+  closed_from.size == seats.size and count <= queue.size and every place in 0..count {
+    holders.has(some(place)) or every at in 0..seats.size {
+      if can_take(queue[place], seats[at]) { closed_from[at] <= place }
+    }
+  }
+}
+
+// Someone is left out only if every seat that they can take went to a player ahead of them. It's
+// put in a way that stays true when those who are seated trade seats.
+pub spec fn is_in_turn(holders: [Size?], queue: [Candidate], seats: [Vacancy]) -> Bool {
+  is_sound(holders, queue, seats, queue.size) and any closed_from: [Int] {
+    are_closed(closed_from, holders, queue, seats)
+      and are_seated_or_shut_out(closed_from, holders, queue, seats, queue.size)
+  }
+}
+
+pub fn fill(queue: [Candidate], seats: [Vacancy]) -> Holders {
+  claim is_in_turn(result, queue, seats)
 
   var holders = Holders.filled(seats.size, none)
 
   // The seats that a search has failed to free. No later search could free them either.
   var settled = List.filled(seats.size, false)
+  spec var closed_from = range_list(0, seats.size).map(_ => Int(queue.size))
   for place in 0..queue.size {
     // The players so far are seated soundly, and those who were left out can't be let in later.
     invariant is_sound(holders, queue, seats, place) and are_filled(settled, holders)
-    invariant every earlier in 0..place {
-      holders.has(some(earlier)) or every at in 0..seats.size {
-        if can_take(queue[earlier], seats[at]) {
-          settled[at] and holders[at] is some(holder) and holder < earlier
-        }
-      }
+    invariant are_closed(closed_from, holders, queue, seats)
+    invariant are_seated_or_shut_out(closed_from, holders, queue, seats, place)
+    invariant every at in 0..seats.size {
+      if settled[at] { closed_from[at] < place } else { closed_from[at] == queue.size }
     }
 
     var tried = copy settled
-    if not find_seat(place, queue, seats, edit holders, edit tried, place + 1) { settled = tried }
+    if not find_seat(place, queue, seats, edit holders, edit tried, place + 1) {
+      spec closed_from = range_list(0, seats.size).map(at => {
+        if tried[at] and not settled[at] { Int(place) } else { closed_from[at] }
+      })
+
+      settled = tried
+    }
   }
 
   holders
@@ -107,6 +149,16 @@ fn find_seat(
   } else {
     holders == old holders and every at in 0..seats.size {
       if can_take(queue[place], seats[at]) { tried[at] }
+    }
+  }
+
+  // If it fails, the holders of the seats that it tried have nowhere else to go either.
+  claim result or every at in 0..seats.size, other in 0..seats.size {
+    if tried[at]
+        and not (old tried)[at]
+        and holders[at] is some(holder)
+        and can_take(queue[holder], seats[other]) {
+      tried[other]
     }
   }
 

@@ -12,7 +12,7 @@ fn flautist(extras: Extras, section: Label = "flutes") -> Candidate {
   var instruments = labels(extras)
   instruments.push("flute")
   player = Player { name: "Ann", role: :member, section, rank: 1, instruments, weekly_cap: 8 }
-  Candidate { id: "ann", player, room: [8], last_turn: 0 }
+  Candidate { id: "ann", player, room: [8], last_turn: 0, last_doubling: 0 }
 }
 
 fn flute_seat(extras: Extras) -> Vacancy {

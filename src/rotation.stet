@@ -1,5 +1,6 @@
 // Decides whom to call. Whoever was called longest ago is next, and someone who's skipped keeps
 // their place.
+import ./doubling
 import ./matching { can_take, Candidate, Holders, Vacancy }
 
 // `first` was called longer ago, or else neither has been called and `second` doesn't outrank them.
@@ -82,7 +83,14 @@ pub fn plan(candidates: [Candidate], seats: [Vacancy]) -> Plan {
     }
   }
 
+  claim doubling.is_shared_fairly(result.holders, result.queue, seats)
+
+  // Sharing out the doubling seats changes neither who is called nor the queue, which gives them
+  // their turns.
+  claim doubling.has_same_players(result.holders, matching.fill(result.queue, seats))
+
   queue = line_up(candidates)
-  holders = matching.fill(queue, seats)
+  var holders = matching.fill(queue, seats)
+  doubling.share_out(queue, seats, edit holders)
   Plan { queue, holders }
 }

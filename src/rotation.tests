@@ -11,7 +11,7 @@ fn flautist(name: Str, rank: Rank, last_turn: Int = 0, room: Int = 8) -> Candida
     weekly_cap: 8,
   }
 
-  Candidate { id: name, player: details, room: [room], last_turn }
+  Candidate { id: name, player: details, room: [room], last_turn, last_doubling: 0 }
 }
 
 // Who is called for that many seats at one service. An empty seat is "-".

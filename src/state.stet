@@ -36,13 +36,14 @@ pub ServiceIndexes is store.Indexes<Text, Service> {
 }
 
 pub data CallIndexes {
-  seat: store.Index<(Text, Int)>,         // booked calls, by service and seat number
-  week: store.Index<(Text, Int)>,         // booked calls, by player and week
-  turn: store.Index<(Text, Int)>,         // all calls, by player and turn
-  start: store.Index<(Text, Moment)>,     // all calls, by player and time
-  accepted: store.Index<(Text, Moment)>,  // accepted calls, in the same order
-  end: store.Index<(Text, Moment)>,       // booked calls, by player and when they end
-  doubling: store.Index<(Text, Int)>,     // calls that double, by player and day
+  seat: store.Index<(Text, Int)>,           // booked calls, by service and seat number
+  week: store.Index<(Text, Int)>,           // booked calls, by player and week
+  turn: store.Index<(Text, Int)>,           // all calls, by player and turn
+  start: store.Index<(Text, Moment)>,       // all calls, by player and time
+  accepted: store.Index<(Text, Moment)>,    // accepted calls, in the same order
+  end: store.Index<(Text, Moment)>,         // booked calls, by player and when they end
+  doubling: store.Index<(Text, Int)>,       // calls that double, by player and day
+  doubling_turn: store.Index<(Text, Int)>,  // the same calls, by player and turn
 }
 
 pub CallIndexes is store.Indexes<(Text, Text), Call> {
@@ -51,7 +52,10 @@ pub CallIndexes is store.Indexes<(Text, Text), Call> {
     @turn.add((player_id, made.turn))
     @start.add((player_id, made.slot.starts))
     if made.status is :accepted { @accepted.add((player_id, made.slot.starts)) }
-    if made.seat.is_doubling() { @doubling.add((player_id, made.slot.day())) }
+    if made.seat.is_doubling() {
+      @doubling.add((player_id, made.slot.day()))
+      @doubling_turn.add((player_id, made.turn))
+    }
 
     if made.is_booked() {
       @seat.add_unique((service_id, made.seat_number))  // so no seat is given to two people

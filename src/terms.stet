@@ -42,6 +42,26 @@ spec fn State.last_turn(self, player_id: Str) -> Int {
   highest(own.map(((_, made)) => made.turn))
 }
 
+// The same, of just their calls that double.
+spec fn State.last_doubling(self, player_id: Str) -> Int {
+  opaque
+
+  claim every service_id: Text {
+    if @doubling_call(service_id, player_id) is some(made) { made.turn <= result }
+  }
+
+  claim (any service_id: Text { @doubling_call(service_id, player_id)?.turn == result })
+    or (result == 0 and every service_id: Text { @doubling_call(service_id, player_id) is none })
+
+  own = @calls.entries().filter(((key, made)) => key.1 == player_id and made.seat.doubles.size > 0)
+  highest(own.map(((_, made)) => made.turn))
+}
+
+spec fn State.doubling_call(self, service_id: Str, player_id: Str) -> Call? {
+  made = try @calls.row((service_id, player_id))
+  if made.seat.doubles.size > 0 { made } else { none }
+}
+
 spec fn highest(turns: [Int]) -> Int {
   claim every turn in turns { turn <= result }
   claim if turns.is_empty() { result == 0 } else { turns.has(result) }
@@ -389,6 +409,7 @@ spec fn are_different_offers(offers: [Offer]) -> Bool {
 spec fn State.is_true_candidate(self, who: Candidate, occasions: [Occasion]) -> Bool {
   @players.row(who.id) == who.player
     and who.last_turn == @last_turn(who.id)
+    and who.last_doubling == @last_doubling(who.id)
     and who.room.size == occasions.size
     and every at in 0..occasions.size {
       who.room[at]
@@ -425,6 +446,23 @@ spec fn State.is_fair_plan(self, plan: rotation.Plan, offers: [Offer]) -> Bool {
   }
 
   are_able and is_in_order and passes_nobody
+}
+
+// If two players could swap a doubling seat and a plain one, the doubler is the one who has waited
+// longer to double, or has waited as long and isn't behind the other.
+spec fn State.shares_out_doubling(self, plan: rotation.Plan, offers: [Offer]) -> Bool {
+  every at in 0..offers.size, plain in 0..offers.size {
+    if offers[at].seat.doubles.size > 0
+        and offers[plain].seat.doubles.size == 0
+        and plan.holder_of(at) is some(doubler)
+        and plan.holder_of(plain) is some(other)
+        and @could_take(doubler.id, offers[plain])
+        and @could_take(other.id, offers[at]) {
+      @last_doubling(doubler.id) < @last_doubling(other.id)
+        or (@last_doubling(doubler.id) == @last_doubling(other.id)
+          and @may_go_before(doubler.id, other.id))
+    }
+  }
 }
 
 // The new calls are just those that the plan makes for its first `count` offers.
