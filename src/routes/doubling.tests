@@ -2,7 +2,8 @@
 import json
 import server/scenarios { kill, Reply, start }
 import ../scenes {
-  answer, hire_doublers, manager, need_flutes, programme_on, schedule, seated, set_cap, with_server,
+  answer, hire_doublers, manager, need_flutes, programme_on, roster_of, schedule, seated, set_cap,
+  set_rate, with_server,
 }
 
 with scenarios
@@ -24,7 +25,7 @@ const pair: [Str] = ["", "piccolo"]
 
 // Who sits at the service, from the front, and what they double, as in `Ann["piccolo"] Bea[]`.
 fn parts_at(service_id: Str) -> Text {
-  roster = manager().get("/services/{service_id}/roster")
+  roster = roster_of(service_id)
   names = seated(roster)
   List
     .filled_by(names.size, i => names[i] + roster.json_at("sections.0.chairs.{i}.doubles"))
@@ -103,5 +104,23 @@ test "someone who's due a doubling seat isn't called out of turn, or moved from 
     later = schedule(11)
     _ = (need_flutes(later), need_flutes(later, doubles: ["piccolo"]))
     expect parts_at(later) == ann_doubles
+  })
+}
+
+test "it's the plain seat that's left empty, in whatever order the seats are entered" {
+  var doubles: List<Str> = each(["piccolo", "alto flute"], ["alto flute", "piccolo"])
+  plain_at = each(0..=2)
+  doubles.insert(plain_at, "")
+  with_server(() => {
+    ann = hire_doublers(["Ann", "Bea"])[0]
+    _ = manager().patch("/players/{ann.id}", `{"instruments":["flute","piccolo","alto flute"]}`)
+    set_rate("alto flute", "40")
+
+    (concert, week) = (schedule(5), programme_on([8, 9]))
+    for path in ["/services/{concert}", week.path] { _ = enter(path, doubles) }
+    for id in [concert] + week.services {
+      expect parts_at(id) == `Ann["alto flute"] Bea["piccolo"]`
+      expect roster_of(id).int_at("empty_seats.0.seat") == plain_at + 1
+    }
   })
 }
