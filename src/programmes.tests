@@ -100,6 +100,16 @@ fn PlainRota.can_all_sit(self, players: [Int], gaps: [PlainGap]) -> Bool {
   false
 }
 
+// Each player in turn who can sit along with those chosen before.
+fn PlainRota.choose(self, queue: [Int], gaps: [PlainGap]) -> List<Int> {
+  var chosen = List<Int>()
+  for who in queue {
+    if @can_all_sit(chosen + [who], gaps) { chosen.push(who) }
+  }
+
+  chosen
+}
+
 fn PlainRota.book(edit self, who: Int, gap: PlainGap, status: Status) {
   @calls.retain(made => made.player != who or not gap.any(each => each.service == made.service))
   for PlainSeat { service, number, has_piccolo } in gap {
@@ -110,12 +120,9 @@ fn PlainRota.book(edit self, who: Int, gap: PlainGap, status: Status) {
 // The ticket says who is called, but not always to which seat. So each of them gets the one that
 // `real` gave them, so long as they can take it, nobody else has, and the seating is fair.
 fn PlainRota.run(edit self, offered: [PlainSeat], real: State) {
-  var gaps = offered.group_by(each => each.number).values(), chosen = List<Int>()
-  for who in [0, 1, 2, 3].sorted_by(
-    who => @calls.find_last_where(each => each.player == who) else -1
-  ) {
-    if @can_all_sit(chosen + [who], gaps) { chosen.push(who) }
-  }
+  var gaps = offered.group_by(each => each.number).values()
+  queue = [0, 1, 2, 3].sorted_by(who => @calls.find_last_where(each => each.player == who) else -1)
+  chosen = @choose(queue, gaps)
 
   var given = List<PlainGap>()
   for who in chosen {
@@ -126,6 +133,10 @@ fn PlainRota.run(edit self, offered: [PlainSeat], real: State) {
 
     given.push(gaps.remove(at))
   }
+
+  // No seating could have more doublers than if the plain seats weren't there.
+  piccolos = (given + gaps).filter(gap => gap[0].has_piccolo)
+  expect given.count(gap => gap[0].has_piccolo) == @choose(chosen, piccolos).size
 
   @check_doubling_is_shared(chosen, given)
   for place, who in chosen { @book(who, given[place], :called) }
