@@ -98,7 +98,8 @@
   get their turn back unless they've been called since.
 - Once a service has begun it can't be edited or canceled, its seats are fixed, and the rotation
   calls nobody to it.
-- Seats with doubles are offered first, so that those left for substitutes tend to be plain ones.
+- A run fills as many doubling seats as any way of seating all of the same members could, so that
+  those left for substitutes tend to be plain ones.
 - If two members whom one run calls could swap a doubling seat and a plain one, the doubling seat goes
   to whoever's latest doubling call was made longer ago. Someone who has had none comes first, and a
   tie goes to whoever was next in turn. In a programme, a gap counts as one seat.

@@ -212,8 +212,8 @@ These cover working out a reply, and not sending it.
   rows are read in the usual spelling. The proofs take two spellings for two instruments. Some
   look-alikes get through (REVIEWS.md), and nothing catches a typo or a synonym.
 - That a booking stays when its player's cap is lowered, or they lose an instrument.
-- That the rotation fills as many of the empty seats as any arrangement could, and offers seats with
-  doubles first.
+- That the rotation fills as many of the empty seats as any arrangement could, and as many
+  doubling seats as any way of seating the same members could.
 - That a cancellation or a removed seat gives turns back, the phone list, and that equal ranks and
   the payroll go by name.
 - Sign-in, requests at the same time, crashes and disk failures, and the limits above

@@ -6,6 +6,53 @@ pub spec fn has_same_players(holders: [Size?], was: [Size?]) -> Bool {
   every place: Size { holders.has(some(place)) == was.has(some(place)) }
 }
 
+// Moves players out of plain seats, until as many doubling seats are filled as can be.
+pub fn fill_seats(queue: [Candidate], seats: [Vacancy], edit holders: Holders) {
+  proved require is_in_turn(holders, queue, seats)
+  claim is_in_turn(holders, queue, seats) and has_same_players(holders, old holders)
+
+  // A seat that one search has tried in vain is no use to the next, unless someone has moved since.
+  var tried = List.filled(seats.size, false)
+  for at, wanted in seats {
+    invariant is_in_turn(holders, queue, seats) and has_same_players(holders, old holders)
+
+    if holders[at] is not none or not wanted.seat.is_doubling() { continue }
+    if find_doubler(at, queue, seats, edit holders, edit tried) {
+      tried = List.filled(seats.size, false)
+    }
+  }
+}
+
+// Fills the empty seat from a plain one, or from a doubling seat that can itself be filled in this
+// way. It leaves alone the seats that are marked in `tried`.
+// allow(may-not-terminate): each level marks another seat, so it goes no deeper than there are seats.
+fn find_doubler(
+  empty: Size,
+  queue: [Candidate],
+  seats: [Vacancy],
+  edit holders: Holders,
+  edit tried: List<Bool>,
+) -> Bool {
+  proved require is_in_turn(holders, queue, seats) and empty < seats.size and holders[empty] is none
+  claim is_in_turn(holders, queue, seats) and has_same_players(holders, old holders)
+  claim result or holders == old holders
+
+  tried[empty] = true
+  for from in 0..seats.size {
+    invariant holders == old holders
+
+    place = holders[from] else continue
+    if tried[from] or not can_take(queue[place], seats[empty]) { continue }
+
+    trade(from, empty, queue, seats, edit holders)
+    if not seats[from].seat.is_doubling() { return true }
+    if find_doubler(from, queue, seats, edit holders, edit tried) { return true }
+    trade(from, empty, queue, seats, edit holders)
+  }
+
+  false
+}
+
 // No two players could swap a doubling seat and a plain one, so that the doubling went to someone
 // who has waited longer for it, or has waited as long and is ahead in the queue.
 pub spec fn is_shared_fairly(holders: [Size?], queue: [Candidate], seats: [Vacancy]) -> Bool {

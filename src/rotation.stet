@@ -91,6 +91,7 @@ pub fn plan(candidates: [Candidate], seats: [Vacancy]) -> Plan {
 
   queue = line_up(candidates)
   var holders = matching.fill(queue, seats)
+  doubling.fill_seats(queue, seats, edit holders)
   doubling.share_out(queue, seats, edit holders)
   Plan { queue, holders }
 }
