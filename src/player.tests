@@ -48,7 +48,10 @@ test "no character can hide in a label, or be spelled in two ways" {
 }
 
 test "instruments can be named in other languages" {
-  for name in ["flöte", "1º violino", "clarinet in b♭", "скрипка", "尺八", "รำมะนา", "सारंगी"] {
+  for name in [
+    "flöte", "flûte", "1º violino", "2ª viola", "clarinet in b♭", "e♭ clarinet", "piano/celesta",
+    "скрипка", "尺八", "コーラングレ", "รำมะนา", "ລຳໂພງ", "सारंगी", "թավջութակ և տավիղ",
+  ] {
     expect Label.of(name) is not none
   }
 }

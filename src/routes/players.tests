@@ -1,3 +1,4 @@
+import json
 import server/scenarios { anonymous, as_user }
 import ../scenes {
   hire, manager, need_flutes, player_json, schedule, seated, set_rate, with_server,
@@ -39,12 +40,25 @@ test "a spelling that only looks like an instrument's name is refused" {
     ("oboe d'amore", "oboe d\u{2019}amore"),
     ("piccolo", "\u{feff}piccolo"),
     ("alto flute", "alto \u{fb02}ute"),
+    ("oboe d'amore", "oboe d\u{b4}amore"),
+    ("oboe d'amore", "oboe d`amore"),
+    ("oboe d'amore", "oboe d\u{201b}amore"),
+    ("oboe d'amore", "oboe d\u{2032}amore"),
+    ("e-flat clarinet", "e\u{2212}flat clarinet"),
+    ("pijporgel", "p\u{133}porgel"),
+    ("flute solo", "\u{ff46}lute solo"),
   )
   with_server(() => {
     refused = manager().post("/players", player_json("Bo", 1, instruments: ["flute", lookalike]))
     expect refused.status() == 400 and refused.text_at("field") == "instruments[1]"
     expect manager().post("/rates", "\{\"instrument\":\"{lookalike}\",\"rate\":45}").status() == 400
     expect need_flutes(schedule(5), doubles: [lookalike]).status() == 400
+    expect manager().post("/players", player_json("Bo", 1, section: lookalike)).status() == 400
+    for (section, instrument) in [(lookalike, "flute"), ("flutes", lookalike)] {
+      need = json.object().put("section", section).put("instrument", instrument).finish()
+      expect manager().post("/services/{schedule(5)}/seats", "\{\"needs\":[{need}]}").status()
+        == 400
+    }
 
     _ = hire(player_json("Ann", 2, instruments: ["flute", usual]))
     set_rate(usual, "30")
