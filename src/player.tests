@@ -7,10 +7,18 @@ const pieces: List<List<Text>> = [
   ["r a", "r  a", "r\u{a0}a", "r\ta", "r \u{200b} a"],
   ["d'", "d\u{2019}", "d\u{2018}", "d\u{2bc}"],
   ["b-", "b\u{2010}", "b\u{2011}", "b\u{2013}"],
-  ["fl", "\u{fb02}"],
+  ["fl", "\u{fb02}", "\u{ff46}l", "\u{ff26}l", "\u{1d41f}l"],
+  ["l'", "l\u{b4}", "l`", "l\u{201b}", "l\u{2032}", "l\u{ff07}"],
+  ["n'", "n\u{2b9}", "n\u{2bb}", "n\u{2035}", "n\u{384}", "n\u{ff40}"],
+  ["e-", "e\u{2212}", "e\u{2043}", "e\u{fe63}", "e\u{ff0d}", "e\u{207b}"],
+  ["ij", "\u{133}", "\u{132}", "\u{2170}j"],
+  ["1/2", "1\u{2044}2", "1\u{2215}2", "1\u{ff0f}2", "\u{bd}"],
+  ["4\"", "4\u{201d}", "4\u{201c}", "4\u{2033}", "\u{ff14}\u{ff02}"],
+  ["\u{30d4}", "\u{ff8b}\u{ff9f}"],
+  ["\u{516b}", "\u{2f0b}"],
 ]
 
-type Piece = Int where 0 <= it < 8
+type Piece = Int where 0 <= it < 16
 type Way = Int where 0 <= it < 6
 type Typing = List<(Piece, Way)> where 1 <= it.size <= 6
 
@@ -44,6 +52,10 @@ test "no character can hide in a label, or be spelled in two ways" {
     expect c == ' ' or not (c.is_space() or c.is_unsafe_to_print())
     expect not unicode.is_default_ignorable(c)
     expect unicode.nfd(text) == text or Label.of(unicode.nfd(text)) is none
+
+    // Unicode says which characters are dashes, and which are other forms of plainer ones.
+    expect c == '-' or unicode.category(c).label != "Pd"
+    expect unicode.nfkc(text) == text or "ªºำຳໜໝև".contains("{c}")
   }
 }
 
