@@ -41,8 +41,7 @@
 - A week begins on Monday at 00:00 by the UTC offset that a service's start is written in, since
   orchestras tour. A service counts in the week in which it starts.
 - Instruments and sections are named in lower case, and any other spelling is refused. So is a
-  look-alike: a separate accent, a curly apostrophe, a long dash, a ligature, a hidden character, or
-  anything but one plain space between words.
+  look-alike, by the rule in README.md.
 - A look-alike in an older player, seat or call is read in its usual spelling. An older rate under
   one is still listed, but no seat uses it, so set that rate again.
 - A seat's doubling fee is fixed when the seat is entered. A later change of rates doesn't alter it,

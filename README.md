@@ -79,6 +79,14 @@ move gets 409 `overlap` if it would overlap another service in its programme. It
 `at_weekly_cap` if someone who's booked has no room at the new time, and the message names their
 seat. Decline one of their calls, or raise their cap, and try again.
 
+Each instrument and section has one spelling, so a look-alike gets 400. A name has to be in lower
+case and in Unicode's NFKC form, which rules out separate accents, ligatures and full-width letters.
+`º`, `ª` and five ordinary letters of Armenian, Thai and Lao are let off that. Its apostrophes,
+quotes, hyphens and slashes have to be ASCII's, and it can have no hidden characters, and just one
+plain space between words. **The rule can't catch everything.** It accepts a letter or a mark from
+another script, such as a Cyrillic `о` in `oboe`, and a rare symbol that only resembles punctuation.
+It also takes `flûte` and `flute`, or `e♭` and `e-flat`, for different instruments.
+
 When a player leaves, set their `weekly_cap` to 0, revoke their token, and decline each of their
 upcoming calls. They stay on the list of players, with their past calls and fees.
 
@@ -210,7 +218,7 @@ These cover working out a reply, and not sending it.
   overlaps, caps and dates rely on that.
 - That capitals and common look-alikes are refused in an instrument or a section, and that older
   rows are read in the usual spelling. The proofs take two spellings for two instruments. Some
-  look-alikes get through (REVIEWS.md), and nothing catches a typo or a synonym.
+  look-alikes get through (see above), and nothing catches a typo or a synonym.
 - That a booking stays when its player's cap is lowered, or they lose an instrument.
 - That the rotation fills as many of the empty seats as any arrangement could, and as many
   doubling seats as any way of seating the same members could.

@@ -35,7 +35,9 @@ test "of all the ways to type a label, just one is accepted" (typing: Typing) {
 }
 
 test "an older row's label is read in its usual spelling" (typing: Typing) {
-  if LabelV1.of(as_typed(typing)) is some(old) { expect upgrade_label(old) == as_usual(typing) }
+  (typed, usual) = (as_typed(typing), as_usual(typing))
+  if LabelV1.of(typed) is some(old) { expect upgrade_label_v2(upgrade_label_v1(old)) == usual }
+  if LabelV2.of(typed) is some(old) { expect upgrade_label_v2(old) == usual }
 }
 
 test "the usual spelling of any text is left as it is" (text: Text) {
@@ -48,7 +50,9 @@ test "no character can hide in a label, or be spelled in two ways" {
     if unicode.category(c).label is "Cn" | "Co" and not unicode.is_default_ignorable(c) { continue }
 
     text = "a{c}b"
+    expect Label.of(usual_spelling(text)) is not none
     if Label.of(text) is none { continue }
+
     expect c == ' ' or not (c.is_space() or c.is_unsafe_to_print())
     expect not unicode.is_default_ignorable(c)
     expect unicode.nfd(text) == text or Label.of(unicode.nfd(text)) is none
