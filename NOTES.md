@@ -35,6 +35,8 @@
 10. A refused edit changes nothing, and no edit alters a service that has begun, or a fee that's
     been earned.
 11. Sharing out the doubling seats never changes whom a run calls, or anyone's turn.
+12. Nothing takes away an earned fee but a decline that a manager records, not even revoking the
+    player's token.
 
 ## Other rules
 - A service has to start in the future, and lasts 24 hours at most.

@@ -122,14 +122,14 @@ declined, even if it's unanswered.
   call that comes of their request starts out unanswered.
 - Starting from an empty store, nobody is ever booked for two services at once, no seat is held by
   two people, each booking has its seat's instruments and fee, and each call has its service's time,
-  even a declined one. Once its service has begun, a booking isn't deleted. Nothing checks a store's
-  older rows against these.
+  even a declined one. Once its service has begun, a booking isn't deleted. A call that has earned
+  a fee stays just as it is, unless a manager's request makes it a declined one. Nothing checks a
+  store's older rows against these.
 
 The rows that a change writes are also checked against those rules before they're saved.
 
-Those rules don't protect an earned fee from a manager's request, since a manager may record a
-decline at any time. No other request takes a fee away, but that isn't proved of every route, and
-only some routes are tested for it.
+Those rules can't tell one of a manager's requests from another. That only the route for declining
+turns an earned fee's call into a declined one is tested, with each of today's writes.
 
 **Proved of the stored data**
 - *A service's rotation* (src/booking.stet). A run offers all of a service's empty seats, and a

@@ -111,6 +111,16 @@ pub State is saved_state.Stored {
 
     tx.guard_rule("no booking is removed once its service has begun", played_calls_stay)
 
+    earned_fees_stay = calls.all_changes(before.calls, (_, earlier, current) => {
+      was = earlier else return true
+      is_earned = was.status is :accepted and was.seat.is_doubling() and was.slot.starts <= tx.now
+      not is_earned
+        or current == was
+        or (tx.role >= manager_role and current == Call { ..was, status: :declined })
+    })
+
+    tx.guard_rule("only a manager's decline takes away an earned fee", earned_fees_stay)
+
     played_services_stay = services.all_changes(before.services, (_, earlier, current) => {
       was = earlier else return true
       tx.now < was.slot.starts
@@ -137,6 +147,7 @@ pub State is saved_state.Stored {
     if not tx.skips_proof {
       proved require if before.is_valid() { copies_match }
       proved require if before.is_valid() { played_calls_stay }
+      proved require if before.is_valid() { earned_fees_stay }
       proved require if before.is_valid() { after.has_true_copies() }
       proved require if before.is_valid() { after.has_true_times() }
       proved require if before.is_valid() { after.has_no_double_booking() }

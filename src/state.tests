@@ -132,6 +132,41 @@ test "a booking can't be removed once its service has begun" {
     .contains("has begun")
 }
 
+test "an earned fee can't be taken away or altered, except by a manager's decline" {
+  piccolo = Seat { ..flute, doubles: ["piccolo"], doubling_fee: 35.50 }
+  var before = one_call()
+  before.seats.put(("morning", 1), piccolo)
+  before.seats.put(("morning", 2), flute)
+  _ = before.calls.update(("morning", "ann"), made => {
+    made.seat = piccolo
+    made.status = :accepted
+  })
+
+  earned = before.calls.get(("morning", "ann")) else panic("it was just changed")
+  begins = earned.slot.starts
+  declined = Call { ..earned, status: :declined }
+  expect broken_rule(
+    "manager",
+    before,
+    begins,
+    state => state.calls.put(("morning", "ann"), declined),
+  ) == ""
+
+  changed = each(Call { ..earned, status: :called }, Call { ..earned, seat_number: 2, seat: flute })
+  expect broken_rule(
+    "manager",
+    before,
+    begins - 1us,
+    state => state.calls.put(("morning", "ann"), changed),
+  ) == ""
+  expect broken_rule(
+    "manager",
+    before,
+    begins,
+    state => state.calls.put(("morning", "ann"), changed),
+  ).contains("earned fee")
+}
+
 fn move_noon_to_annex(edit state: State) {
   _ = state.services.update("noon", found => found.venue = "Annex")
 }

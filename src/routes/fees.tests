@@ -1,7 +1,8 @@
+import json
 import server/scenarios { move_clock }
 import ../scenes {
-  answer, hire, hire_doublers, hire_substitute, manager, need_flutes, Person, phone, player_json,
-  record, schedule, seated, service_json, set_rate, with_server,
+  answer, flute_needs, hire, hire_doublers, hire_substitute, manager, need_flutes, Person, phone,
+  player_json, programme_on, record, schedule, seated, service_json, set_rate, with_server,
 }
 
 with scenarios
@@ -133,6 +134,69 @@ test "unanswered calls are added up by name, without those that are plain, decli
     expect payroll.json_at("unanswered")
       == "[{line_for(emile, "Émile", 1, "35.50")},{line_for(zoe, "Zoe", 3, "106.50")}]"
     expect payroll.json_at("players") == "[{line_for(emile, "Émile", 1, "35.50")}]"
+  })
+}
+
+fn naming(person: Person) -> Text { json.object().put("player", person.id).finish() }
+
+// The rule in rules.stet can't tell which of a manager's requests made a decline, so this sends
+// every other kind of write.
+test "nothing takes away an earned fee but a decline that a manager records" {
+  with_server(() => {
+    ann = hire_doublers(["Ann"])[0]
+    week = programme_on([2, 9, 10])
+    _ = (week.need_flutes(4, doubles: ["piccolo"]), week.answer(ann, "accept"))
+    (bea, sam) = (hire_doublers(["Bea"])[0], hire_substitute("Sam", instruments: all_flutes))
+    move_clock(48h)
+
+    (played, later) = ("/services/{week.services[0]}", "/services/{week.services[1]}")
+    writes: List<(Text, Text, Text, Int)> = [
+      ("POST", "/players/{ann.id}/token", "", 201),
+      ("DELETE", "/players/{ann.id}/token", "", 204),
+      ("POST", "/players", player_json("Cy", 3), 201),
+      ("POST", "/rates", `{"instrument":"piccolo","rate":0}`, 200),
+      ("POST", "/services", service_json("2027-03-20T19:00:00Z", "2027-03-20T22:00:00Z"), 201),
+      (
+        "POST",
+        "/programmes",
+        json.object().put("title", "Gala").put("services", [schedule(21), schedule(22)]).finish(),
+        201,
+      ),
+      ("POST", "{played}/calls/{ann.id}/accept", "", 204),
+      ("PATCH", played, `{"title":"Gala"}`, 409),
+      ("DELETE", played, "", 409),
+      ("POST", "{played}/seats", flute_needs(), 409),
+      ("DELETE", "{played}/seats/1", "", 409),
+      ("POST", "{played}/rotation", "", 409),
+      ("POST", "{played}/seats/2/reinstate", naming(ann), 409),
+      ("POST", "{played}/seats/2/reinstate", naming(bea), 200),
+      ("POST", "{played}/seats/3/substitute", naming(sam), 200),
+      ("POST", "{week.path}/seats/3/substitute", naming(sam), 200),
+      ("POST", "{week.path}/rotation", "", 200),
+      ("POST", "{week.path}/seats", flute_needs(), 200),
+      ("POST", "{week.path}/calls/{ann.id}/accept", "", 204),
+      ("POST", "{week.path}/calls/{ann.id}/decline", "", 204),
+      ("DELETE", "{week.path}/seats/1", "", 200),
+      ("PATCH", later, `{"title":"Gala"}`, 200),
+      ("DELETE", later, "", 204),
+      ("PATCH", "/players/{ann.id}", `{"role":"substitute"}`, 200),
+      ("POST", "{played}/seats/4/substitute", naming(ann), 409),
+      (
+        "PATCH",
+        "/players/{ann.id}",
+        `{"section":"oboes","instruments":["oboe"],"weekly_cap":0}`,
+        200,
+      ),
+    ]
+
+    expect answer(ann, week.services[0], "decline") == 409
+    for (method, path, body, status) in writes {
+      expect manager().call(method, path, body).status() == status
+      expect manager().get("/players/{ann.id}/fees").json_at("total") == "35.50"
+    }
+
+    _ = record(ann, week.services[0], "decline")
+    expect manager().get("/players/{ann.id}/fees").json_at("total") == "0.00"
   })
 }
 
