@@ -1,9 +1,6 @@
 # Notes
 
 ## Open questions for the owner
-- The ticket on editing a service says that its calls are kept, but not what happens if a player
-  can't make the new time. Rule 1 wins, so the move is refused with 409 `busy` or `at_weekly_cap`,
-  and the manager has to decline that call or raise that cap first. Is that what you want?
 - The rule for sharing the doubling seats can still be uneven when a service has several of them.
   If three flutes play 120 services that each have two piccolo seats and a plain one, the first gets
   120 piccolo seats and the others 60 each, since the first in the queue always counts as called

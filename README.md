@@ -95,8 +95,12 @@ Each chair, and each of a player's calls, has `lacks`, which lists the seat's in
 player doesn't play now. It's `[]` unless a manager has since changed their instruments.
 
 The lists of services, calls and fees take `?from=2035-03-01&to=2035-03-31`. Services and calls come
-in pages of up to `limit`, so pass a reply's `next` as `cursor`. Those lists refuse any other name
-in the query with 400 `unknown_name`, and put the name in `field`.
+in pages of up to `limit`, so pass a reply's `next` as `cursor`. A damaged cursor gives the first
+page, so stop when a reply has no `next`. Those lists refuse any other name in the query with 400
+`unknown_name`, and put the name in `field`.
+
+A statement that's read just as a service begins may not yet reflect a change that's still being
+saved, such as a move or a decline that was sent a moment before the start.
 
 A write can be retried safely for a day under the same `Idempotency-Key` header, though a new token
 is only ever sent once. Nor is a reply of over 1 MiB kept, as for a very large programme, so its
