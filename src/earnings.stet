@@ -12,16 +12,15 @@ spec fn State.fee_at(
   now: Moment,
 ) -> Rate? {
   made = try @calls.row((service_id, player_id))
-  if doubles_in(made, status, period) and made.slot.starts <= now {
+  if made.status == status and doubles_in(made, period) and made.slot.starts <= now {
     made.seat.doubling_fee
   } else {
     none
   }
 }
 
-spec fn doubles_in(made: Call, status: Status, period: Period) -> Bool {
-  made.status == status
-    and made.seat.doubles.size > 0
+spec fn doubles_in(made: Call, period: Period) -> Bool {
+  made.seat.doubles.size > 0
     and period.from.day_number() <= made.slot.day() <= period.to.day_number()
 }
 
@@ -57,7 +56,7 @@ pub fn State.statement(
   claim if result is some(shown) { @is_statement_of(shown, player_id, :accepted, period, now) }
 
   _ = try @player(viewer, player_id)
-  @statement_of(player_id, :accepted, period, now)
+  @statement_of(player_id, period, now)
 }
 
 pub fn State.payroll(self, manager: Staff<Text>, period: Period, now: Moment) -> Payroll {
@@ -77,8 +76,15 @@ pub fn State.payroll(self, manager: Staff<Text>, period: Period, now: Moment) ->
     }
   }
 
-  players = @payees(manager, :accepted, period, now)
-  unanswered = @payees(manager, :called, period, now)
+  everyone = @all_players(manager).map(((id, details)) => @lines_for(id, details, period, now))
+  (owed, waiting) = (everyone.map(each => each.0), everyone.map(each => each.1))
+  prove every player_id: Text {
+    @players.row(player_id) is none
+      or (owed.any(each => each.player == player_id)
+        and waiting.any(each => each.player == player_id))
+  }
+
+  (players, unanswered) = (by_name(owed), by_name(waiting))
   Payroll { players, total: players.sum(each => each.total), unanswered }
 }
 
@@ -117,58 +123,50 @@ spec fn State.is_true_line(self, line: Payee, status: Status, period: Period, no
     }
 }
 
-fn State.payees(
-  self,
-  manager: Staff<Text>,
-  status: Status,
-  period: Period,
-  now: Moment,
-) -> List<Payee> {
-  claim @are_true_lines(result, status, period, now)
-
-  everyone = @all_players(manager).map(((id, details)) => @payee(id, details, status, period, now))
-  prove every player_id: Text {
-    @players.row(player_id) is none or everyone.any(each => each.player == player_id)
-  }
-
+// Leaves out those who have no fee, and puts the rest in order.
+fn by_name(everyone: [Payee]) -> List<Payee> {
   everyone.filter(each => each.services > 0).sorted_by(each => text_search.fold(each.name))
 }
 
-fn State.payee(
-  self,
-  id: Str,
-  details: Player,
-  status: Status,
-  period: Period,
-  now: Moment,
-) -> Payee {
-  claim result.player == id
-  claim if @players.row(id) == details { @is_true_line(result, status, period, now) }
-  claim every service_id: Text {
-    @fee_at(service_id, id, status, period, now) is none or result.services > 0
+// The player's lines for their accepted calls and their unanswered ones, from one read of them all.
+fn State.lines_for(self, id: Str, details: Player, period: Period, now: Moment) -> (Payee, Payee) {
+  claim if @players.row(id) == details {
+    @is_line_for(result.0, id, :accepted, period, now)
+      and @is_line_for(result.1, id, :called, period, now)
   }
 
-  earned = @statement_of(id, status, period, now)
-  Payee { player: id, name: details.name, services: earned.fees.size, total: earned.total }
+  calls = @doubling_calls(id, period)
+  (earned, unanswered) =
+    (statement.draw_up(calls, :accepted, now), statement.draw_up(calls, :called, now))
+  prove @is_statement_of(earned, id, :accepted, period, now)
+  prove @is_statement_of(unanswered, id, :called, period, now)
+  (earned.summed_up(id, details.name), unanswered.summed_up(id, details.name))
 }
 
-fn State.statement_of(
+spec fn State.is_line_for(
   self,
-  player_id: Str,
+  line: Payee,
+  id: Str,
   status: Status,
   period: Period,
   now: Moment,
-) -> Statement {
-  claim @is_statement_of(result, player_id, status, period, now)
+) -> Bool {
+  line.player == id and @is_true_line(line, status, period, now) and every service_id: Text {
+    @fee_at(service_id, id, status, period, now) is none or line.services > 0
+  }
+}
 
-  statement.draw_up(@doubling_calls(player_id, status, period), now)
+fn State.statement_of(self, player_id: Str, period: Period, now: Moment) -> Statement {
+  claim @is_statement_of(result, player_id, :accepted, period, now)
+
+  statement.draw_up(@doubling_calls(player_id, period), :accepted, now)
 }
 
 // By the id of their service, and in order of time.
-fn State.doubling_calls(self, player_id: Str, status: Status, period: Period) -> Map<Text, Call> {
+fn State.doubling_calls(self, player_id: Str, period: Period) -> Map<Text, Call> {
   claim every service_id: Text {
     result.get(service_id)
-      == if @calls.row((service_id, player_id)) is some(made) and doubles_in(made, status, period) {
+      == if @calls.row((service_id, player_id)) is some(made) and doubles_in(made, period) {
         some(made)
       } else {
         none
@@ -176,8 +174,7 @@ fn State.doubling_calls(self, player_id: Str, status: Status, period: Period) ->
   }
 
   rows = @doubling_rows(player_id, period.from.day_number(), period.to.day_number())
-  in_order =
-    rows.filter(((_, made)) => made.status == status).sorted_by(((_, made)) => made.slot.starts)
+  in_order = rows.sorted_by(((_, made)) => made.slot.starts)
   Map.of(in_order, (((service_id, _), made)) => (service_id, made))
 }
 

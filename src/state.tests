@@ -487,7 +487,7 @@ test "however often someone is booked again, they're paid once, for the seat tha
       }
     }
 
-    earned = state.statement_of("ann", :accepted, Period { from: day, to: day }, after)
+    earned = state.statement_of("ann", Period { from: day, to: day }, after)
     expect earned.fees.map(fee => "{fee.amount}").join(" ")
       == ["", "35.50", "40.00"][(held else 1) - 1]
   }
@@ -575,7 +575,7 @@ test "each list has just the period's services, in order of time" (
       store.Page { items: page.items.map(each => each.service_id), next: page.next }
     })
 
-    earned = state.statement_of(viewer.id, :accepted, period, Moment.epoch() + 120h)
+    earned = state.statement_of(viewer.id, period, Moment.epoch() + 120h)
     expect expected == earned.fees.map(fee => fee.service)
   }
 }

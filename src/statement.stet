@@ -1,6 +1,6 @@
 // What a player has earned by doubling.
 import json { Json }
-import ./call { Call }
+import ./call { Call, Status }
 import ./seat { Money, Rate }
 
 pub data Fee { service: Text, amount: Rate }
@@ -16,11 +16,15 @@ pub Payroll is Json
 
 // `calls` are one player's doubling calls, by the id of their service. Until a service begins it
 // could still be declined or canceled, so its fee doesn't count yet.
-pub fn draw_up(calls: Map<Text, Call>, now: Moment) -> Statement {
-  // Each of those services that has begun has one fee, and no other has any.
+pub fn draw_up(calls: Map<Text, Call>, status: Status, now: Moment) -> Statement {
+  // Each call with that status has one fee once its service has begun, and no other has any.
   claim every id: Text {
     result.fees.count(fee => fee.service == id)
-      == if calls.get(id) is some(made) and made.slot.starts <= now { 1 } else { 0 }
+      == if calls.get(id) is some(made) and made.status == status and made.slot.starts <= now {
+        1
+      } else {
+        0
+      }
   }
 
   claim every fee in result.fees { calls.get(fee.service)?.seat.doubling_fee == fee.amount }
@@ -28,11 +32,15 @@ pub fn draw_up(calls: Map<Text, Call>, now: Moment) -> Statement {
 
   var fees = List<Fee>()
   for id, made in calls {
-    if made.slot.has_begun(now) {
+    if made.status == status and made.slot.has_begun(now) {
       fees.push(Fee { service: id, amount: made.seat.doubling_fee })
     }
   }
 
   total = fees.sum(fee => Money(fee.amount))
   Statement { fees, total }
+}
+
+pub fn Statement.summed_up(self, player: Str, name: Str) -> Payee {
+  Payee { player, name, services: @fees.size, total: @total }
 }
