@@ -190,6 +190,38 @@ def check_programme(programme, seated):
     assert holders(send("GET", programme, token=token)) == {MAX_SEATS + 1: listed[0]["id"]}
 
 
+def check_doubling():
+    """Half of the seats double. At the second service, all of the players have to swap."""
+    everyone = [each for each in send("GET", "/players")["players"] if each["role"] == "member"]
+    for each in everyone[:MAX_SEATS]:
+        send("PATCH", f"/players/{each['id']}", {"section": "band", "instruments": INSTRUMENTS[:16]})
+
+    doubling = {**need(7, MAX_SEATS // 2), "section": "band"}
+    needs = [{**doubling, "doubles": []}, doubling]
+    doublers = []
+    for day in range(2):
+        service = schedule(MONDAY + datetime.timedelta(days=21 + day))
+        chairs = send("POST", f"{service}/seats", {"needs": needs})["sections"][0]["chairs"]
+        doublers += [chair["player"] for chair in chairs if chair["doubles"]]
+    assert len(doublers) == len(set(doublers)) == MAX_SEATS
+
+
+def check_stepping_in():
+    """A full service begins with nobody's answer, and a member who wasn't called steps in."""
+    starts = datetime.datetime.now(datetime.timezone.utc).replace(microsecond=0) + datetime.timedelta(seconds=5)
+    service = schedule(starts)
+    chairs = send("POST", f"{service}/seats", {"needs": [need(7, MAX_SEATS)]})["sections"][0]["chairs"]
+    time.sleep(max(starts.timestamp() - time.time(), 0) + 0.1)
+
+    called = {chair["player"] for chair in chairs}
+    everyone = send("GET", "/players")["players"]
+    spare = next(each for each in everyone if each["section"] == "everyone" and each["id"] not in called)
+    send("POST", f"{service}/calls/{chairs[0]['player']}/decline", status=204)
+    send("POST", f"{service}/seats/{chairs[0]['seat']}/reinstate", {"player": spare["id"]})
+    payroll = send("GET", "/fees")
+    assert payroll["total"] == 1_000_000 and len(payroll["unanswered"]) == MAX_SEATS - 1
+
+
 def check_long_queries(player_id):
     """Each is nearly as long as a request's head may be."""
     for path in ("/fees", "/services", f"/players/{player_id}/calls", f"/players/{player_id}/fees"):
@@ -222,6 +254,8 @@ try:
     check_long_queries(first)
     check_programme(*fill_programmes())
     assert send("GET", "/fees")["total"] == 0
+    check_doubling()
+    check_stepping_in()
     send("DELETE", service, status=204)
 
     server.terminate()
