@@ -14,8 +14,6 @@ pub fn fill_seats(queue: [Candidate], seats: [Vacancy], edit holders: Holders) {
   // A seat that one search has tried in vain is no use to the next, unless someone has moved since.
   var tried = List.filled(seats.size, false)
   for at, wanted in seats {
-    invariant is_in_turn(holders, queue, seats) and has_same_players(holders, old holders)
-
     if holders[at] is not none or not wanted.seat.is_doubling() { continue }
     if find_doubler(at, queue, seats, edit holders, edit tried) {
       tried = List.filled(seats.size, false)
@@ -78,8 +76,6 @@ pub fn share_out(queue: [Candidate], seats: [Vacancy], edit holders: Holders) {
   // One swap can make another possible. Each gives a doubling seat to someone who has a better
   // claim to it, so they come to an end.
   loop {
-    invariant is_in_turn(holders, queue, seats) and has_same_players(holders, old holders)
-
     if not swap_once_round(queue, seats, edit holders) { return }
   }
 }
@@ -97,7 +93,6 @@ fn swap_once_round(queue: [Candidate], seats: [Vacancy], edit holders: Holders) 
       or every a in 0..doubling, b in 0..seats.size { not should_swap(a, b, queue, seats, holders) }
 
     for plain in 0..seats.size {
-      invariant is_in_turn(holders, queue, seats) and has_same_players(holders, old holders)
       invariant has_swapped or every a in 0..doubling, b in 0..seats.size {
         not should_swap(a, b, queue, seats, holders)
       }

@@ -138,6 +138,8 @@ fn State.lines_for(self, id: Str, details: Player, period: Period, now: Moment) 
   calls = @doubling_calls(id, period)
   (earned, unanswered) =
     (statement.draw_up(calls, :accepted, now), statement.draw_up(calls, :called, now))
+
+  // Each line sums up one of these statements.
   prove @is_statement_of(earned, id, :accepted, period, now)
   prove @is_statement_of(unanswered, id, :called, period, now)
   (earned.summed_up(id, details.name), unanswered.summed_up(id, details.name))
