@@ -4,14 +4,14 @@
 - The rule for sharing the doubling seats can still be uneven when a service has several of them.
   If three flutes play 120 services that each have two piccolo seats and a plain one, the first gets
   120 piccolo seats and the others 60 each, since the first in the queue always counts as called
-  first. The program follows the rule as it's written. Should it go by how many each has had instead?
+  first. The program follows the rule as it's written. Should it go by how many each has had?
 
 ## Rules that must always hold
 1. Nobody is booked for two services at the same time, or given a booking past their weekly cap.
    That includes a member who's reinstated or steps in, anyone who's booked through a programme, and
    anyone whose service is moved.
-2. Nobody is given a seat that they can't play, and no seat is given to two people, even when someone
-   is reinstated or steps in.
+2. Nobody is given a seat that they can't play, and no seat is given to two people, even when
+   someone is reinstated or steps in.
 3. Each run of the rotation offers all of a service's empty seats, and each decline before the
    service begins offers the seat that was given up. At that moment, nobody loses their turn to
    someone behind them, and an offered seat is left empty only if nobody who's left fits it. A seat
@@ -98,9 +98,9 @@
   calls nobody to it.
 - A run fills as many doubling seats as any way of seating all of the same members could, so that
   those left for substitutes tend to be plain ones.
-- If two members whom one run calls could swap a doubling seat and a plain one, the doubling seat goes
-  to whoever's latest doubling call was made longer ago. Someone who has had none comes first, and a
-  tie goes to whoever was next in turn. In a programme, a gap counts as one seat.
+- If two members whom one run calls could swap a doubling seat and a plain one, the doubling seat
+  goes to whoever's latest doubling call was made longer ago. Someone who has had none comes first,
+  and a tie goes to whoever was next in turn. In a programme, a gap counts as one seat.
 - Doubling calls count as they do for turns. So declined ones do, deleted ones don't, and those of
   one run are in the order of its queue. A reinstated call goes by the seat that it has now.
 

@@ -1,8 +1,6 @@
 // Compares programmes with a plain model, which is written from the ticket and shares no code with
 // the rota. It keeps a list of every call in the order that they were made.
 
-import arrays
-
 // Players 0 to 3 are members, in order of rank, and 4 is a substitute.
 type Who = Int where 0 <= it <= 4
 type Cap = Int where 0 <= it <= 4
@@ -398,7 +396,7 @@ type FewSteps = List<ProgrammeStep> where it.size <= 20
 
 // The seats are entered while every cap is 0, so that later runs offer several of them at once.
 test "runs of several seats give out the doubling as the plain model does" (
-  lacks_piccolo: [Bool; 5],
+  plays_piccolo: [Bool; 5],
   more_seats: FewSeats,
   steps: FewSteps,
   rotated_alone: [Bool; 7],
@@ -416,5 +414,5 @@ test "runs of several seats give out the doubling as the plain model does" (
   }
 
   all_steps.extend([:rotate(0), :rotate(1)])
-  compare_with_model([0; 5], arrays.map(lacks_piccolo, lacks => not lacks), all_steps)
+  compare_with_model([0; 5], plays_piccolo, all_steps)
 }
