@@ -235,6 +235,10 @@ fn PlainRota.take_step(edit self, step: ProgrammeStep, services: [Int], real: St
 
   match step {
     :add_seat(which, has_piccolo) => {
+      if services.any(service => @seats.count(each => each.service == service) >= 300) {
+        return "too_many_seats"
+      }
+
       @seats_added[which] += 1
       for service in services {
         @seats.push(PlainSeat { service, number: @seats_added[which], has_piccolo })
@@ -389,6 +393,14 @@ test "programmes book the same players as the plain model" (
 ) {
   opening = [ProgrammeStep.add_seat(0, false), :add_seat(1, true), :add_seat(0, true)]
   compare_with_model(caps, [true, false, true, false, true], opening + steps)
+}
+
+test "a full programme refuses another seat as the plain model does, until one is removed" {
+  var steps = List<ProgrammeStep>()
+  for _ in 0..301 { steps.push(:add_seat(1, true)) }
+  steps.extend([:remove_seat(1, 2), :add_seat(1, false), :add_seat(1, false)])
+  steps.extend([:set_cap(1, 4), :rotate(1)])
+  compare_with_model([0; 5], [true, false, true, false, true], steps)
 }
 
 type FewSeats = List<(Which, Bool)> where it.size <= 6
