@@ -1,11 +1,5 @@
 # Notes
 
-## Open questions for the owner
-- The rule for sharing the doubling seats can still be uneven when a service has several of them.
-  If three flutes play 120 services that each have two piccolo seats and a plain one, the first gets
-  120 piccolo seats and the others 60 each, since the first in the queue always counts as called
-  first. The program follows the rule as it's written. Should it go by how many each has had?
-
 ## Rules that must always hold
 1. Nobody is booked for two services at the same time, or given a booking past their weekly cap.
    That includes a member who's reinstated or steps in, anyone who's booked through a programme, and

@@ -90,6 +90,11 @@ It also takes `flûte` and `flute`, or `e♭` and `e-flat`, for different instru
 When a player leaves, set their `weekly_cap` to 0, revoke their token, and decline each of their
 upcoming calls. They stay on the list of players, with their past calls and fees.
 
+Of the members whom a run calls, a doubling seat goes to whoever has waited longest for one.
+**Shares can be uneven when the same players fill several doubling seats at every service.** If
+three flutes play 120 services that each have two piccolo seats and a plain one, they get 120, 60
+and 60 piccolo seats.
+
 On a roster, a `seat` number says what's played, and a `chair` number says where its player sits.
 Each chair, and each of a player's calls, has `lacks`, which lists the seat's instruments that the
 player doesn't play now. It's `[]` unless a manager has since changed their instruments.
