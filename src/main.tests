@@ -64,6 +64,14 @@ test "each route keeps substitutes apart, and keeps them from the managers' work
   access_test.run(with_server, set_up_substitute)
 }
 
+test "anyone may ask whether the server is up, but only a player has details of their own" {
+  with_server(() => {
+    expect anonymous().get("/healthz").status() == 200
+    expect anonymous().get("/me").status() == 401
+    expect manager().get("/me").status() == 404
+  })
+}
+
 test "a member is refused all of the managers' work" {
   with_server(() => {
     ann = hire_flutes(["Ann"])[0]

@@ -179,9 +179,9 @@ pub fn programme_on(days: [Int] = [8, 9, 10], title: Str = "Brahms week") -> Ser
   Series { path: "/programmes/{make_programme(services, title: title).text_at("id")}", services }
 }
 
-// The ids of the services in a reply about a programme.
-pub fn service_ids(programme: Reply) -> List<Text> {
-  List.filled_by(programme.int_at("services.size"), i => programme.text_at("services.{i}.id"))
+// The ids of the services in a programme, or on a page of the schedule.
+pub fn service_ids(listed: Reply) -> List<Text> {
+  List.filled_by(listed.int_at("services.size"), i => listed.text_at("services.{i}.id"))
 }
 
 pub fn Series.need_flutes(self, count: Int = 1, doubles: [Str] = []) -> Reply {

@@ -55,6 +55,21 @@ test "the piccolo seat goes round the section, even across a restart" {
   })
 }
 
+// README.md gives this limit of the rule.
+test "of three who fill two piccolo seats at every service, the first always doubles" {
+  with_server(() => {
+    _ = hire_doublers(["Ann", "Bea", "Cy"])
+    given = [8, 9, 10, 11, 12, 13].map(day => {
+      id = schedule(day)
+      _ = enter("/services/{id}", ["", "piccolo", "piccolo"])
+      parts_at(id)
+    })
+
+    round: List<Text> = [`Ann["piccolo"] Bea["piccolo"] Cy[]`, `Ann["piccolo"] Bea[] Cy["piccolo"]`]
+    expect given == round + round + round
+  })
+}
+
 test "a programme's piccolo seat counts once, and not at all when it's been canceled" {
   with_server(() => {
     _ = hire_doublers(["Ann", "Bea"])

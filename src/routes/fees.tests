@@ -22,6 +22,10 @@ fn total_for(person: Person, query: Str = "") -> Text {
   person.client.get("/players/{person.id}/fees{query}").json_at("total")
 }
 
+fn line_for(person: Person, name: Str, services: Int, total: Str) -> Text {
+  "\{\"player\":\"{person.id}\",\"name\":\"{name}\",\"services\":{services},\"total\":{total}}"
+}
+
 test "doubling is paid once per service, however many instruments or acceptances there are" {
   with_server(() => {
     ann = hire(player_json("Ann", 1, instruments: all_flutes))
@@ -64,6 +68,21 @@ test "the fee goes to whoever took the seat, and not to those who declined or ne
   })
 }
 
+test "a substitute who's booked after the start is paid the seat's fee, and not the new rate" {
+  with_server(() => {
+    (sam, tonight) =
+      (hire_substitute("Sam", instruments: ["flute", "piccolo"]), schedule(1, hour: 10))
+    set_rate("piccolo", "35.50")
+    _ = need_flutes(tonight, doubles: ["piccolo"])
+    move_clock(1h)
+    set_rate("piccolo", "50")
+    expect phone(sam, tonight).status() == 200
+
+    expect manager().get("/fees").json_at("players") == "[{line_for(sam, "Sam", 1, "35.50")}]"
+    expect total_for(sam) == "35.50"
+  })
+}
+
 test "the payroll lists each player who's owed a fee for those dates, by name, and adds them up" {
   with_server(() => {
     zoe = hire(player_json("Zoe", 1, instruments: all_flutes))
@@ -95,10 +114,6 @@ test "the payroll lists each player who's owed a fee for those dates, by name, a
     hers = zoe.client.get("/players/{zoe.id}/fees")
     expect [0, 1, 2].map(i => hers.text_at("fees.{i}.service")) == [morning, evening, next_day]
   })
-}
-
-fn line_for(person: Person, name: Str, services: Int, total: Str) -> Text {
-  "\{\"player\":\"{person.id}\",\"name\":\"{name}\",\"services\":{services},\"total\":{total}}"
 }
 
 test "a doubler who never answered is listed apart, until a manager records their acceptance" {

@@ -1,8 +1,8 @@
 import tasks
 import server/scenarios { move_clock }
 import ../scenes {
-  hire, hire_flutes, manager, need_flutes, player_json, roster_of, schedule, seated, service_json,
-  set_rate, with_server,
+  hire, hire_doublers, hire_flutes, manager, need_flutes, player_json, roster_of, schedule, seated,
+  service_json, set_rate, with_server,
 }
 
 with scenarios
@@ -41,6 +41,28 @@ test "work rotates through a section, and those chosen sit by rank" {
     _ = hire_flutes(["Cy", "Bo", "Ann"])
     rosters = [2, 3, 4, 5].map(day => seated(need_flutes(schedule(day), 2)).join(" "))
     expect rosters == ["Cy Bo", "Cy Ann", "Bo Ann", "Cy Bo"]
+  })
+}
+
+// Each of the first section's chairs, from the front, with its player and their seat.
+fn chairs_at(service_id: Str) -> List<(Int, Text, Int)> {
+  roster = roster_of(service_id)
+  names = seated(roster)
+  List.filled_by(names.size, i => {
+    chair = "sections.0.chairs.{i}"
+    (roster.int_at("{chair}.chair"), names[i], roster.int_at("{chair}.seat"))
+  })
+}
+
+test "a change of rank moves the chairs and not the seats, even once the service has begun" {
+  with_server(() => {
+    (ann, tonight) = (hire_doublers(["Ann", "Bea"])[0], schedule(1, hour: 10))
+    _ = need_flutes(tonight, 2)
+    expect chairs_at(tonight) == [(1, "Ann", 1), (2, "Bea", 2)]
+
+    move_clock(1h)
+    expect manager().patch("/players/{ann.id}", `{"rank":3}`).status() == 200
+    expect chairs_at(tonight) == [(1, "Bea", 2), (2, "Ann", 1)]
   })
 }
 

@@ -1,6 +1,7 @@
 import server/scenarios { move_clock }
 import ../scenes {
-  hire, hire_flutes, need_flutes, seated, manager, player_json, service_json, with_server,
+  hire, hire_flutes, need_flutes, seated, manager, player_json, service_ids, service_json,
+  with_server,
 }
 
 with scenarios
@@ -18,6 +19,21 @@ test "a member sees the schedule in order, by dates and in pages" {
     second = ann.client.get("{query}&cursor={first.text_at("next")}")
     expect second.int_at("services.size") == 1 and second.text_at("services.0.id") == ids[0]
     expect ann.client.get("/services?from=2027-03-09&to=2027-03-04").status() == 400
+  })
+}
+
+test "a page holds 1 to 200 services, and a damaged cursor gives the first one" {
+  with_server(() => {
+    ids = [8, 9, 10].map(day => scenes.schedule(day))
+    first = manager().get("/services?limit=2")
+    expect service_ids(first) == ids[..2] and first.text_at("next") != ""
+    expect manager().get("/services?limit=2&cursor=undefined").body == first.body
+
+    whole = manager().get("/services?limit=200")
+    expect service_ids(whole) == ids and not whole.body.contains(`"next"`)
+    for limit in [0, 201] {
+      expect manager().get("/services?limit={limit}").status() == 400
+    }
   })
 }
 

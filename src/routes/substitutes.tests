@@ -1,8 +1,8 @@
 import tasks
 import server/scenarios
 import ../scenes {
-  answer, hire_flutes, hire_substitute, manager, need_flutes, phone, roster_of, schedule, seated,
-  set_rate, with_server,
+  answer, hire, player_json, hire_flutes, hire_substitute, manager, need_flutes, phone, roster_of,
+  schedule, seated, set_rate, with_server,
 }
 
 with scenarios
@@ -29,6 +29,24 @@ test "a manager gets a phone list, and records a substitute's acceptance" {
     booked = phone(tia, concert, 2)
     expect seated(booked) == ["Ann", "Tia"]
       and booked.text_at("sections.0.chairs.1.status") == "accepted"
+  })
+}
+
+fn phone_list(service_id: Str) -> List<Text> {
+  listed = manager().get("/services/{service_id}/seats/1/substitutes")
+  List.filled_by(listed.int_at("substitutes.size"), i => listed.text_at("substitutes.{i}.name"))
+}
+
+test "a substitute from another section is phoned last, and sits in the seat's section" {
+  with_server(() => {
+    sam = hire(player_json("Sam", 1, role: "substitute", section: "oboes"))
+    (_, concert) = (hire_substitute("Tia", 2), with_one_seat(5))
+    expect phone_list(concert) == ["Tia", "Sam"]
+
+    booked = phone(sam, concert)
+    expect seated(booked) == ["Sam"] and booked.text_at("sections.0.section") == "flutes"
+    expect booked.int_at("sections.size") == 1
+    expect phone_list(concert) == ["Tia"]
   })
 }
 
