@@ -158,52 +158,6 @@ pub fn State.schedule_page(
 
 pub fn State.all_rates(self, _manager: Staff<Text>) -> Map<Text, Rate> { @rates.all().to_map() }
 
-// A member answers their own calls until the service begins. A manager can record anyone's answer
-// at any time, as when someone phones in sick or doesn't turn up.
-fn State.call_to_answer(
-  self,
-  viewer: Viewer,
-  service_id: Str,
-  player_id: Str,
-  now: Moment,
-) -> Call {
-  claim succeeds
-    == (@calls.get((service_id, player_id)) is some(made)
-      and (viewer.standing is :manager
-        or (viewer.standing is :member and viewer.id == player_id and now < made.slot.starts)))
-  claim if succeeds { @calls.get((service_id, player_id)) == result }
-
-  viewer.check_may_answer_for(player_id)
-  found = error.found(@calls.get((service_id, player_id)))
-  if viewer.standing is :member { check_upcoming(found.slot, now) }
-  found
-}
-
-// Those of a programme's remaining services at which the player has a call that they haven't
-// declined. It fails if they have no call at any of them.
-fn State.bookings_to_answer(
-  self,
-  viewer: Viewer,
-  programme_id: Str,
-  player_id: Str,
-  now: Moment,
-) -> Occasions {
-  claim if @could_answer(viewer, programme_id, player_id, now) { succeeds }
-  claim if succeeds { @are_held(result, programme_id, player_id, now) }
-
-  viewer.check_may_answer_for(player_id)
-  remaining = @remaining(programme_id, now)
-  if not remaining.any(each => @calls.has((each.service_id, player_id))) { fail error.not_found() }
-  remaining.filter(
-    each => @calls.get((each.service_id, player_id)) is some(made) and made.is_booked()
-  )
-}
-
-fn Viewer.check_may_answer_for(self, player_id: Str) {
-  if @standing is :substitute { fail error.forbidden("a substitute answers by phone") }
-  if not @may_see_affairs_of(player_id) { fail error.not_found() }
-}
-
 pub data Engagement { service_id: Text, service: Service, call: Call, player: Player }
 
 // One page of a player's calls, in order of time.
@@ -256,38 +210,4 @@ fn State.engagement(self, viewer: Viewer, key: (Text, Text), made: Call) -> Enga
     call: made,
     player: try @player(viewer, player_id),
   }
-}
-
-// The substitutes who could take a seat, in the order to phone them.
-pub fn State.substitutes_for(
-  self,
-  manager: Staff<Text>,
-  service_id: Str,
-  seat_number: Int,
-) -> List<(Text, Player)> {
-  (when, wanted) = @seat_at(service_id, seat_number)
-  @phone_list(manager, Offer {
-    seat_number,
-    seat: wanted,
-    gap: [Occasion { service_id, slot: when }],
-  })
-}
-
-// The same, for the whole of a seat's gap in a programme.
-pub fn State.programme_substitutes(
-  self,
-  manager: Staff<Text>,
-  id: Str,
-  seat_number: Int,
-  now: Moment,
-) -> List<(Text, Player)> {
-  offered = @programme_gap(id, seat_number, now)
-  if offered.gap.is_empty() { fail seat_taken() }
-  @phone_list(manager, offered)
-}
-
-fn State.phone_list(self, manager: Staff<Text>, offered: Offer) -> List<(Text, Player)> {
-  @all_players(manager)
-    .filter(((id, details)) => @substitute_refusal(id, details, offered) is none)
-    .sorted_by(((_, details)) => (details.section != offered.seat.section, details.rank))
 }

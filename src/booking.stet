@@ -41,162 +41,6 @@ pub fn State.rotate(edit self, service_id: Str, now: Moment) {
   proof one_service_is_rotated(self, was, Occasion { service_id, slot: when })
 }
 
-pub fn State.accept(edit self, viewer: Viewer, service_id: Str, player_id: Str, now: Moment) {
-  claim succeeds
-    == ((old self).call_to_answer(viewer, service_id, player_id, now) succeeds
-      and (old self).booking(service_id, player_id) is not none)
-  claim if succeeds {
-    (old @calls).row((service_id, player_id)) is some(made)
-      and @calls.row((service_id, player_id)) == Call { ..made, status: :accepted }
-  }
-
-  made = @call_to_answer(viewer, service_id, player_id, now)
-  if not made.is_booked() {
-    fail error.conflict("the call has been declined", code: "declined")
-  }
-
-  @calls.put((service_id, player_id), Call { ..made, status: :accepted })
-}
-
-// The player has used their turn, and their seat goes to the next in the rotation.
-pub fn State.decline(edit self, viewer: Viewer, service_id: Str, player_id: Str, now: Moment) {
-  claim succeeds == ((old self).call_to_answer(viewer, service_id, player_id, now) succeeds)
-  claim if succeeds {
-    (old @calls).row((service_id, player_id)) is some(made)
-      and @calls.row((service_id, player_id)) == Call { ..made, status: :declined }
-  }
-
-  claim @has_setup_of(old self) and @latest_turn >= old @latest_turn
-  claim every key: (Text, Text) {
-    key == (service_id, player_id)
-      or identical(@calls.row(key), (old @calls).row(key))
-      or (key.0 == service_id and (old @calls).row(key) is none)
-  }
-
-  // Only the seat that they gave up is offered, and only until the service begins.
-  claim every id: Text {
-    if @new_call(old self, service_id, id) is some(next) {
-      (old self).booking(service_id, player_id) is some(made)
-        and now < made.slot.starts
-        and next.seat_number == made.seat_number
-        and next.seat == made.seat
-        and @is_proper_call(old self, service_id, id, made.slot)
-    }
-  }
-
-  claim @new_calls_share_no_seat(old self, service_id)
-  claim if succeeds
-      and (old self).booking(service_id, player_id) is some(made)
-      and now < made.slot.starts {
-    @passes_nobody_over(old self, service_id, made.slot, made.seat_number, made.seat)
-  }
-
-  made = @call_to_answer(viewer, service_id, player_id, now)
-  if not made.is_booked() { return }
-
-  spec was = self
-  @calls.put((service_id, player_id), Call { ..made, status: :declined })
-
-  // Everyone else stands as they did.
-  prove every id: Text {
-    id == player_id or @workload(id, made.slot.week()) == was.workload(id, made.slot.week())
-  }
-
-  prove every id: Text { id == player_id or @last_turn(id) == was.last_turn(id) }
-  prove every id: Text {
-    @could_call(service_id, id, made.slot, made.seat)
-      == was.could_call(service_id, id, made.slot, made.seat)
-  }
-
-  if not made.slot.has_begun(now) {
-    gap: Occasions = [Occasion { service_id, slot: made.slot }]
-    @call_members(gap, [Offer { seat_number: made.seat_number, seat: made.seat, gap }])
-  }
-}
-
-// Records that a substitute has said yes on the phone. That may be after the service has begun.
-pub fn State.book_substitute(edit self, service_id: Str, seat_number: Int, player_id: Str) {
-  claim succeeds == (old self).could_book_substitute(service_id, seat_number, player_id)
-  claim if succeeds {
-    @calls.row((service_id, player_id)) is some(made)
-      and made.status is :accepted
-      and made.seat_number == seat_number
-  }
-
-  (when, wanted, details) = @empty_seat_for(service_id, seat_number, player_id)
-  gap: Occasions = [Occasion { service_id, slot: when }]
-  @give_to_substitute(player_id, details, Offer { seat_number, seat: wanted, gap })
-}
-
-fn State.give_to_substitute(edit self, player_id: Str, details: Player, offered: Offer) {
-  claim succeeds
-    == (details.role is :substitute
-      and offered.seat.is_playable_by(details)
-      and (old self).has_room_for(player_id, details, offered.gap))
-  claim if succeeds { @has_booked_substitute(old self, player_id, offered) }
-  claim if succeeds { @adds_no_clash(old self, player_id) }
-
-  if @substitute_refusal(player_id, details, offered) is some(refusal) { fail refusal }
-
-  @latest_turn += 1
-  @book(player_id, offered, :accepted, @latest_turn)
-}
-
-// Books a member who has declined this service into any of its empty seats. Once it has begun, one
-// who wasn't called may step in too. A declined call is replaced, so either way they have one call,
-// one turn and one fee at most.
-pub fn State.reinstate(edit self, service_id: Str, seat_number: Int, player_id: Str, now: Moment) {
-  claim succeeds == (old self).could_reinstate(service_id, seat_number, player_id, now)
-  claim if succeeds {
-    @calls.row((service_id, player_id)) is some(made)
-      and made.status is :accepted
-      and made.seat_number == seat_number
-      and @seats.row((service_id, seat_number)) == made.seat
-  }
-
-  claim @has_setup_of(old self) and every key: (Text, Text) {
-    (succeeds and key == (service_id, player_id))
-      or identical(@calls.row(key), (old @calls).row(key))
-  }
-
-  // Someone who steps in goes to the back of the queue. Nobody else gains or loses a place in it.
-  claim if @new_call(old self, service_id, player_id) is some(made) {
-    made.turn == @latest_turn and @latest_turn == old @latest_turn + 1
-  } else {
-    @latest_turn == old @latest_turn
-  }
-
-  claim every id: Text {
-    if @new_call(old self, service_id, id) is none { @last_turn(id) == (old self).last_turn(id) }
-  }
-
-  (when, wanted, details) = @empty_seat_for(service_id, seat_number, player_id)
-  earlier = @calls.get((service_id, player_id))
-  is_eligible = if earlier is some(made) { not made.is_booked() } else { when.has_begun(now) }
-  if details.role is not :member or not is_eligible {
-    fail error.conflict("they aren't a member who has declined this service", code: "not_declined")
-  }
-
-  if not fits(details, wanted) {
-    fail error.conflict(
-      "they aren't in the seat's section, or don't play all of its instruments",
-      code: "unqualified",
-    )
-  }
-
-  gap = [Occasion { service_id, slot: when }]
-  if @room_refusal(player_id, details, gap) is some(refusal) { fail refusal }
-
-  if earlier is none { @latest_turn += 1 }
-  @calls.put((service_id, player_id), Call {
-    seat_number,
-    seat: wanted,
-    slot: when,
-    status: :accepted,
-    turn: earlier?.turn else @latest_turn,
-  })
-}
-
 // Looks up a seat and the player whom a manager wants in it, and fails if somebody holds it.
 fn State.empty_seat_for(
   self,
@@ -215,20 +59,6 @@ fn State.player_to_book(self, id: Str) -> Player {
 }
 
 fn seat_taken() -> error.Error { error.conflict("the seat is taken", code: "seat_taken") }
-
-// A substitute may play in any section, as a violinist does with the firsts or the seconds. Someone
-// who already has a seat at this service is busy.
-fn State.substitute_refusal(self, id: Str, details: Player, offered: Offer) -> error.Error? {
-  if details.role is not :substitute {
-    return error.conflict("members are called by the rotation", code: "not_a_substitute")
-  }
-
-  if not offered.seat.is_playable_by(details) {
-    return error.conflict("they don't play all of the seat's instruments", code: "unqualified")
-  }
-
-  @room_refusal(id, details, offered.gap)
-}
 
 fn State.room_refusal(self, id: Str, details: Player, gap: [Occasion]) -> error.Error? {
   claim (result is none) == @has_room_for(id, details, gap)

@@ -1,6 +1,7 @@
 // The stored data. Its tables are private, so a route can only reach them through this module's
 // parts, which ask who is calling.
-part access, booking, changes, earnings, editing, lemmas, programmes, rules, seating, terms
+part access, answers, booking, changes, earnings, editing, lemmas, programmes, reinstating, rules
+part seating, substitutes, terms
 
 import codec
 import error

@@ -1,0 +1,230 @@
+// How a call is accepted or declined, at one service or for a whole programme.
+part of state
+
+pub fn State.accept(edit self, viewer: Viewer, service_id: Str, player_id: Str, now: Moment) {
+  claim succeeds
+    == ((old self).call_to_answer(viewer, service_id, player_id, now) succeeds
+      and (old self).booking(service_id, player_id) is not none)
+  claim if succeeds {
+    (old @calls).row((service_id, player_id)) is some(made)
+      and @calls.row((service_id, player_id)) == Call { ..made, status: :accepted }
+  }
+
+  made = @call_to_answer(viewer, service_id, player_id, now)
+  if not made.is_booked() {
+    fail error.conflict("the call has been declined", code: "declined")
+  }
+
+  @calls.put((service_id, player_id), Call { ..made, status: :accepted })
+}
+
+// The player has used their turn, and their seat goes to the next in the rotation.
+pub fn State.decline(edit self, viewer: Viewer, service_id: Str, player_id: Str, now: Moment) {
+  claim succeeds == ((old self).call_to_answer(viewer, service_id, player_id, now) succeeds)
+  claim if succeeds {
+    (old @calls).row((service_id, player_id)) is some(made)
+      and @calls.row((service_id, player_id)) == Call { ..made, status: :declined }
+  }
+
+  claim @has_setup_of(old self) and @latest_turn >= old @latest_turn
+  claim every key: (Text, Text) {
+    key == (service_id, player_id)
+      or identical(@calls.row(key), (old @calls).row(key))
+      or (key.0 == service_id and (old @calls).row(key) is none)
+  }
+
+  // Only the seat that they gave up is offered, and only until the service begins.
+  claim every id: Text {
+    if @new_call(old self, service_id, id) is some(next) {
+      (old self).booking(service_id, player_id) is some(made)
+        and now < made.slot.starts
+        and next.seat_number == made.seat_number
+        and next.seat == made.seat
+        and @is_proper_call(old self, service_id, id, made.slot)
+    }
+  }
+
+  claim @new_calls_share_no_seat(old self, service_id)
+  claim if succeeds
+      and (old self).booking(service_id, player_id) is some(made)
+      and now < made.slot.starts {
+    @passes_nobody_over(old self, service_id, made.slot, made.seat_number, made.seat)
+  }
+
+  made = @call_to_answer(viewer, service_id, player_id, now)
+  if not made.is_booked() { return }
+
+  spec was = self
+  @calls.put((service_id, player_id), Call { ..made, status: :declined })
+
+  // Everyone else stands as they did.
+  prove every id: Text {
+    id == player_id or @workload(id, made.slot.week()) == was.workload(id, made.slot.week())
+  }
+
+  prove every id: Text { id == player_id or @last_turn(id) == was.last_turn(id) }
+  prove every id: Text {
+    @could_call(service_id, id, made.slot, made.seat)
+      == was.could_call(service_id, id, made.slot, made.seat)
+  }
+
+  if not made.slot.has_begun(now) {
+    gap: Occasions = [Occasion { service_id, slot: made.slot }]
+    @call_members(gap, [Offer { seat_number: made.seat_number, seat: made.seat, gap }])
+  }
+}
+
+// A member answers their own calls until the service begins. A manager can record anyone's answer
+// at any time, as when someone phones in sick or doesn't turn up.
+fn State.call_to_answer(
+  self,
+  viewer: Viewer,
+  service_id: Str,
+  player_id: Str,
+  now: Moment,
+) -> Call {
+  claim succeeds
+    == (@calls.get((service_id, player_id)) is some(made)
+      and (viewer.standing is :manager
+        or (viewer.standing is :member and viewer.id == player_id and now < made.slot.starts)))
+  claim if succeeds { @calls.get((service_id, player_id)) == result }
+
+  viewer.check_may_answer_for(player_id)
+  found = error.found(@calls.get((service_id, player_id)))
+  if viewer.standing is :member { check_upcoming(found.slot, now) }
+  found
+}
+
+fn Viewer.check_may_answer_for(self, player_id: Str) {
+  if @standing is :substitute { fail error.forbidden("a substitute answers by phone") }
+  if not @may_see_affairs_of(player_id) { fail error.not_found() }
+}
+
+// ## A whole programme
+
+// It leaves alone the calls that have been declined.
+pub fn State.accept_programme(edit self, viewer: Viewer, id: Str, player_id: Str, now: Moment) {
+  claim if (old self).could_answer(viewer, id, player_id, now) { succeeds }
+  claim if succeeds {
+    any held: Occasions {
+      (old self).are_held(held, id, player_id, now)
+        and @has_answered(old self, player_id, held, :accepted)
+    }
+  }
+
+  claim if succeeds {
+    every other: Text { other == player_id or @has_calls_of(old self, other) }
+  }
+
+  held = @bookings_to_answer(viewer, id, player_id, now)
+  if held.is_empty() {
+    fail error.conflict("the calls have all been declined", code: "declined")
+  }
+
+  @record_answers(viewer, player_id, held, :accepted, now)
+}
+
+// Each seat that they give up is offered for just the services at which they held it.
+pub fn State.decline_programme(edit self, viewer: Viewer, id: Str, player_id: Str, now: Moment) {
+  claim if (old self).could_answer(viewer, id, player_id, now) { succeeds }
+  claim if succeeds {
+    any held: Occasions {
+      (old self).are_held(held, id, player_id, now)
+        and @has_answered(old self, player_id, held, :declined)
+        and @has_passed_on(old self, player_id, held)
+    }
+  }
+
+  claim if succeeds { @fills_only_seats_of(old self, player_id) }
+  claim if succeeds { @new_calls_are_sound(old self) }
+
+  held = @bookings_to_answer(viewer, id, player_id, now)
+  if held.is_empty() { return }
+
+  given_up = @seats_held(player_id, held)
+  spec was = self
+  @record_answers(viewer, player_id, held, :declined, now)
+  spec between = self
+  @call_members(held, given_up)
+  proof {
+    decline_is_passed_on(self, between, was, player_id, held, given_up)
+    decline_frees_the_seats(self, between, was, player_id, held, given_up)
+  }
+}
+
+// Those of a programme's remaining services at which the player has a call that they haven't
+// declined. It fails if they have no call at any of them.
+fn State.bookings_to_answer(
+  self,
+  viewer: Viewer,
+  programme_id: Str,
+  player_id: Str,
+  now: Moment,
+) -> Occasions {
+  claim if @could_answer(viewer, programme_id, player_id, now) { succeeds }
+  claim if succeeds { @are_held(result, programme_id, player_id, now) }
+
+  viewer.check_may_answer_for(player_id)
+  remaining = @remaining(programme_id, now)
+  if not remaining.any(each => @calls.has((each.service_id, player_id))) { fail error.not_found() }
+  remaining.filter(
+    each => @calls.get((each.service_id, player_id)) is some(made) and made.is_booked()
+  )
+}
+
+fn State.record_answers(
+  edit self,
+  viewer: Viewer,
+  player_id: Str,
+  held: Occasions,
+  status: Status,
+  now: Moment,
+) {
+  claim @has_setup_of(old self) and @latest_turn == old @latest_turn
+  claim every id: Text { id == player_id or @has_calls_of(old self, id) }
+  claim if succeeds { @has_answered(old self, player_id, held, status) }
+  claim succeeds == every each in held {
+    (old self).call_to_answer(viewer, each.service_id, player_id, now) succeeds
+  }
+
+  for done, each in held {
+    invariant @has_setup_of(old self) and @latest_turn == old @latest_turn
+    invariant every id: Text { id == player_id or @has_calls_of(old self, id) }
+    invariant @has_answered(old self, player_id, held[..done], status)
+    invariant every earlier in held[..done] {
+      (old self).call_to_answer(viewer, earlier.service_id, player_id, now) succeeds
+    }
+
+    made = @call_to_answer(viewer, each.service_id, player_id, now)
+    @calls.put((each.service_id, player_id), Call { ..made, status })
+  }
+}
+
+// Each seat that the player has a call for, with those of the services at which they do.
+fn State.seats_held(self, player_id: Str, occasions: Occasions) -> List<Offer> {
+  claim every each in result {
+    each.is_among(occasions) and @is_held_by(each, player_id, occasions)
+  }
+
+  claim are_different_offers(result)
+  claim every each in occasions {
+    @calls.row((each.service_id, player_id)) is none
+      or result.any(offered => @holds(player_id, each.service_id, offered))
+  }
+
+  seats = offer.in_order(occasions.filter_map(each => @seat_held(each.service_id, player_id)))
+  seats.map(((seat_number, wanted)) => Offer {
+    seat_number,
+    seat: wanted,
+    gap: occasions.filter(each => {
+      @seat_held(each.service_id, player_id) is some((number, held))
+        and number == seat_number
+        and held == wanted
+    }),
+  })
+}
+
+fn State.seat_held(self, service_id: Str, player_id: Str) -> (Int, Seat)? {
+  made = try @calls.get((service_id, player_id))
+  (made.seat_number, made.seat)
+}
