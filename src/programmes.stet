@@ -55,26 +55,6 @@ pub fn State.remove_programme_seat(edit self, id: Str, seat_number: Int, now: Mo
   for each in remaining { @delete_seat(each.service_id, seat_number) }
 }
 
-// Offers each seat's whole gap to one member.
-pub fn State.rotate_programme(edit self, id: Str, now: Moment) {
-  claim succeeds == any service_id: Text { (old self).is_remaining(id, service_id, now) }
-  claim if succeeds {
-    any remaining: Occasions {
-      (old self).are_remaining(remaining, id, now) and @has_rotated(old self, remaining)
-    }
-  }
-
-  claim @adds_only_sound_calls(old self)
-  claim every service_id: Text { @new_calls_share_no_seat(old self, service_id) }
-  claim every service_id: Text, player_id: Text {
-    if @new_call(old self, service_id, player_id) is some(made) {
-      (old self).is_open_to(service_id, made)
-    }
-  }
-
-  @fill_gaps(@remaining(id, now))
-}
-
 fn State.seat_in(self, occasions: [Occasion], seat_number: Int) -> Seat {
   error.found(occasions.filter_map(each => @seats.get((each.service_id, seat_number))).first())
 }

@@ -247,14 +247,3 @@ fn State.calls_are_at(self, service_id: Str, when: Slot?) -> Bool {
   prove every (key, made) in rows { @calls.row((service_id, key.1)) == made }
   rows.all(((_, made)) => when == made.slot)
 }
-
-// Whether the player is booked at that time for any service but this one.
-fn State.has_clash(self, service_id: Str, player_id: Str, when: Slot) -> Bool {
-  claim result == any other_id: Text {
-    other_id != service_id
-      and @booking(other_id, player_id) is some(other)
-      and not are_apart(other.slot, when)
-  }
-
-  @bookings_during(player_id, when).any(((other_id, _)) => other_id != service_id)
-}

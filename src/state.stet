@@ -1,7 +1,7 @@
 // The stored data. Its tables are private, so a route can only reach them through this module's
 // parts, which ask who is calling.
-part access, answers, booking, changes, earnings, editing, lemmas, programmes, reinstating, rules
-part seating, substitutes, terms
+part access, answers, booking, changes, earnings, editing, lemmas, lookups, planning, programmes
+part reinstating, rules, runs, seating, substitutes, terms
 
 import codec
 import error
