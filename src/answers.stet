@@ -69,7 +69,7 @@ pub fn State.decline(edit self, viewer: Viewer, service_id: Str, player_id: Str,
   }
 
   if not made.slot.has_begun(now) {
-    gap: Occasions = [Occasion { service_id, slot: made.slot }]
+    gap = offer.one_service(service_id, made.slot)
     @call_members(gap, [Offer { seat_number: made.seat_number, seat: made.seat, gap }])
   }
 }

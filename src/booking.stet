@@ -7,11 +7,11 @@ fn State.empty_seat_for(
   service_id: Str,
   seat_number: Int,
   player_id: Str,
-) -> (Slot, Seat, Player) {
-  (when, wanted) = @seat_at(service_id, seat_number)
+) -> (Offer, Player) {
+  offered = @offer_at(service_id, seat_number)
   details = @player_to_book(player_id)
   if @is_taken(service_id, seat_number) { fail seat_taken() }
-  (when, wanted, details)
+  (offered, details)
 }
 
 fn State.player_to_book(self, id: Str) -> Player {

@@ -4,8 +4,11 @@ part of state
 
 // ## Seats
 
-fn State.seat_at(self, service_id: Str, seat_number: Int) -> (Slot, Seat) {
-  (error.found(@services.get(service_id)).slot, error.found(@seats.get((service_id, seat_number))))
+// The seat, as it's offered at just that service, even if it's taken.
+fn State.offer_at(self, service_id: Str, seat_number: Int) -> Offer {
+  when = error.found(@services.get(service_id)).slot
+  wanted = error.found(@seats.get((service_id, seat_number)))
+  Offer { seat_number, seat: wanted, gap: offer.one_service(service_id, when) }
 }
 
 // A service's seats, with their numbers.

@@ -12,8 +12,15 @@ pub type Occasions = List<Occasion>
     it[earlier].service_id != it[later].service_id and not it[earlier].slot.overlaps(it[later].slot)
   }
 
-// Whoever takes it plays the whole gap. A service's own routes offer a gap of just that service.
+// A service's own routes do what a programme's do, for just that service.
+pub fn one_service(service_id: Str, when: Slot) -> Occasions {
+  [Occasion { service_id, slot: when }]
+}
+
+// Whoever takes it plays the whole gap.
 pub data Offer { seat_number: Int, seat: Seat, gap: Occasions }
+
+pub fn Offer.has_begun(self, now: Moment) -> Bool { @gap.any(each => each.slot.has_begun(now)) }
 
 // How much of that week's cap it would take to play them all.
 pub fn count_in_week(gap: [Occasion], week: Int) -> Int {

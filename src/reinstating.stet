@@ -29,29 +29,35 @@ pub fn State.reinstate(edit self, service_id: Str, seat_number: Int, player_id: 
     if @new_call(old self, service_id, id) is none { @last_turn(id) == (old self).last_turn(id) }
   }
 
-  (when, wanted, details) = @empty_seat_for(service_id, seat_number, player_id)
-  earlier = @calls.get((service_id, player_id))
-  is_eligible = if earlier is some(made) { not made.is_booked() } else { when.has_begun(now) }
-  if details.role is not :member or not is_eligible {
-    fail error.conflict("they aren't a member who has declined this service", code: "not_declined")
-  }
+  (offered, details) = @empty_seat_for(service_id, seat_number, player_id)
+  if details.role is not :member { fail not_declined() }
 
-  if not fits(details, wanted) {
+  match @calls.get((service_id, player_id)) {
+    some(made) if not made.is_booked() => @give_to_member(player_id, details, offered, made.turn)
+    none if offered.has_begun(now) => @step_in(player_id, details, offered)
+    else => fail not_declined()
+  }
+}
+
+fn not_declined() -> error.Error {
+  error.conflict("they aren't a member who has declined this service", code: "not_declined")
+}
+
+// Someone who had no call takes a new turn.
+fn State.step_in(edit self, player_id: Str, details: Player, offered: Offer) {
+  @give_to_member(player_id, details, offered, @latest_turn + 1)
+  @latest_turn += 1
+}
+
+fn State.give_to_member(edit self, player_id: Str, details: Player, offered: Offer, turn: Int) {
+  if not fits(details, offered.seat) {
     fail error.conflict(
       "they aren't in the seat's section, or don't play all of its instruments",
       code: "unqualified",
     )
   }
 
-  gap = [Occasion { service_id, slot: when }]
-  if @room_refusal(player_id, details, gap) is some(refusal) { fail refusal }
+  if @room_refusal(player_id, details, offered.gap) is some(refusal) { fail refusal }
 
-  if earlier is none { @latest_turn += 1 }
-  @calls.put((service_id, player_id), Call {
-    seat_number,
-    seat: wanted,
-    slot: when,
-    status: :accepted,
-    turn: earlier?.turn else @latest_turn,
-  })
+  @book(player_id, offered, :accepted, turn)
 }

@@ -37,7 +37,7 @@ pub fn State.rotate(edit self, service_id: Str, now: Moment) {
 
   when = @upcoming_service(service_id, now).slot
   spec was = self
-  @fill_gaps([Occasion { service_id, slot: when }])
+  @fill_gaps(offer.one_service(service_id, when))
   proof one_service_is_rotated(self, was, Occasion { service_id, slot: when })
 }
 

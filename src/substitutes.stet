@@ -8,12 +8,7 @@ pub fn State.substitutes_for(
   service_id: Str,
   seat_number: Int,
 ) -> List<(Text, Player)> {
-  (when, wanted) = @seat_at(service_id, seat_number)
-  @phone_list(manager, Offer {
-    seat_number,
-    seat: wanted,
-    gap: [Occasion { service_id, slot: when }],
-  })
+  @phone_list(manager, @offer_at(service_id, seat_number))
 }
 
 // The same, for the whole of a seat's gap in a programme.
@@ -44,9 +39,8 @@ pub fn State.book_substitute(edit self, service_id: Str, seat_number: Int, playe
       and made.seat_number == seat_number
   }
 
-  (when, wanted, details) = @empty_seat_for(service_id, seat_number, player_id)
-  gap: Occasions = [Occasion { service_id, slot: when }]
-  @give_to_substitute(player_id, details, Offer { seat_number, seat: wanted, gap })
+  (offered, details) = @empty_seat_for(service_id, seat_number, player_id)
+  @give_to_substitute(player_id, details, offered)
 }
 
 // Records that a substitute has said yes to the whole of a seat's gap.
