@@ -114,31 +114,30 @@ fn State.left_in_cap(self, player_id: Str, details: Player, week: Int) -> Int {
 
 // ## A player's turns
 
-fn State.find_last_turn(self, player_id: Str) -> Int {
-  claim result == @last_turn(player_id)
+type CallsCounted = every_call | doubling_calls
 
-  latest = @calls.all_by(it => it.turn).under(player_id).reversed().limit(1).to_list()
-  prove every (key, made) in latest { @calls.row(key) == made and key.1 == player_id }
-  prove every service_id: Text {
-    if @calls.row((service_id, player_id)) is some(made) {
-      latest.size > 0 and made.turn <= latest[0].1.turn
-    }
+// The turn of the player's latest such call, or 0 if they have none.
+fn State.find_last_turn(self, player_id: Str, counted: CallsCounted) -> Int {
+  claim result == match counted {
+    :every_call => @last_turn(player_id)
+    :doubling_calls => @last_doubling(player_id)
   }
 
-  (_, made) = latest.first() else return 0
-  made.turn
-}
+  by_turn = match counted {
+    :every_call => @calls.all_by(it => it.turn)
+    :doubling_calls => @calls.all_by(it => it.doubling_turn)
+  }
 
-fn State.find_last_doubling(self, player_id: Str) -> Int {
-  claim result == @last_doubling(player_id)
-
-  latest = @calls.all_by(it => it.doubling_turn).under(player_id).reversed().limit(1).to_list()
+  latest = by_turn.under(player_id).reversed().limit(1).to_list()
   prove every (key, made) in latest {
-    @calls.row(key) == made and key.1 == player_id and made.seat.doubles.size > 0
+    @calls.row(key) == made
+      and key.1 == player_id
+      and (counted is :every_call or made.seat.doubles.size > 0)
   }
 
   prove every service_id: Text {
-    if @calls.row((service_id, player_id)) is some(made) and made.seat.doubles.size > 0 {
+    if @calls.row((service_id, player_id)) is some(made)
+        and (counted is :every_call or made.seat.doubles.size > 0) {
       latest.size > 0 and made.turn <= latest[0].1.turn
     }
   }

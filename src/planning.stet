@@ -45,7 +45,7 @@ fn State.candidate(self, id: Str, details: Player, occasions: [Occasion]) -> Can
     id,
     player: details,
     room,
-    last_turn: @find_last_turn(id),
-    last_doubling: @find_last_doubling(id),
+    last_turn: @find_last_turn(id, :every_call),
+    last_doubling: @find_last_turn(id, :doubling_calls),
   }
 }
