@@ -7,6 +7,11 @@ pub spec fn has_same_players(holders: [Size?], was: [Size?]) -> Bool {
 }
 
 // Moves players out of plain seats, until as many doubling seats are filled as can be.
+//
+// `offer.in_order` has already put the doubling seats first, but that isn't enough. If Ann takes
+// the piccolo seat and only she plays the alto flute, then Bea gets a plain seat, and the alto
+// flute is left empty until they both move. Nor could this replace that order, since it counts all
+// doubling seats alike.
 pub fn fill_seats(queue: [Candidate], seats: [Vacancy], edit holders: Holders) {
   proved require is_in_turn(holders, queue, seats)
   claim is_in_turn(holders, queue, seats) and has_same_players(holders, old holders)

@@ -63,8 +63,12 @@ pub fn Offer.vacancy(self, occasions: [Occasion]) -> Vacancy {
   }
 }
 
-// Each of these numbered seats once, in the order to offer them. Those with doubles come first,
-// since it's harder to find a substitute for them.
+// Each of these numbered seats once, in the order to offer them. Those with the most doubles come
+// first, since it's hardest to find a substitute for them.
+//
+// The matching gives each player the first empty seat that they fit, so this order is where the
+// seating starts from, and it's all that prefers two doubles to one. It can still leave a doubling
+// seat empty where another seating would fill it, which `doubling.fill_seats` then puts right.
 pub fn in_order(seats: [(Int, Seat)]) -> List<(Int, Seat)> {
   claim (every each in seats { result.has(each) }) and every each in result { seats.has(each) }
   claim every later in 0..result.size, earlier in 0..later { result[earlier] != result[later] }

@@ -2,8 +2,8 @@
 import json
 import server/scenarios { kill, Reply, start }
 import ../scenes {
-  answer, hire_doublers, manager, need_flutes, programme_on, roster_of, schedule, seated, set_cap,
-  set_rate, with_server,
+  answer, hire, hire_doublers, manager, need_flutes, player_json, programme_on, roster_of, schedule,
+  seated, set_cap, set_rate, with_server,
 }
 
 with scenarios
@@ -137,5 +137,18 @@ test "it's the plain seat that's left empty, in whatever order the seats are ent
       expect parts_at(id) == `Ann["alto flute"] Bea["piccolo"]`
       expect roster_of(id).int_at("empty_seats.0.seat") == plain_at + 1
     }
+  })
+}
+
+test "of two doubling seats that only one member fits, they get the one with more doubles" {
+  with_server(() => {
+    concert = schedule(5)
+    for instrument in ["piccolo", "alto flute"] { set_rate(instrument, "30") }
+    _ = need_flutes(concert, doubles: ["piccolo"])
+    _ = need_flutes(concert, doubles: ["piccolo", "alto flute"])
+
+    _ = hire(player_json("Ann", 1, instruments: ["flute", "piccolo", "alto flute"]))
+    _ = manager().post("/services/{concert}/rotation", "")
+    expect parts_at(concert) == `Ann["piccolo","alto flute"]`
   })
 }
