@@ -36,19 +36,20 @@ pub fn State.decline(edit self, viewer: Viewer, service_id: Str, player_id: Str,
   // Only the seat that they gave up is offered, and only until the service begins.
   claim every id: Text {
     if @new_call(old self, service_id, id) is some(next) {
-      (old self).booking(service_id, player_id) is some(made)
+      succeeds
+        and (old self).booking(service_id, player_id) is some(made)
         and now < made.slot.starts
         and next.seat_number == made.seat_number
         and next.seat == made.seat
-        and @is_proper_call(old self, service_id, id, made.slot)
+        and next.slot == made.slot
     }
   }
 
-  claim @new_calls_share_no_seat(old self, service_id)
+  claim @new_calls_are_sound(old self) and @new_calls_share_no_seat(old self, service_id)
   claim if succeeds
       and (old self).booking(service_id, player_id) is some(made)
       and now < made.slot.starts {
-    @passes_nobody_over(old self, service_id, made.slot, made.seat_number, made.seat)
+    @has_passed_on(old self, player_id, alone(service_id, made.slot))
   }
 
   made = @call_to_answer(viewer, service_id, player_id, now)
@@ -58,20 +59,17 @@ pub fn State.decline(edit self, viewer: Viewer, service_id: Str, player_id: Str,
   @calls.put((service_id, player_id), Call { ..made, status: :declined })
 
   // Everyone else stands as they did.
-  prove every id: Text {
-    id == player_id or @workload(id, made.slot.week()) == was.workload(id, made.slot.week())
+  prove every id: Text, week: Int {
+    id == player_id or @workload(id, week) == was.workload(id, week)
   }
 
-  prove every id: Text { id == player_id or @last_turn(id) == was.last_turn(id) }
-  prove every id: Text {
-    @could_call(service_id, id, made.slot, made.seat)
-      == was.could_call(service_id, id, made.slot, made.seat)
-  }
+  if made.slot.has_begun(now) { return }
 
-  if not made.slot.has_begun(now) {
-    gap = offer.one_service(service_id, made.slot)
-    @call_members(gap, [Offer { seat_number: made.seat_number, seat: made.seat, gap }])
-  }
+  gap = offer.one_service(service_id, made.slot)
+  given_up = [Offer { seat_number: made.seat_number, seat: made.seat, gap }]
+  spec between = self
+  @call_members(gap, given_up)
+  proof decline_is_passed_on(self, between, was, player_id, gap, given_up)
 }
 
 // A member answers their own calls until the service begins. A manager can record anyone's answer

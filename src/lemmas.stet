@@ -116,26 +116,33 @@ proof fn saved_calls_share_no_seat(now: State, was: State, offers: [Offer], plan
   saved_calls_are_planned(now, was, offers, plan)
 }
 
-proof fn one_service_is_rotated(now: State, was: State, only: Occasion) {
-  require now.has_rotated(was, [only])
-  claim every number: Int {
-    if was.seats.row((only.service_id, number)) is some(wanted)
-        and not was.is_occupied(only.service_id, number) {
-      now.passes_nobody_over(was, only.service_id, only.slot, number, wanted)
+proof fn nobody_fits_what_is_left(now: State, was: State, service_id: Text, when: Slot) {
+  spec gap = alone(service_id, when)
+
+  require now.has_rotated(was, gap), now.adds_only_sound_calls(was)
+
+  claim every seat_number: Int, id: Text {
+    if now.seats.row((service_id, seat_number)) is some(wanted)
+        and not now.is_occupied(service_id, seat_number) {
+      not now.could_take(id, Offer { seat_number, seat: wanted, gap })
     }
   }
 
   prove every offered: Offer {
-    if was.is_whole_gap(offered, [only]) and not offered.gap.is_empty() { offered.gap == [only] }
+    if was.is_whole_gap(offered, gap) and not offered.gap.is_empty() { offered.gap == gap }
   }
 
   prove every id: Text {
-    now.calls.row((only.service_id, id)) is not none or now.has_calls_of(was, id)
+    now.calls.row((service_id, id)) is not none or now.has_calls_of(was, id)
   }
 
-  prove every offered: Offer {
-    if offered.gap == [only] and now.is_given_in_turn(was, offered) {
-      now.passes_nobody_over(was, only.service_id, only.slot, offered.seat_number, offered.seat)
+  prove every offered: Offer, id: Text {
+    if offered.gap == gap and now.could_take(id, offered) { was.could_take(id, offered) }
+  }
+
+  prove every offered: Offer, id: Text {
+    if offered.gap == gap and now.is_given_in_turn(was, offered) and now.could_take(id, offered) {
+      now.is_occupied(service_id, offered.seat_number)
     }
   }
 }

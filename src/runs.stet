@@ -4,33 +4,23 @@ part of state
 // Calls members to whichever of the service's seats are empty.
 pub fn State.rotate(edit self, service_id: Str, now: Moment) {
   claim succeeds == (@services.row(service_id) is some(found) and now < found.slot.starts)
-  claim @only_adds_calls(old self, service_id) and @latest_turn >= old @latest_turn
-  claim every id: Text {
-    if @new_call(old self, service_id, id) is some(made) {
-      @services.row(service_id) is some(found)
-        and @seats.row((service_id, made.seat_number)) == made.seat
-        and not (old self).is_occupied(service_id, made.seat_number)
-        and @is_proper_call(old self, service_id, id, found.slot)
-    }
+  claim if fails { identical(self, old self) }
+  claim if succeeds and @services.row(service_id) is some(found) {
+    @has_rotated(old self, alone(service_id, found.slot))
   }
 
+  claim @adds_only_sound_calls(old self) and @only_adds_calls(old self, service_id)
   claim @new_calls_share_no_seat(old self, service_id)
-
-  // Every empty seat is offered.
-  claim if succeeds and @services.row(service_id) is some(found) {
-    every number: Int {
-      if @seats.row((service_id, number)) is some(wanted)
-          and not (old self).is_occupied(service_id, number) {
-        @passes_nobody_over(old self, service_id, found.slot, number, wanted)
-      }
-    }
+  claim every id: Text {
+    if @new_call(old self, service_id, id) is some(made) { (old self).is_open_to(service_id, made) }
   }
 
   // So nobody fits a seat that it leaves empty.
   claim if succeeds and @services.row(service_id) is some(found) {
-    every number: Int, id: Text {
-      if @seats.row((service_id, number)) is some(wanted) and not @is_occupied(service_id, number) {
-        not @could_call(service_id, id, found.slot, wanted)
+    every seat_number: Int, id: Text {
+      if @seats.row((service_id, seat_number)) is some(wanted)
+          and not @is_occupied(service_id, seat_number) {
+        not @could_take(id, Offer { seat_number, seat: wanted, gap: alone(service_id, found.slot) })
       }
     }
   }
@@ -38,7 +28,7 @@ pub fn State.rotate(edit self, service_id: Str, now: Moment) {
   when = @upcoming_service(service_id, now).slot
   spec was = self
   @fill_gaps(offer.one_service(service_id, when))
-  proof one_service_is_rotated(self, was, Occasion { service_id, slot: when })
+  proof nobody_fits_what_is_left(self, was, service_id, when)
 }
 
 // Offers each seat's whole gap to one member.

@@ -22,11 +22,6 @@ spec fn State.workload(self, player_id: Str, week: Int) -> Int {
   @calls.rows_with(it => it.week, (player_id, week)).size()
 }
 
-// With one more service, they wouldn't be in two places at once, or be over their cap.
-spec fn State.has_room(self, player_id: Str, details: Player, when: Slot) -> Bool {
-  @is_free(player_id, when) and @workload(player_id, when.week()) < details.weekly_cap
-}
-
 // The turn of the player's latest call, declined or not, or 0 if they have none.
 spec fn State.last_turn(self, player_id: Str) -> Int {
   opaque
@@ -74,15 +69,6 @@ spec fn State.is_occupied(self, service_id: Str, seat_number: Int) -> Bool {
   any player_id: Text { @booking(service_id, player_id)?.seat_number == seat_number }
 }
 
-// A member who fits the seat, has room for the service, and hasn't yet been called to it.
-spec fn State.could_call(self, service_id: Str, player_id: Str, when: Slot, wanted: Seat) -> Bool {
-  @players.row(player_id) is some(details)
-    and details.role is :member
-    and fits(details, wanted)
-    and @calls.row((service_id, player_id)) is none
-    and @has_room(player_id, details, when)
-}
-
 // The seat is empty, and this is a substitute who can play it and has room for the service.
 spec fn State.could_book_substitute(
   self,
@@ -96,7 +82,7 @@ spec fn State.could_book_substitute(
     and @players.row(player_id) is some(details)
     and details.role is :substitute
     and wanted.is_playable_by(details)
-    and @has_room(player_id, details, found.slot)
+    and @has_room_for(player_id, details, alone(service_id, found.slot))
 }
 
 // The seat is empty, and this is a member who isn't booked at the service, fits the seat and has
@@ -116,7 +102,7 @@ spec fn State.could_reinstate(
     and @booking(service_id, player_id) is none
     and (found.slot.starts <= now or @calls.row((service_id, player_id)) is not none)
     and fits(details, wanted)
-    and @has_room(player_id, details, found.slot)
+    and @has_room_for(player_id, details, alone(service_id, found.slot))
 }
 
 // `first` was called longer ago, or else their turns are equal and `second` doesn't outrank them.
@@ -165,45 +151,6 @@ spec fn State.only_adds_seats(self, was: State) -> Bool {
     }
 }
 
-// The player could be called for the seat that they've been given, and is still within their cap.
-// They've yet to answer, and have gone to the back of the queue.
-spec fn State.is_proper_call(
-  self,
-  was: State,
-  service_id: Str,
-  player_id: Str,
-  when: Slot,
-) -> Bool {
-  @calls.row((service_id, player_id)) is some(made)
-    and made.status is :called
-    and made.slot == when
-    and was.could_call(service_id, player_id, when, made.seat)
-    and was.players.row(player_id) is some(details)
-    and @workload(player_id, when.week()) <= details.weekly_cap
-    and was.latest_turn < made.turn <= @latest_turn
-}
-
-// Rule 3 in NOTES.md, for one seat that was offered. If someone could have been called for it and
-// still has no call, then it isn't empty, and it didn't go to anyone behind them.
-spec fn State.passes_nobody_over(
-  self,
-  was: State,
-  service_id: Str,
-  when: Slot,
-  seat_number: Int,
-  wanted: Seat,
-) -> Bool {
-  every left_out: Text {
-    if was.could_call(service_id, left_out, when, wanted)
-        and @calls.row((service_id, left_out)) is none {
-      any chosen: Text {
-        @new_call(was, service_id, chosen)?.seat_number == seat_number
-          and was.may_go_before(chosen, left_out)
-      }
-    }
-  }
-}
-
 spec fn State.new_calls_share_no_seat(self, was: State, service_id: Str) -> Bool {
   every first: Text, second: Text {
     if @new_call(was, service_id, first) is some(a)
@@ -217,7 +164,11 @@ spec fn have_different_numbers(seats: [(Int, Seat)]) -> Bool {
   every later in 0..seats.size, earlier in 0..later { seats[earlier].0 != seats[later].0 }
 }
 
-// ## Offers of several services
+// ## Offers
+// A seat is always offered for a gap, which is some services that one player plays all of. The same
+// terms do for a programme and for a single service, whose gap is just itself.
+
+spec fn alone(service_id: Text, when: Slot) -> Occasions { [Occasion { service_id, slot: when }] }
 
 spec fn State.is_empty_seat(self, service_id: Str, seat_number: Int, wanted: Seat) -> Bool {
   @seats.row((service_id, seat_number)) == wanted and not @is_occupied(service_id, seat_number)
