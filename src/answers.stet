@@ -226,3 +226,111 @@ fn State.seat_held(self, service_id: Str, player_id: Str) -> (Int, Seat)? {
   made = try @calls.get((service_id, player_id))
   (made.seat_number, made.seat)
 }
+
+// ## Terms for the claims above
+
+// It's a manager or the member themselves, and they're booked at one of the remaining services.
+spec fn State.could_answer(
+  self,
+  viewer: Viewer,
+  programme_id: Str,
+  player_id: Str,
+  now: Moment,
+) -> Bool {
+  @has_true_copies()
+    and (viewer.standing is :manager or (viewer.standing is :member and viewer.id == player_id))
+    and any service_id: Text {
+      @is_remaining(programme_id, service_id, now) and @booking(service_id, player_id) is not none
+    }
+}
+
+// These are just those of the programme's remaining services at which the player is booked.
+spec fn State.are_held(
+  self,
+  occasions: [Occasion],
+  programme_id: Str,
+  player_id: Str,
+  now: Moment,
+) -> Bool {
+  (every each in occasions {
+    @is_remaining(programme_id, each.service_id, now)
+      and @services.row(each.service_id)?.slot == each.slot
+      and @booking(each.service_id, player_id) is not none
+  })
+    and every service_id: Text {
+      if @is_remaining(programme_id, service_id, now)
+          and @booking(service_id, player_id) is not none {
+        occasions.any(each => each.service_id == service_id)
+      }
+    }
+}
+
+// The player's bookings at these services now have that status, and their other calls are
+// unchanged.
+spec fn State.has_answered(
+  self,
+  was: State,
+  player_id: Str,
+  occasions: [Occasion],
+  status: Status,
+) -> Bool {
+  (every each in occasions {
+    was.calls.row((each.service_id, player_id)) is some(made)
+      and @calls.row((each.service_id, player_id)) == Call { ..made, status }
+  })
+    and every service_id: Text {
+      occasions.any(each => each.service_id == service_id)
+        or identical(@calls.row((service_id, player_id)), was.calls.row((service_id, player_id)))
+    }
+}
+
+spec fn State.holds(self, player_id: Str, service_id: Str, offered: Offer) -> Bool {
+  @calls.row((service_id, player_id)) is some(made)
+    and made.seat_number == offered.seat_number
+    and made.seat == offered.seat
+}
+
+// Its gap has just those of these services at which the player has its seat.
+spec fn State.is_held_by(self, offered: Offer, player_id: Str, occasions: [Occasion]) -> Bool {
+  (every each in offered.gap {
+    occasions.has(each) and @holds(player_id, each.service_id, offered)
+  })
+    and every each in occasions {
+      if @holds(player_id, each.service_id, offered) { offered.gap.has(each) }
+    }
+}
+
+// Each seat that the player had at these services has been offered in turn, for just those at which
+// they had it. Everyone else has been called to the whole of one such offer, or to nothing.
+spec fn State.has_passed_on(self, was: State, player_id: Str, occasions: [Occasion]) -> Bool {
+  are_whole = every id: Text {
+    id == player_id or @has_calls_of(was, id) or any offered: Offer {
+      was.is_held_by(offered, player_id, occasions) and @has_called(was, id, offered)
+    }
+  }
+
+  are_all_offered = every each in occasions {
+    any offered: Offer {
+      was.holds(player_id, each.service_id, offered)
+        and was.is_held_by(offered, player_id, occasions)
+        and @is_given_in_turn(was, offered)
+    }
+  }
+
+  are_whole and are_all_offered
+}
+
+// Each new call is for a seat that this player has given up, and no two are for the same one.
+spec fn State.fills_only_seats_of(self, was: State, player_id: Str) -> Bool {
+  were_given_up = every service_id: Text, other: Text {
+    if @new_call(was, service_id, other) is some(next) {
+      was.booking(service_id, player_id) is some(made)
+        and @booking(service_id, player_id) is none
+        and next.seat_number == made.seat_number
+        and next.seat == made.seat
+        and was.services.row(service_id)?.slot == next.slot
+    }
+  }
+
+  were_given_up and every service_id: Text { @new_calls_share_no_seat(was, service_id) }
+}

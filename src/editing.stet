@@ -116,3 +116,74 @@ fn State.move_calls(edit self, service_id: Str, when: Slot) {
     @calls.put(key, Call { ..made, slot: when })
   }
 }
+
+// ## Terms for the claims above
+
+// It hasn't begun and won't have. If its time changes, its programme and its players all have room.
+spec fn State.could_edit(self, service_id: Str, when: Slot, now: Moment) -> Bool {
+  found = @services.row(service_id) else return false
+  has_room = (if found.programme is some(id) { @fits_in_programme(id, service_id, when) })
+    and every player_id: Text { @could_move(service_id, player_id, when) }
+
+  now < found.slot.starts and now < when.starts and (when == found.slot or has_room)
+}
+
+// No other service in that programme overlaps this time.
+spec fn State.fits_in_programme(self, programme_id: Str, service_id: Str, when: Slot) -> Bool {
+  every other_id: Text {
+    if @services.row(other_id) is some(other)
+        and other.programme is some(id)
+        and id == programme_id {
+      other_id == service_id or are_apart(other.slot, when)
+    }
+  }
+}
+
+// If the player is booked for this service, they have no other booking at that time, and it's in
+// the same week or in one where they're under their cap.
+spec fn State.could_move(self, service_id: Str, player_id: Str, when: Slot) -> Bool {
+  made = @booking(service_id, player_id) else return true
+  is_otherwise_free = every other_id: Text {
+    if @booking(other_id, player_id) is some(other) {
+      other_id == service_id or are_apart(other.slot, when)
+    }
+  }
+
+  is_otherwise_free
+    and @players.row(player_id) is some(details)
+    and (made.slot.week() == when.week() or @workload(player_id, when.week()) < details.weekly_cap)
+}
+
+// If there was such a call, it has that time and is otherwise as it was. If not, there's still
+// none.
+spec fn State.has_moved_call(self, was: State, key: (Text, Text), when: Slot) -> Bool {
+  match was.calls.row(key) {
+    some(made) => @calls.row(key) == Call { ..made, slot: when }
+    none => @calls.row(key) is none
+  }
+}
+
+spec fn State.has_moved_calls(self, was: State, service_id: Str, when: Slot) -> Bool {
+  every key: (Text, Text) {
+    if key.0 == service_id {
+      @has_moved_call(was, key, when)
+    } else {
+      identical(@calls.row(key), was.calls.row(key))
+    }
+  }
+}
+
+// The service has the details and time of `new`, and its calls have gone with it. Nothing else has
+// changed.
+spec fn State.has_edited(self, was: State, service_id: Str, new: Service) -> Bool {
+  identical(self, State { ..was, services: @services, calls: @calls })
+    and @services.differs_only_at(was.services, service_id)
+    and was.services.row(service_id) is some(found)
+    and @services.row(service_id)
+      == Service { ..found, title: new.title, kind: new.kind, venue: new.venue, slot: new.slot }
+    and if new.slot == found.slot {
+      identical(@calls, was.calls)
+    } else {
+      @has_moved_calls(was, service_id, new.slot)
+    }
+}

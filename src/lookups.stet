@@ -23,6 +23,10 @@ fn State.seats_of(self, service_id: Str) -> List<(Int, Seat)> {
   @seats.all().under(service_id).to_list().map((((_, number), each)) => (number, each))
 }
 
+spec fn have_different_numbers(seats: [(Int, Seat)]) -> Bool {
+  every later in 0..seats.size, earlier in 0..later { seats[earlier].0 != seats[later].0 }
+}
+
 fn State.is_taken(self, service_id: Str, seat_number: Int) -> Bool {
   claim result == @is_occupied(service_id, seat_number)
 

@@ -49,3 +49,64 @@ fn State.candidate(self, id: Str, details: Player, occasions: [Occasion]) -> Can
     last_doubling: @find_last_turn(id, :doubling_calls),
   }
 }
+
+// ## Terms for the claims above
+
+spec fn State.is_true_candidate(self, who: Candidate, occasions: [Occasion]) -> Bool {
+  @players.row(who.id) == who.player
+    and who.last_turn == @last_turn(who.id)
+    and who.last_doubling == @last_doubling(who.id)
+    and who.room.size == occasions.size
+    and every at in 0..occasions.size {
+      who.room[at]
+        == if @calls.row((occasions[at].service_id, who.id)) is none
+            and @is_free(who.id, occasions[at].slot) {
+              max(who.player.weekly_cap - @workload(who.id, occasions[at].slot.week()), 0)
+            } else {
+              0
+            }
+    }
+}
+
+// Each offer goes to someone who could take it, and passes over nobody who's given nothing.
+spec fn State.is_fair_plan(self, plan: rotation.Plan, offers: [Offer]) -> Bool {
+  if plan.holders.size != offers.size { return false }
+
+  are_able = every at in 0..offers.size {
+    if plan.holders[at] is some(place) {
+      plan.queue.get(place) is some(chosen) and @could_take(chosen.id, offers[at])
+    }
+  }
+
+  is_in_order = every later in 0..plan.queue.size, earlier in 0..later {
+    @may_go_before(plan.queue[earlier].id, plan.queue[later].id)
+  }
+
+  passes_nobody = every at in 0..offers.size {
+    every left_out: Text {
+      if @could_take(left_out, offers[at]) {
+        (plan.holder_of(at) is some(chosen) and @may_go_before(chosen.id, left_out))
+          or any other in 0..offers.size { plan.holder_of(other)?.id == left_out }
+      }
+    }
+  }
+
+  are_able and is_in_order and passes_nobody
+}
+
+// If two players could swap a doubling seat and a plain one, the doubler is the one who has waited
+// longer to double, or has waited as long and isn't behind the other.
+spec fn State.shares_out_doubling(self, plan: rotation.Plan, offers: [Offer]) -> Bool {
+  every at in 0..offers.size, plain in 0..offers.size {
+    if offers[at].seat.doubles.size > 0
+        and offers[plain].seat.doubles.size == 0
+        and plan.holder_of(at) is some(doubler)
+        and plan.holder_of(plain) is some(other)
+        and @could_take(doubler.id, offers[plain])
+        and @could_take(other.id, offers[at]) {
+      @last_doubling(doubler.id) < @last_doubling(other.id)
+        or (@last_doubling(doubler.id) == @last_doubling(other.id)
+          and @may_go_before(doubler.id, other.id))
+    }
+  }
+}

@@ -100,3 +100,26 @@ fn State.services_in(self, programme_id: Str) -> List<(Text, Service)> {
     .to_list()
     .sorted_by(((_, each)) => each.slot.starts)
 }
+
+// ## Terms for the claims above
+
+// The service is in that programme, and hasn't begun.
+spec fn State.is_remaining(self, programme_id: Str, service_id: Str, now: Moment) -> Bool {
+  @services.row(service_id) is some(found)
+    and found.programme is some(id)
+    and id == programme_id
+    and now < found.slot.starts
+}
+
+// These are just the programme's remaining services, with their true times.
+spec fn State.are_remaining(self, occasions: [Occasion], programme_id: Str, now: Moment) -> Bool {
+  (every each in occasions {
+    @is_remaining(programme_id, each.service_id, now)
+      and @services.row(each.service_id)?.slot == each.slot
+  })
+    and every service_id: Text {
+      if @is_remaining(programme_id, service_id, now) {
+        occasions.any(each => each.service_id == service_id)
+      }
+    }
+}

@@ -61,3 +61,25 @@ fn State.give_to_member(edit self, player_id: Str, details: Player, offered: Off
 
   @book(player_id, offered, :accepted, turn)
 }
+
+// ## Terms for the claims above
+
+// The seat is empty, and this is a member who isn't booked at the service, fits the seat and has
+// room. Until the service begins, they also have to have declined it.
+spec fn State.could_reinstate(
+  self,
+  service_id: Str,
+  seat_number: Int,
+  player_id: Str,
+  now: Moment,
+) -> Bool {
+  @services.row(service_id) is some(found)
+    and @seats.row((service_id, seat_number)) is some(wanted)
+    and not @is_occupied(service_id, seat_number)
+    and @players.row(player_id) is some(details)
+    and details.role is :member
+    and @booking(service_id, player_id) is none
+    and (found.slot.starts <= now or @calls.row((service_id, player_id)) is not none)
+    and fits(details, wanted)
+    and @has_room_for(player_id, details, alone(service_id, found.slot))
+}

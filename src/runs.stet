@@ -191,3 +191,28 @@ fn State.save_calls(edit self, offers: [Offer], plan: rotation.Plan) {
 
   @latest_turn += plan.queue.size
 }
+
+// ## Terms for the claims above
+
+// The new calls are just those that the plan makes for its first `count` offers.
+spec fn State.has_saved(
+  self,
+  was: State,
+  offers: [Offer],
+  plan: rotation.Plan,
+  count: Int,
+) -> Bool {
+  are_all_saved = every at in 0..count {
+    if plan.holders.get(at) is some(some(place)) {
+      plan.queue.get(place) is some(chosen)
+        and offers.get(at) is some(offered)
+        and @has_given(was, chosen.id, offered, :called, was.latest_turn + 1 + place)
+    }
+  }
+
+  are_all_planned = every id: Text {
+    @has_calls_of(was, id) or any at in 0..count { plan.holder_of(at)?.id == id }
+  }
+
+  @has_setup_of(was) and are_all_saved and are_all_planned
+}

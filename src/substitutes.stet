@@ -109,3 +109,29 @@ fn State.substitute_refusal(self, id: Str, details: Player, offered: Offer) -> e
 
   @room_refusal(id, details, offered.gap)
 }
+
+// ## Terms for the claims above
+
+// The seat is empty, and this is a substitute who can play it and has room for the service.
+spec fn State.could_book_substitute(
+  self,
+  service_id: Str,
+  seat_number: Int,
+  player_id: Str,
+) -> Bool {
+  @services.row(service_id) is some(found)
+    and @seats.row((service_id, seat_number)) is some(wanted)
+    and not @is_occupied(service_id, seat_number)
+    and @players.row(player_id) is some(details)
+    and details.role is :substitute
+    and wanted.is_playable_by(details)
+    and @has_room_for(player_id, details, alone(service_id, found.slot))
+}
+
+// The player has accepted the whole of this offer, and nothing else has changed.
+spec fn State.has_booked_substitute(self, was: State, player_id: Str, offered: Offer) -> Bool {
+  @has_setup_of(was)
+    and @latest_turn == was.latest_turn + 1
+    and @has_given(was, player_id, offered, :accepted, @latest_turn)
+    and every id: Text { id == player_id or @has_calls_of(was, id) }
+}
