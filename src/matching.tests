@@ -1,4 +1,5 @@
 import ./player { Label }
+import ./samples
 
 // Which of three instruments someone plays, or a seat asks for, besides the flute.
 type Extras = [Bool; 3]
@@ -11,13 +12,12 @@ fn labels(extras: Extras) -> List<Label> {
 fn flautist(extras: Extras, section: Label = "flutes") -> Candidate {
   var instruments = labels(extras)
   instruments.push("flute")
-  player = Player { name: "Ann", role: :member, section, rank: 1, instruments, weekly_cap: 8 }
+  player = Player { ..samples.flautist(), section, instruments }
   Candidate { id: "ann", player, room: [8], last_turn: 0, last_doubling: 0 }
 }
 
 fn flute_seat(extras: Extras) -> Vacancy {
-  seat = Seat { section: "flutes", instrument: "flute", doubles: labels(extras), doubling_fee: 0 }
-  Vacancy { seat, demand: [1] }
+  Vacancy { seat: Seat { ..samples.flute, doubles: labels(extras) }, demand: [1] }
 }
 
 const plain: Extras = [false, false, false]

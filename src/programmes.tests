@@ -1,5 +1,6 @@
-// Compares programmes with a plain model, which is written from the ticket and shares no code with
-// the rota. It keeps a list of every call in the order that they were made.
+// Compares programmes with a plain model of the rules in NOTES.md, which shares no code with the
+// rota. It keeps a list of every call in the order that they were made.
+import ./samples { concert_at, flautist, flute_need, monday, piccolo_need }
 
 // Players 0 to 3 are members, in order of rank, and 4 is a substitute.
 type Who = Int where 0 <= it <= 4
@@ -115,7 +116,7 @@ fn PlainRota.book(edit self, who: Int, gap: PlainGap, status: Status) {
   }
 }
 
-// The ticket says who is called, but not always to which seat. So each of them gets the one that
+// The rules say who is called, but not always to which seat. So each of them gets the one that
 // `real` gave them, so long as they can take it, nobody else has, and the seating is fair.
 fn PlainRota.run(edit self, offered: [PlainSeat], real: State) {
   var gaps = offered.group_by(each => each.number).values()
@@ -297,29 +298,27 @@ fn PlainRota.follow(edit self, step: ProgrammeStep, real: State) -> Text {
   }
 }
 
-// The epoch is a Thursday.
-fn moment_at(hour: Int) -> Moment { Moment.epoch() + 96h + 1h * hour }
-
-fn concert_at(hour: Int) -> Service {
-  when = Slot { starts: moment_at(hour), ends: moment_at(hour + 3), offset: 0 }
-  Service { title: "Brahms 2", kind: :concert, venue: "Hall", slot: when }
-}
+fn moment_at(hour: Int) -> Moment { Moment.epoch() + monday + 1h * hour }
+fn concert_at_hour(hour: Int) -> Service { concert_at(monday + 1h * hour) }
 
 fn two_programmes(caps: [Cap; 5], plays_piccolo: [Bool; 5]) -> State {
   var state = State {}
   state.set_rate("piccolo", 35.50)
   for who, weekly_cap in caps {
-    state.add_player("{who}", Player {
-      name: "Ann",
-      role: if who == 4 { :substitute } else { :member },
-      section: "flutes",
-      rank: who + 1,
-      instruments: if plays_piccolo[who] { ["flute", "piccolo"] } else { ["flute"] },
-      weekly_cap,
-    })
+    state.add_player(
+      "{who}",
+      flautist(
+        rank: who + 1,
+        role: if who == 4 { :substitute } else { :member },
+        instruments: if plays_piccolo[who] { ["flute", "piccolo"] } else { ["flute"] },
+        weekly_cap: weekly_cap,
+      ),
+    )
   }
 
-  for number, hour in first_hours { state.schedule("{number}", concert_at(hour), moment_at(0)) }
+  for number, hour in first_hours {
+    state.schedule("{number}", concert_at_hour(hour), moment_at(0))
+  }
 
   state.make_programme("0", Programme { title: "Brahms" }, ["3", "0", "2", "1"], moment_at(0))
   state.make_programme("1", Programme { title: "Haydn" }, ["4", "5", "6"], moment_at(0))
@@ -330,12 +329,7 @@ fn take_real_step(edit state: State, step: ProgrammeStep, now: Moment) {
   manager = Viewer { id: "maria", standing: :manager }
   match step {
     :add_seat(which, has_piccolo) => {
-      need = Need {
-        section: "flutes",
-        instrument: "flute",
-        doubles: if has_piccolo { ["piccolo"] } else { [] },
-      }
-
+      need = if has_piccolo { piccolo_need } else { flute_need }
       state.add_programme_seats("{which}", [need], now)
       state.rotate_programme("{which}", now)
     }
@@ -348,8 +342,8 @@ fn take_real_step(edit state: State, step: ProgrammeStep, now: Moment) {
     :rotate_one(service) => state.rotate("{service}", now)
     :reinstate(service, number, who) => state.reinstate("{service}", number, "{who}", now)
     :cancel(service) => state.cancel("{service}", now)
-    :move(service, near, shift, is_week_later) =>
-      _ = state.edit_service("{service}", concert_at(hour_near(near, shift, is_week_later)), now)
+    :move(service, near, shift, is_week_later) => _ =
+      state.edit_service("{service}", concert_at_hour(hour_near(near, shift, is_week_later)), now)
     :set_cap(who, cap) => _ = state.players.update("{who}", details => details.weekly_cap = cap)
     :wait_a_day => {}
   }

@@ -1,16 +1,21 @@
 import ./player { Name, Rank }
-import ./slot { Slot }
+import ./samples { slot_at }
 
 fn violin_in(section: Label) -> Seat {
   Seat { section, instrument: "violin", doubles: [], doubling_fee: 0 }
 }
 
 fn violinist(name: Name, role: Role, rank: Rank, section: Label, seat_number: Int) -> Occupant {
-  when = Slot { starts: Moment.epoch(), ends: Moment.epoch() + 3h, offset: 0 }
   Occupant {
     id: name,
     player: Player { name, role, section, rank, instruments: ["violin"], weekly_cap: 8 },
-    call: Call { seat_number, seat: violin_in(section), slot: when, status: :called, turn: 1 },
+    call: Call {
+      seat_number,
+      seat: violin_in(section),
+      slot: slot_at(0s),
+      status: :called,
+      turn: 1,
+    },
   }
 }
 

@@ -1,22 +1,13 @@
-import ./player { Label, Player, Rank }
+import ./player { Label, Rank }
+import ./samples { flute }
 import ./seat { Seat }
 
 fn flautist(name: Str, rank: Rank, last_turn: Int = 0, room: Int = 8) -> Candidate {
-  details = Player {
-    name: "Ann",
-    role: :member,
-    section: "flutes",
-    rank,
-    instruments: ["flute"],
-    weekly_cap: 8,
-  }
-
-  Candidate { id: name, player: details, room: [room], last_turn, last_doubling: 0 }
+  Candidate { id: name, player: samples.flautist(rank), room: [room], last_turn, last_doubling: 0 }
 }
 
 // Who is called for that many seats at one service. An empty seat is "-".
 fn called(candidates: [Candidate], count: Size) -> List<Text> {
-  flute = Seat { section: "flutes", instrument: "flute", doubles: [], doubling_fee: 0 }
   made = plan(candidates, List.filled(count, Vacancy { seat: flute, demand: [1] }))
   made.holders.map(holder => if holder is some(place) { made.queue[place].id } else { "-" })
 }
@@ -62,7 +53,7 @@ fn plan_for(members: [Member], parts: [Part]) -> Plan {
   plan(candidates, parts.map(part => {
     doubles: List<Label> = if part.double is some(i) { [extra_names[i]] } else { [] }
     Vacancy {
-      seat: Seat { section: "flutes", instrument: "flute", doubles, doubling_fee: 0 },
+      seat: Seat { ..flute, doubles },
       demand: [1, if part.is_on_busy_day { 1 } else { 0 }],
     }
   }))

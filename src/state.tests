@@ -2,12 +2,7 @@
 // notice if a rule were weakened or removed.
 
 import time
-
-const flute = Seat { section: "flutes", instrument: "flute", doubles: [], doubling_fee: 0 }
-
-fn at(start: Duration) -> Slot {
-  Slot { starts: Moment.epoch() + start, ends: Moment.epoch() + start + 3h, offset: 0 }
-}
+import ./samples { concert_at, flautist, flute, flute_need, monday, piccolo_need, slot_at }
 
 // Writes a call for seat 1, with none of the checks that a route makes.
 fn force_call(edit state: State, service_id: Str, player_id: Str, status: call.Status = :called) {
@@ -24,25 +19,10 @@ fn force_call(edit state: State, service_id: Str, player_id: Str, status: call.S
 // Ann, whose cap is 2, is called for the morning. Bo plays the oboe.
 fn one_call() -> State {
   var state = State {}
-  ann = Player {
-    name: "Ann",
-    role: :member,
-    section: "flutes",
-    rank: 1,
-    instruments: ["flute"],
-    weekly_cap: 2,
-  }
-
-  state.add_player("ann", ann)
-  state.add_player("bo", Player { ..ann, name: "Bo", instruments: ["oboe"] })
+  state.add_player("ann", flautist(weekly_cap: 2))
+  state.add_player("bo", flautist(instruments: ["oboe"], weekly_cap: 2))
   for (id, start) in [("morning", 9h), ("noon", 11h), ("afternoon", 14h), ("evening", 19h)] {
-    state.services.insert(id, Service {
-      title: "Brahms 2",
-      kind: :rehearsal,
-      venue: "Hall",
-      slot: at(start),
-    })
-
+    state.services.insert(id, concert_at(start))
     state.seats.insert((id, 1), flute)
   }
 
@@ -89,8 +69,8 @@ test "a booking and its seat can't drift apart" {
 
 // Moves a service and Ann's call for it, with none of the checks that a route makes.
 fn force_move(edit state: State, service_id: Str, start: Duration) {
-  _ = state.services.update(service_id, found => found.slot = at(start))
-  _ = state.calls.update((service_id, "ann"), made => made.slot = at(start))
+  _ = state.services.update(service_id, found => found.slot = slot_at(start))
+  _ = state.calls.update((service_id, "ann"), made => made.slot = slot_at(start))
 }
 
 test "a booking isn't moved into a clash, or into a week that's full" {
@@ -122,14 +102,17 @@ test "a service isn't moved without its calls, even the declined ones" {
   var before = one_call()
   force_call(edit before, "morning", "ann", each(Status.all))
   expect broken_rule("manager", before, state => {
-    _ = state.services.update("morning", found => found.slot = at(10h))
+    _ = state.services.update("morning", found => found.slot = slot_at(10h))
   }).contains("stays with its service")
 }
 
 test "a booking can't be removed once its service has begun" {
   expect broken_rule("manager", state => state.calls.remove(("morning", "ann"))) == ""
-  expect broken_rule("manager", now: at(9h).starts, state => state.calls.remove(("morning", "ann")))
-    .contains("has begun")
+  expect broken_rule(
+    "manager",
+    now: slot_at(9h).starts,
+    state => state.calls.remove(("morning", "ann")),
+  ).contains("has begun")
 }
 
 test "an earned fee can't be taken away or altered, except by a manager's decline" {
@@ -172,7 +155,7 @@ fn move_noon_to_annex(edit state: State) {
 }
 
 test "a service can't be edited or removed once it has begun" {
-  begins = at(11h).starts
+  begins = slot_at(11h).starts
   expect broken_rule("manager", now: begins - 1us, move_noon_to_annex) == ""
   expect broken_rule("manager", now: begins, move_noon_to_annex).contains("isn't edited")
   expect broken_rule("manager", now: begins, state => state.services.remove("noon"))
@@ -201,8 +184,8 @@ test "an answer changes only the status, comes in time, and isn't taken back" {
     })
   }).contains("own calls")
 
-  expect broken_rule("ann", now: at(9h).starts, accept_morning).contains("own calls")
-  expect broken_rule("manager", now: at(9h).starts, accept_morning) == ""
+  expect broken_rule("ann", now: slot_at(9h).starts, accept_morning).contains("own calls")
+  expect broken_rule("manager", now: slot_at(9h).starts, accept_morning) == ""
 
   var declined = one_call()
   force_call(edit declined, "morning", "ann", :declined)
@@ -236,19 +219,9 @@ test "only a manager changes players, rates or the schedule" {
 // start.
 fn is_called_at_noon(diary: [Duration], weekly_cap: player.WeeklyCap = 8) -> Bool {
   var state = State {}
-  state.add_player("ann", Player {
-    ..one_call().players.get("ann") else panic("she's in it"),
-    weekly_cap,
-  })
-
+  state.add_player("ann", flautist(weekly_cap: weekly_cap))
   for start in diary + [12h] {
-    state.services.insert("{start}", Service {
-      title: "Brahms 2",
-      kind: :concert,
-      venue: "Hall",
-      slot: at(96h + start),
-    })
-
+    state.services.insert("{start}", concert_at(monday + start))
     state.seats.insert(("{start}", 1), flute)
   }
 
@@ -348,23 +321,18 @@ fn try_reinstating(
 }
 
 // Returns the code of the refusal, or "" if there's none.
-fn try_moving(edit state: State, service_id: Str, when: Slot) -> Text {
-  moved = Service { title: "Brahms 2", kind: :concert, venue: "Hall", slot: when }
-  _ = state.edit_service(service_id, moved, Moment.epoch()) catch refusal { return refusal.code }
+fn try_moving(edit state: State, service_id: Str, start: Duration) -> Text {
+  _ = state.edit_service(service_id, concert_at(start), Moment.epoch()) catch refusal {
+    return refusal.code
+  }
+
   ""
 }
 
 test "the rota calls the same players as the plain model" (caps: [Few; 4], steps: List<Step>) {
   var state = State {}, model = Model { caps }, upcoming = List<ModelService>()
   for who, weekly_cap in caps {
-    state.add_player("{who}", Player {
-      name: "Ann",
-      role: :member,
-      section: "flutes",
-      rank: who + 1,
-      instruments: ["flute"],
-      weekly_cap,
-    })
+    state.add_player("{who}", flautist(who + 1, weekly_cap: weekly_cap))
   }
 
   (now, manager) = (Moment.epoch(), Viewer { id: "maria", standing: :manager })
@@ -372,17 +340,8 @@ test "the rota calls the same players as the plain model" (caps: [Few; 4], steps
     match step {
       :schedule(day, hour, more_seats) => {
         start_hour = day * 24 + hour
-        when = at(96h + 1h * start_hour)  // The epoch is a Thursday.
-        state.schedule(
-          "{number}",
-          Service { title: "Brahms 2", kind: :concert, venue: "Hall", slot: when },
-          now,
-        )
-        state.add_seats(
-          "{number}",
-          [Need { section: "flutes", instrument: "flute", count: 1 + more_seats }],
-          now,
-        )
+        state.schedule("{number}", concert_at(monday + 1h * start_hour), now)
+        state.add_seats("{number}", [Need { ..flute_need, count: 1 + more_seats }], now)
         state.rotate("{number}", now)
         upcoming.push(ModelService { id: number, start_hour, seats: 1 + more_seats })
         for _ in 0..=more_seats { model.call_next(number, start_hour) }
@@ -412,7 +371,7 @@ test "the rota calls the same players as the plain model" (caps: [Few; 4], steps
       :move(which, day, hour) => {
         (chosen, start_hour) = (upcoming.get(which) else continue, day * 24 + hour)
         refusal = model.move(chosen, start_hour)
-        expect try_moving(edit state, "{chosen.id}", at(96h + 1h * start_hour)) == refusal
+        expect try_moving(edit state, "{chosen.id}", monday + 1h * start_hour) == refusal
         if refusal == "" { upcoming[which].start_hour = start_hour }
       }
       :rotate_again(which) => {
@@ -440,25 +399,13 @@ test "however often someone is booked again, they're paid once, for the seat tha
   changes: List<Change>,
 ) {
   var state = State {}
-  state.add_player("ann", Player {
-    name: "Ann",
-    role,
-    section: "flutes",
-    rank: 1,
-    instruments: ["flute", "piccolo", "alto flute"],
-    weekly_cap: 1,
-  })
-
+  instruments: player.Instruments = ["flute", "piccolo", "alto flute"]
+  state.add_player("ann", flautist(role: role, instruments: instruments, weekly_cap: 1))
   state.set_rate("piccolo", 35.50)
   state.set_rate("alto flute", 40)
   (before, after) = (Moment.epoch(), Moment.epoch() + 24h)
-  state.schedule(
-    "gala",
-    Service { title: "Gala", kind: :concert, venue: "Hall", slot: at(9h) },
-    before,
-  )
-  plain = Need { section: "flutes", instrument: "flute" }
-  needs = [plain, Need { ..plain, doubles: ["piccolo"] }, Need { ..plain, doubles: ["alto flute"] }]
+  state.schedule("gala", concert_at(9h), before)
+  needs = [flute_need, piccolo_need, Need { ..flute_need, doubles: ["alto flute"] }]
   state.add_seats("gala", needs, before)
 
   manager = Viewer { id: "maria", standing: :manager }
@@ -501,15 +448,7 @@ type Diary = List<(StartHour, time.Offset)> where it.size <= 12
 // Ann, a member, and Sam, a substitute, double at each service. A service's id is its hour.
 fn both_doubling_at(diary: [(StartHour, time.Offset)]) -> State {
   var state = State {}
-  ann = Player {
-    name: "Ann",
-    role: :member,
-    section: "flutes",
-    rank: 1,
-    instruments: ["flute", "piccolo"],
-    weekly_cap: 100,
-  }
-
+  ann = flautist(instruments: ["flute", "piccolo"], weekly_cap: 100)
   state.add_player("ann", ann)
   state.add_player("sam", Player { ..ann, name: "Sam", role: :substitute })
   state.set_rate("piccolo", 30)
@@ -518,13 +457,8 @@ fn both_doubling_at(diary: [(StartHour, time.Offset)]) -> State {
   for (hour, offset) in diary {
     (id, starts) = ("{hour}", Moment.epoch() + 1h * hour)
     when = Slot { starts, ends: starts + 1h, offset }
-    state.schedule(
-      id,
-      Service { title: "Brahms 2", kind: :concert, venue: "Hall", slot: when },
-      now,
-    )
-    need = Need { section: "flutes", instrument: "flute", doubles: ["piccolo"], count: 2 }
-    state.add_seats(id, [need], now)
+    state.schedule(id, Service { ..concert_at(1h * hour), slot: when }, now)
+    state.add_seats(id, [Need { ..piccolo_need, count: 2 }], now)
     state.book_substitute(id, 1, "sam")
     state.rotate(id, now)
     state.accept(Viewer { id: "ann", standing: :member }, id, "ann", now)
@@ -587,21 +521,12 @@ test "members who all play the piccolo have equal shares of its seat at 120 serv
   var state = State {}
   state.set_rate("piccolo", 35.50)
   for rank in 1..=members {
-    state.add_player("{rank}", Player {
-      name: "Ann",
-      role: :member,
-      section: "flutes",
-      rank,
-      instruments: ["flute", "piccolo"],
-      weekly_cap: 8,
-    })
+    state.add_player("{rank}", flautist(rank, instruments: ["flute", "piccolo"]))
   }
 
-  plain = Need { section: "flutes", instrument: "flute" }
-  needs = List.filled(plain_seats, plain) + [Need { ..plain, doubles: ["piccolo"] }]
+  needs = List.filled(plain_seats, flute_need) + [piccolo_need]
   for day in 1..=120 {
-    concert = Service { title: "Brahms 2", kind: :concert, venue: "Hall", slot: at(24h * day) }
-    state.schedule("{day}", concert, Moment.epoch())
+    state.schedule("{day}", concert_at(24h * day), Moment.epoch())
     state.add_seats("{day}", needs, Moment.epoch())
     state.rotate("{day}", Moment.epoch())
   }
