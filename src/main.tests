@@ -6,8 +6,9 @@ import server/request_search
 import server/scenarios { anonymous, checkpoint, Reply, move_clock }
 import server/two_worlds
 import ./scenes {
-  answer, hire, hire_flutes, hire_substitute, manager, move_to, need_flutes, phone, player_json,
-  programme_on, reinstate, roster_of, schedule, seated, service_json, set_rate, with_server,
+  answer, flute_and_piccolo, hire, hire_flutes, hire_substitute, manager, move_to, need_flutes,
+  phone, player_json, programme_on, reinstate, roster_of, schedule, seated, service_json, set_rate,
+  with_server,
 }
 
 with scenarios
@@ -29,7 +30,7 @@ const managers_routes: List<Text> = [
 
 // Each "customer" is a substitute with an engagement of their own, which has a seat to spare.
 fn set_up_substitute(name: Str) -> Customer {
-  substitute = hire_substitute(name, instruments: ["flute", "piccolo"])
+  substitute = hire_substitute(name, instruments: flute_and_piccolo)
   set_rate("piccolo", "30")
   concert = schedule(5, title: "concert of {name}")
   _ = need_flutes(concert, 2, doubles: ["piccolo"])
@@ -111,10 +112,9 @@ test "a member is refused all of the managers' work" {
 
 // A small section with low caps, so that a few requests can reach each limit.
 fn set_up_section(name: Str) -> Customer {
-  both = ["flute", "piccolo"]
-  first = hire(player_json("{name} first", 1, instruments: both, weekly_cap: 2))
+  first = hire(player_json("{name} first", 1, instruments: flute_and_piccolo, weekly_cap: 2))
   second = hire(player_json("{name} second", 2, weekly_cap: 1))
-  substitute = hire_substitute("{name} substitute", instruments: both, weekly_cap: 1)
+  substitute = hire_substitute("{name} substitute", instruments: flute_and_piccolo, weekly_cap: 1)
   set_rate("piccolo", "30")
 
   (concert, clashing) = (schedule(5), schedule(5, hour: 20))

@@ -1,5 +1,6 @@
 // Helpers for the tests that run the real server on a simulated network, disk and clock. Each of
 // those starts on Monday 2027-03-01, just after 09:00 UTC.
+import arrays
 import json
 import time
 import server/scenarios { Reply, TestClient, as_user }
@@ -14,6 +15,8 @@ pub fn with_server(scene: fn()) {
 pub fn manager() -> TestClient {
   as_user("maria").with_header("authorization", "Bearer {manager_token}")
 }
+
+pub const flute_and_piccolo: [Str] = ["flute", "piccolo"]
 
 pub fn player_json(
   name: Str,
@@ -91,13 +94,30 @@ pub fn need_flutes(service_id: Str, count: Int = 1, doubles: [Str] = []) -> Repl
 }
 
 pub fn flute_needs(count: Int = 1, doubles: [Str] = []) -> Text {
-  need = json.object()
-    .put("section", "flutes")
-    .put("instrument", "flute")
+  needs_json([need_json(count, doubles)])
+}
+
+pub fn needs_json(needs: [Text]) -> Text { "\{\"needs\":[{needs.join(",")}]}" }
+
+pub fn need_json(
+  count: Int = 1,
+  doubles: [Str] = [],
+  section: Str = "flutes",
+  instrument: Str = "flute",
+) -> Text {
+  json.object()
+    .put("section", section)
+    .put("instrument", instrument)
     .put("doubles", doubles)
     .put("count", count)
     .finish()
-  "\{\"needs\":[{need}]}"
+}
+
+// Schedules a service with one flute seat, which stays empty if no member can play.
+pub fn with_one_seat(day: Int, hour: Int = 19, doubles: [Str] = []) -> Text {
+  id = schedule(day, hour)
+  _ = need_flutes(id, doubles: doubles)
+  id
 }
 
 // The names in a roster's first section, from the front.
@@ -131,11 +151,17 @@ pub fn hire_substitute(
   )
 }
 
+// The body of a request to book that person.
+pub fn naming(person: Person) -> Text { json.object().put("player", person.id).finish() }
+
 pub fn phone(person: Person, service_id: Str, seat: Int = 1) -> Reply {
-  manager().post(
-    "/services/{service_id}/seats/{seat}/substitute",
-    json.object().put("player", person.id).finish(),
-  )
+  manager().post("/services/{service_id}/seats/{seat}/substitute", naming(person))
+}
+
+// The names on the phone list for seat 1 of the service or the programme at that path.
+pub fn phone_list(path: Str) -> List<Text> {
+  listed = manager().get("{path}/seats/1/substitutes")
+  List.filled_by(listed.int_at("substitutes.size"), i => listed.text_at("substitutes.{i}.name"))
 }
 
 // A manager records "accept" or "decline" for the person's call.
@@ -151,10 +177,7 @@ pub fn reinstate(
   seat: Int = 1,
   by: TestClient = manager(),
 ) -> Reply {
-  by.post(
-    "/services/{service_id}/seats/{seat}/reinstate",
-    json.object().put("player", person.id).finish(),
-  )
+  by.post("/services/{service_id}/seats/{seat}/reinstate", naming(person))
 }
 
 pub fn conflict_in(reply: Reply) -> Text {
@@ -197,7 +220,7 @@ pub fn Series.answer(self, person: Person, word: Str, by: TestClient? = none) ->
 }
 
 pub fn Series.phone(self, person: Person, seat: Int = 1, by: TestClient = manager()) -> Reply {
-  by.post("{@path}/seats/{seat}/substitute", json.object().put("player", person.id).finish())
+  by.post("{@path}/seats/{seat}/substitute", naming(person))
 }
 
 // Each service's flutes from the front, and then a dash for each empty seat, as in "Ann Bea -".
@@ -216,23 +239,22 @@ pub fn rosters_in(programme: Reply) -> List<Text> {
 
 pub fn Series.rosters(self) -> List<Text> { rosters_in(manager().get(@path)) }
 
-// Ann, Bea, Cy and Di, in order of rank. Only Ann plays the piccolo.
-pub fn hire_section() -> [Person; 4] {
+// The first `size` of Ann, Bea, Cy and Di, in order of rank. Only Ann plays the piccolo.
+pub fn hire_section<size>() -> [Person; size] {
   set_rate("piccolo", "35.50")
-  [
-    hire(player_json("Ann", 1, instruments: ["flute", "piccolo"])),
-    hire(player_json("Bea", 2)),
-    hire(player_json("Cy", 3)),
-    hire(player_json("Di", 4)),
-  ]
+  arrays.filled_by(i => {
+    instruments = if i == 0 { flute_and_piccolo } else { flute_and_piccolo[..1] }
+    hire(player_json(["Ann", "Bea", "Cy", "Di"][i], i + 1, instruments: instruments))
+  })
 }
 
 // Adds members who play the flute and the piccolo, ranked in that order.
 pub fn hire_doublers(names: [Str]) -> List<Person> {
   set_rate("piccolo", "35.50")
-  List.filled_by(names.size, i => hire(player_json(names[i], i + 1, instruments: [
-    "flute", "piccolo",
-  ])))
+  List.filled_by(
+    names.size,
+    i => hire(player_json(names[i], i + 1, instruments: flute_and_piccolo)),
+  )
 }
 
 pub fn set_cap(person: Person, weekly_cap: Int) {

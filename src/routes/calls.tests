@@ -2,8 +2,8 @@ import json
 import tasks
 import server/scenarios { move_clock }
 import ../scenes {
-  answer, hire, hire_flutes, hire_substitute, manager, need_flutes, Person, phone, player_json,
-  record, roster_of, schedule, seated, set_rate, with_server,
+  answer, hire_doublers, hire_flutes, hire_substitute, manager, need_flutes, Person, phone, record,
+  roster_of, schedule, seated, set_rate, with_server,
 }
 
 with scenarios
@@ -114,8 +114,7 @@ fn lacks_of(person: Person, service_id: Str) -> Text {
 
 test "a chair and a call show the instruments that their player no longer plays" {
   with_server(() => {
-    ann = hire(player_json("Ann", 1, instruments: ["flute", "piccolo"]))
-    set_rate("piccolo", "35.50")
+    ann = hire_doublers(["Ann"])[0]
     concert = schedule(5)
     _ = need_flutes(concert, doubles: ["piccolo"])
     expect lacks_of(ann, concert) == "[]"

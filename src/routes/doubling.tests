@@ -1,24 +1,16 @@
 // Tests of who gets the doubling seats, of those whom one run calls.
-import json
 import server/scenarios { kill, Reply, start }
 import ../scenes {
-  answer, hire, hire_doublers, manager, need_flutes, player_json, programme_on, roster_of, schedule,
-  seated, set_cap, set_rate, with_server,
+  answer, hire, hire_doublers, manager, need_flutes, need_json, needs_json, player_json,
+  programme_on, roster_of, schedule, seated, set_cap, set_rate, with_server,
 }
 
 with scenarios
 
 // Enters a flute seat for each of these at once. Each is the seat's double, or "" for a plain one.
 fn enter(path: Str, doubles: [Str]) -> Reply {
-  needs = doubles.map(double => {
-    json.object()
-      .put("section", "flutes")
-      .put("instrument", "flute")
-      .put("doubles", [double].filter(each => each != ""))
-      .finish()
-  })
-
-  manager().post("{path}/seats", "\{\"needs\":[{needs.join(",")}]}")
+  needs = doubles.map(double => need_json(doubles: [double].filter(each => each != "")))
+  manager().post("{path}/seats", needs_json(needs))
 }
 
 const pair: [Str] = ["", "piccolo"]

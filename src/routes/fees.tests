@@ -1,8 +1,9 @@
 import json
 import server/scenarios { move_clock }
 import ../scenes {
-  answer, flute_needs, hire, hire_doublers, hire_substitute, manager, need_flutes, Person, phone,
-  player_json, programme_on, record, schedule, seated, service_json, set_rate, with_server,
+  answer, flute_and_piccolo, flute_needs, hire, hire_doublers, hire_substitute, manager, naming,
+  need_flutes, Person, phone, player_json, programme_on, record, schedule, seated, service_json,
+  set_rate, with_server,
 }
 
 with scenarios
@@ -70,8 +71,7 @@ test "the fee goes to whoever took the seat, and not to those who declined or ne
 
 test "a substitute who's booked after the start is paid the seat's fee, and not the new rate" {
   with_server(() => {
-    (sam, tonight) =
-      (hire_substitute("Sam", instruments: ["flute", "piccolo"]), schedule(1, hour: 10))
+    (sam, tonight) = (hire_substitute("Sam", instruments: flute_and_piccolo), schedule(1, hour: 10))
     set_rate("piccolo", "35.50")
     _ = need_flutes(tonight, doubles: ["piccolo"])
     move_clock(1h)
@@ -151,8 +151,6 @@ test "unanswered calls are added up by name, without those that are plain, decli
     expect payroll.json_at("players") == "[{line_for(emile, "Émile", 1, "35.50")}]"
   })
 }
-
-fn naming(person: Person) -> Text { json.object().put("player", person.id).finish() }
 
 // The rule in rules.stet can't tell which of a manager's requests made a decline, so this sends
 // every other kind of write.

@@ -2,9 +2,9 @@
 import tasks
 import server/scenarios { checkpoint, kill, move_clock, start }
 import ../scenes {
-  answer, conflict_in, edit_service, hire_flutes, hire_section, hire_substitute, manager, move_to,
-  need_flutes, Person, phone, programme_on, record, roster_of, schedule, seated, service_ids,
-  service_json, set_cap, set_rate, statuses_of, times_json, with_server,
+  answer, conflict_in, edit_service, flute_and_piccolo, hire_flutes, hire_section, hire_substitute,
+  manager, move_to, need_flutes, phone, programme_on, record, roster_of, schedule, seated,
+  service_ids, service_json, set_cap, set_rate, statuses_of, times_json, with_server,
 }
 
 with scenarios
@@ -70,7 +70,7 @@ test "a moved service takes its new place in its programme, which is still answe
 
 test "a fee keeps its amount, and is earned at the new time and on the new date" {
   with_server(() => {
-    (ann, sam) = (hire_section()[0], hire_substitute("Sam", instruments: ["flute", "piccolo"]))
+    (ann, sam) = (hire_section<4>()[0], hire_substitute("Sam", instruments: flute_and_piccolo))
     concert = schedule(5)
     _ = need_flutes(concert, doubles: ["piccolo"])
     _ = (answer(ann, concert, "decline"), phone(sam, concert))

@@ -1,7 +1,7 @@
-import json
 import server/scenarios { anonymous, as_user }
 import ../scenes {
-  hire, manager, need_flutes, player_json, schedule, seated, set_rate, with_server,
+  hire, manager, need_flutes, need_json, needs_json, player_json, schedule, seated, set_rate,
+  with_server,
 }
 
 with scenarios
@@ -55,9 +55,8 @@ test "a spelling that only looks like an instrument's name is refused" {
     expect need_flutes(schedule(5), doubles: [lookalike]).status() == 400
     expect manager().post("/players", player_json("Bo", 1, section: lookalike)).status() == 400
     for (section, instrument) in [(lookalike, "flute"), ("flutes", lookalike)] {
-      need = json.object().put("section", section).put("instrument", instrument).finish()
-      expect manager().post("/services/{schedule(5)}/seats", "\{\"needs\":[{need}]}").status()
-        == 400
+      needs = needs_json([need_json(section: section, instrument: instrument)])
+      expect manager().post("/services/{schedule(5)}/seats", needs).status() == 400
     }
 
     _ = hire(player_json("Ann", 2, instruments: ["flute", usual]))

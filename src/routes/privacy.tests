@@ -3,13 +3,12 @@
 import server/scenarios { anonymous, move_clock, Reply }
 import server/two_worlds
 import ../scenes {
-  hire, hire_flutes, hire_substitute, make_programme, manager, need_flutes, programme_on, Person,
-  phone, player_json, record, reinstate, roster_of, schedule, set_rate, with_server,
+  flute_and_piccolo, hire, hire_flutes, hire_substitute, make_programme, manager, need_flutes,
+  Person, phone, player_json, programme_on, record, reinstate, roster_of, schedule, set_rate,
+  with_server,
 }
 
 with scenarios
-
-const both: [Str] = ["flute", "piccolo"]
 
 // Also asks for each list a row at a time, so that its cursor is compared.
 fn hide_from(
@@ -74,8 +73,8 @@ test "a substitute can't tell that someone behind them has backed out" {
 
 test "a substitute can't tell that someone beside them has earned a fee" {
   two_worlds.run(with_server, worlds => {
-    ann = hire(player_json("Ann", 1, instruments: both))
-    (sam, concert) = (hire_substitute("Sam", instruments: both), schedule(1, hour: 10))
+    ann = hire(player_json("Ann", 1, instruments: flute_and_piccolo))
+    (sam, concert) = (hire_substitute("Sam", instruments: flute_and_piccolo), schedule(1, hour: 10))
     set_rate("piccolo", "30")
     _ = (need_flutes(concert, 2, doubles: ["piccolo"]), phone(sam, concert, 2))
     hide_from(edit worlds, sam, ann, () => record(ann, concert, "accept"))
@@ -89,7 +88,7 @@ test "a substitute can't tell that someone beside them has earned a fee" {
 test "a substitute can't tell that they have a call which they haven't accepted" {
   is_declined = each(false, true)
   two_worlds.run(with_server, worlds => {
-    (sam, own) = (hire_substitute("Sam", instruments: both), schedule(5))
+    (sam, own) = (hire_substitute("Sam", instruments: flute_and_piccolo), schedule(5))
     (earlier, later) = (schedule(1, hour: 10), schedule(6))
     set_rate("piccolo", "30")
     _ = (need_flutes(own), phone(sam, own))

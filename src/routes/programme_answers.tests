@@ -10,7 +10,7 @@ with scenarios
 test "the same players are called to a whole programme, and each accepts it at once" {
   with_server(() => {
     ([ann, bea, _, _], week, next_week) =
-      (hire_section(), programme_on(), programme_on([15, 16, 17]))
+      (hire_section<4>(), programme_on(), programme_on([15, 16, 17]))
     called = week.need_flutes(2)
     expect rosters_in(called) == ["Ann Bea", "Ann Bea", "Ann Bea"]
     for i in 0..3 {
@@ -38,7 +38,7 @@ test "the same players are called to a whole programme, and each accepts it at o
 
 test "someone can miss one rehearsal, and a later decline offers just the rest" {
   with_server(() => {
-    ([ann, _, _, di], week) = (hire_section(), programme_on())
+    ([ann, _, _, di], week) = (hire_section<4>(), programme_on())
     _ = week.need_flutes()
     expect answer(ann, week.services[1], "decline") == 204
     expect week.rosters() == ["Ann", "Bea", "Ann"]
@@ -56,7 +56,7 @@ test "someone can miss one rehearsal, and a later decline offers just the rest" 
 
 test "a decline offers only what was given up, though the seat's gap is larger" {
   with_server(() => {
-    ([ann, bea, cy, di], week) = (hire_section(), programme_on())
+    ([ann, bea, cy, di], week) = (hire_section<4>(), programme_on())
     for person in [bea, cy, di] { set_cap(person, 0) }
     _ = (week.need_flutes(), answer(ann, week.services[1], "decline"))
 
@@ -68,7 +68,7 @@ test "a decline offers only what was given up, though the seat's gap is larger" 
 
 test "two seats that are given up together go to different members" {
   with_server(() => {
-    ([ann, bea, cy, di], week) = (hire_section(), programme_on([8, 9]))
+    ([ann, bea, cy, di], week) = (hire_section<4>(), programme_on([8, 9]))
     for person in [bea, cy, di] { set_cap(person, 0) }
     _ = (week.need_flutes(2), answer(ann, week.services[1], "decline"))
     expect reinstate(ann, week.services[1], 2).status() == 200
@@ -81,7 +81,7 @@ test "two seats that are given up together go to different members" {
 
 test "an answer leaves alone the services that have begun" {
   with_server(() => {
-    ([ann, bea, _, di], week) = (hire_section(), programme_on([1, 2]))
+    ([ann, bea, _, di], week) = (hire_section<4>(), programme_on([1, 2]))
     _ = week.need_flutes(2)
     move_clock(10h)
     _ = (week.answer(ann, "accept"), week.answer(bea, "decline", by: manager()))

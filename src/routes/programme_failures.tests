@@ -2,8 +2,8 @@
 import tasks
 import server/scenarios { Reply }
 import ../scenes {
-  conflict_in, flute_needs, hire_flutes, hire_substitute, make_programme, manager, need_flutes,
-  programme_on, schedule, statuses_of, with_server,
+  flute_needs, hire_flutes, hire_substitute, make_programme, manager, programme_on, schedule,
+  statuses_of, with_server,
 }
 
 with scenarios

@@ -9,7 +9,7 @@ with scenarios
 
 test "someone who can't take the whole gap gets none of it" {
   with_server(() => {
-    ([ann, bea, _, _], week) = (hire_section(), programme_on())
+    ([ann, bea, _, _], week) = (hire_section<4>(), programme_on())
     set_cap(ann, 0)
     expect seated(need_flutes(schedule(9, hour: 20))) == ["Bea"]
 
@@ -25,7 +25,7 @@ test "someone who can't take the whole gap gets none of it" {
 test "a gap counts toward the cap of each week that it's in, and whoever is skipped keeps their place" {
   (cap, called, next) = each((2, "Ann", "Bea"), (1, "Bea", "Ann"))
   with_server(() => {
-    set_cap(hire_section()[0], cap)
+    set_cap(hire_section<4>()[0], cap)
     expect rosters_in(programme_on([13, 14, 15]).need_flutes()) == [called, called, called]
     expect seated(need_flutes(schedule(12))) == [next]
   })
@@ -33,7 +33,7 @@ test "a gap counts toward the cap of each week that it's in, and whoever is skip
 
 test "a canceled service leaves the other calls, and a removed seat gives the turn back" {
   with_server(() => {
-    (ann, week) = (hire_section()[0], programme_on())
+    (ann, week) = (hire_section<4>()[0], programme_on())
     _ = (week.need_flutes(), manager().delete("/services/{week.services[0]}"))
     expect week.rosters() == ["Ann", "Ann"] and statuses_of(ann).size == 2
     expect seated(need_flutes(schedule(12))) == ["Bea"]
@@ -49,7 +49,7 @@ test "a canceled service leaves the other calls, and a removed seat gives the tu
 
 test "a seat with doubles is offered first" {
   with_server(() => {
-    ([ann, bea, cy, di], week) = (hire_section(), programme_on([8, 9]))
+    ([ann, bea, cy, di], week) = (hire_section<4>(), programme_on([8, 9]))
     for person in [ann, bea, cy, di] { set_cap(person, 0) }
     _ = (week.need_flutes(), week.need_flutes(doubles: ["piccolo"]))
 
@@ -73,7 +73,7 @@ test "a declined call at one service keeps a member out of any gap that has it" 
 
 test "seats are added and removed only at the services that haven't begun" {
   with_server(() => {
-    (_, week) = (hire_section(), programme_on([1, 2, 3]))
+    (_, week) = (hire_section<4>(), programme_on([1, 2, 3]))
     _ = week.need_flutes()
     move_clock(10h)
     expect rosters_in(week.need_flutes()) == ["Ann", "Ann Bea", "Ann Bea"]

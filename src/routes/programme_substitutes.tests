@@ -1,31 +1,26 @@
 // Tests of filling a programme's seat by phone.
 import server/scenarios { move_clock }
 import ../scenes {
-  conflict_in, hire_section, hire_substitute, make_programme, manager, need_flutes, Person, phone,
-  programme_on, reinstate, rosters_in, schedule, Series, service_ids, statuses_of, with_server,
+  conflict_in, flute_and_piccolo, hire_section, hire_substitute, make_programme, manager,
+  need_flutes, Person, phone, phone_list, programme_on, reinstate, rosters_in, schedule, Series,
+  service_ids, statuses_of, with_server,
 }
 
 with scenarios
 
-const both: [Str] = ["flute", "piccolo"]
-
-fn phone_list(week: Series) -> List<Text> {
-  listed = manager().get("{week.path}/seats/1/substitutes")
-  List.filled_by(listed.int_at("substitutes.size"), i => listed.text_at("substitutes.{i}.name"))
-}
-
 test "a substitute takes a seat's whole gap or none of it, and sees only those services" {
   with_server(() => {
-    (ann, sam) = (hire_section()[0], hire_substitute("Sam", instruments: both, weekly_cap: 2))
+    (ann, sam) =
+      (hire_section<4>()[0], hire_substitute("Sam", instruments: flute_and_piccolo, weekly_cap: 2))
     week = programme_on()
     _ = (week.need_flutes(doubles: ["piccolo"]), week.answer(ann, "decline"))
-    expect week.rosters() == ["-", "-", "-"] and phone_list(week).is_empty()
+    expect week.rosters() == ["-", "-", "-"] and phone_list(week.path).is_empty()
     expect conflict_in(week.phone(sam)) == "at_weekly_cap" and statuses_of(sam).is_empty()
     hidden = sam.client.get(week.path)
     expect hidden.status() == 404 and hidden.body == sam.client.get("/programmes/unknown").body
 
     _ = reinstate(ann, week.services[0])
-    expect phone_list(week) == ["Sam"] and rosters_in(week.phone(sam)) == ["Ann", "Sam", "Sam"]
+    expect phone_list(week.path) == ["Sam"] and rosters_in(week.phone(sam)) == ["Ann", "Sam", "Sam"]
     expect statuses_of(sam) == ["accepted", "accepted"]
     expect conflict_in(week.phone(sam)) == "seat_taken"
     expect conflict_in(manager().get("{week.path}/seats/1/substitutes")) == "seat_taken"
@@ -40,7 +35,7 @@ test "a substitute takes a seat's whole gap or none of it, and sees only those s
 
 test "doubling is paid for each service, to whoever played it" {
   with_server(() => {
-    (ann, sam) = (hire_section()[0], hire_substitute("Sam", instruments: both))
+    (ann, sam) = (hire_section<4>()[0], hire_substitute("Sam", instruments: flute_and_piccolo))
     services = [10, 13, 16].map(hour => schedule(1, hour))
     day = Series { path: "/programmes/{make_programme(services).text_at("id")}", services }
     _ = (day.need_flutes(doubles: ["piccolo"]), day.answer(ann, "accept"))
@@ -67,10 +62,10 @@ test "a substitute is refused as for one service, and busy at any is ahead of th
     (uma, oli) =
       (hire_substitute("Uma", weekly_cap: 1), hire_substitute("Oli", instruments: ["oboe"]))
     _ = (week.need_flutes(), need_flutes(clashing), phone(uma, clashing))
-    expect phone_list(week) == ["Sam", "Tia"]
+    expect phone_list(week.path) == ["Sam", "Tia"]
 
     expect conflict_in(week.phone(uma)) == "busy" and conflict_in(week.phone(oli)) == "unqualified"
-    expect conflict_in(week.phone(hire_section()[0])) == "not_a_substitute"
+    expect conflict_in(week.phone(hire_section<4>()[0])) == "not_a_substitute"
 
     _ = week.phone(tia)
     nobody = Person { ..sam, id: "nobody" }

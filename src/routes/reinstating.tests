@@ -2,35 +2,19 @@
 import tasks
 import server/scenarios { kill, move_clock, Reply, start }
 import ../scenes {
-  answer, conflict_in, hire, hire_doublers, hire_substitute, manager, need_flutes, Person, phone,
-  player_json, record, reinstate, roster_of, schedule, seated, set_cap, set_rate, with_server,
+  answer, conflict_in, flute_and_piccolo, hire_doublers, hire_section, hire_substitute, manager,
+  need_flutes, Person, phone, record, reinstate, roster_of, schedule, seated, set_cap, set_rate,
+  with_one_seat, with_server,
 }
 
 with scenarios
-
-const both: [Str] = ["flute", "piccolo"]
-
-// Only Ann plays the piccolo.
-fn hire_ann_and_bea(anns_cap: Int = 8) -> (Person, Person) {
-  set_rate("piccolo", "35.50")
-  (
-    hire(player_json("Ann", 1, instruments: both, weekly_cap: anns_cap)),
-    hire(player_json("Bea", 2)),
-  )
-}
-
-fn with_piccolo_seat(day: Int, hour: Int = 19) -> Text {
-  id = schedule(day, hour)
-  _ = need_flutes(id, doubles: ["piccolo"])
-  id
-}
 
 fn payroll_total() -> Text { manager().get("/fees").json_at("total") }
 
 test "a decline that's recorded by mistake after a concert can be undone, and the fee is paid once" {
   with_server(() => {
-    (ann, _) = hire_ann_and_bea()
-    concert = with_piccolo_seat(1, hour: 10)
+    ann = hire_section<2>()[0]
+    concert = with_one_seat(1, hour: 10, doubles: ["piccolo"])
     expect answer(ann, concert, "accept") == 204
     move_clock(1h)
     _ = record(ann, concert, "decline")
@@ -56,8 +40,8 @@ test "a decline that's recorded by mistake after a concert can be undone, and th
 
 test "a member can be reinstated in another seat, and has that seat's instruments and fee" {
   with_server(() => {
-    ((ann, bea), cy) = (hire_ann_and_bea(), hire(player_json("Cy", 3)))
-    concert = with_piccolo_seat(5)
+    [ann, bea, cy] = hire_section<3>()
+    concert = with_one_seat(5, doubles: ["piccolo"])
     expect seated(need_flutes(concert)) == ["Ann", "Bea"]
     _ = (answer(ann, concert, "decline"), answer(bea, concert, "decline"))
     expect seated(roster_of(concert)) == ["Cy"]
@@ -81,8 +65,8 @@ test "a member can be reinstated in another seat, and has that seat's instrument
 
 test "reinstating a member uses no second turn" {
   with_server(() => {
-    (ann, _) = hire_ann_and_bea()
-    monday = with_piccolo_seat(8)
+    ann = hire_section<2>()[0]
+    monday = with_one_seat(8, doubles: ["piccolo"])
     _ = answer(ann, monday, "decline")
     expect seated(need_flutes(schedule(9))) == ["Bea"]
     expect reinstate(ann, monday).status() == 200
@@ -92,14 +76,15 @@ test "reinstating a member uses no second turn" {
 
 test "a reinstated member has to be free and under their cap" {
   with_server(() => {
-    (ann, _) = hire_ann_and_bea(anns_cap: 1)
-    first = with_piccolo_seat(8)
+    ann = hire_section<2>()[0]
+    set_cap(ann, 1)
+    first = with_one_seat(8, doubles: ["piccolo"])
     _ = answer(ann, first, "decline")
-    clashing = with_piccolo_seat(8, hour: 20)
+    clashing = with_one_seat(8, hour: 20, doubles: ["piccolo"])
     expect conflict_in(reinstate(ann, first)) == "busy"
 
     _ = answer(ann, clashing, "decline")
-    expect seated(roster_of(with_piccolo_seat(9))) == ["Ann"]
+    expect seated(roster_of(with_one_seat(9, doubles: ["piccolo"]))) == ["Ann"]
     expect conflict_in(reinstate(ann, first)) == "at_weekly_cap"
 
     // Another section is refused first, though a substitute could come from one.
@@ -113,8 +98,8 @@ test "a reinstated member has to be free and under their cap" {
 
 test "only a manager reinstates, and only a member who has declined" {
   with_server(() => {
-    ((ann, bea), sam) = (hire_ann_and_bea(), hire_substitute("Sam", instruments: both))
-    concert = with_piccolo_seat(5)
+    ([ann, bea], sam) = (hire_section<2>(), hire_substitute("Sam", instruments: flute_and_piccolo))
+    concert = with_one_seat(5, doubles: ["piccolo"])
     _ = answer(ann, concert, "decline")
     for caller in [ann, sam] {
       expect reinstate(ann, concert, by: caller.client).status() == 403
@@ -131,8 +116,8 @@ test "only a manager reinstates, and only a member who has declined" {
 
 test "an unknown service, seat or player is refused as it is for a substitute" {
   with_server(() => {
-    (ann, _) = hire_ann_and_bea()
-    (concert, nobody) = (with_piccolo_seat(5), Person { ..ann, id: "nobody" })
+    ann = hire_section<2>()[0]
+    (concert, nobody) = (with_one_seat(5, doubles: ["piccolo"]), Person { ..ann, id: "nobody" })
     for (person, id, seat, status) in [
       (ann, "nothing", 1, 404),
       (nobody, concert[..], 2, 404),
@@ -146,8 +131,8 @@ test "an unknown service, seat or player is refused as it is for a substitute" {
 
 test "a reinstated call is declined, or goes with its seat, as any other does" {
   with_server(() => {
-    (ann, _) = hire_ann_and_bea()
-    concert = with_piccolo_seat(5)
+    ann = hire_section<2>()[0]
+    concert = with_one_seat(5, doubles: ["piccolo"])
     _ = (answer(ann, concert, "decline"), reinstate(ann, concert))
     expect answer(ann, concert, "decline") == 204 and answer(ann, concert, "accept") == 409
     expect seated(manager().post("/services/{concert}/rotation", "")).is_empty()
@@ -160,9 +145,9 @@ test "a reinstated call is declined, or goes with its seat, as any other does" {
 
 test "of a reinstatement and two other bookings at once, none shares a seat or a player" {
   with_server(() => {
-    ((ann, _), sam) = (hire_ann_and_bea(), hire_substitute("Sam", instruments: both))
+    ([ann, _], sam) = (hire_section<2>(), hire_substitute("Sam", instruments: flute_and_piccolo))
     clashing = [19, 20].map(hour => {
-      id = with_piccolo_seat(5, hour)
+      id = with_one_seat(5, hour: hour, doubles: ["piccolo"])
       _ = answer(ann, id, "decline")
       id
     })
@@ -178,8 +163,8 @@ test "of a reinstatement and two other bookings at once, none shares a seat or a
 
 test "whatever fails, an acknowledged reinstatement is kept, and a retry doesn't pay twice" {
   with_server(() => {
-    (ann, _) = hire_ann_and_bea()
-    concert = with_piccolo_seat(1, hour: 10)
+    ann = hire_section<2>()[0]
+    concert = with_one_seat(1, hour: 10, doubles: ["piccolo"])
     _ = answer(ann, concert, "decline")
     move_clock(1h)
 
@@ -195,7 +180,7 @@ test "whatever fails, an acknowledged reinstatement is kept, and a retry doesn't
 test "a member who steps in on the night is paid, and uses a turn" {
   with_server(() => {
     [ann, bea, _] = hire_doublers(["Ann", "Bea", "Cy"]) else panic("three were hired")
-    tonight = with_piccolo_seat(1, hour: 10)
+    tonight = with_one_seat(1, hour: 10, doubles: ["piccolo"])
     expect answer(ann, tonight, "accept") == 204
     move_clock(1h)
     expect conflict_in(reinstate(bea, tonight)) == "seat_taken"
@@ -229,8 +214,8 @@ test "a member steps in only after the start, under their cap, and if they aren'
 
 test "whoever steps in has to be a member who's qualified and free" {
   with_server(() => {
-    ((ann, bea), sam) = (hire_ann_and_bea(), hire_substitute("Sam", instruments: both))
-    (tonight, clashing) = (with_piccolo_seat(1, hour: 10), schedule(1, hour: 11))
+    ([ann, bea], sam) = (hire_section<2>(), hire_substitute("Sam", instruments: flute_and_piccolo))
+    (tonight, clashing) = (with_one_seat(1, hour: 10, doubles: ["piccolo"]), schedule(1, hour: 11))
     expect seated(need_flutes(clashing)) == ["Bea"]
     _ = answer(ann, tonight, "decline")
     set_cap(bea, 1)

@@ -1,8 +1,8 @@
 import tasks
 import server/scenarios { move_clock }
 import ../scenes {
-  hire, hire_doublers, hire_flutes, manager, need_flutes, player_json, roster_of, schedule, seated,
-  service_json, set_rate, with_server,
+  flute_and_piccolo, hire, hire_doublers, hire_flutes, manager, need_flutes, player_json, roster_of,
+  schedule, seated, service_json, set_rate, with_server,
 }
 
 with scenarios
@@ -140,7 +140,7 @@ test "when players are short, the seat that's left for a substitute is the plain
     concert = schedule(5)
     set_rate("piccolo", "30")
     _ = (need_flutes(concert), need_flutes(concert, doubles: ["piccolo"]))
-    _ = hire(player_json("Ann", 1, instruments: ["flute", "piccolo"]))
+    _ = hire(player_json("Ann", 1, instruments: flute_and_piccolo))
     expect manager().post("/services/{concert}/rotation", "").int_at("empty_seats.0.seat") == 1
   })
 }

@@ -1,18 +1,11 @@
 import tasks
 import server/scenarios
 import ../scenes {
-  answer, hire, player_json, hire_flutes, hire_substitute, manager, need_flutes, phone, roster_of,
-  schedule, seated, set_rate, with_server,
+  answer, hire, hire_flutes, hire_substitute, manager, need_flutes, phone, phone_list, player_json,
+  roster_of, schedule, seated, set_rate, with_one_seat, with_server,
 }
 
 with scenarios
-
-// Schedules a service with one flute seat, which stays empty if no member can play.
-fn with_one_seat(day: Int) -> Text {
-  id = schedule(day)
-  _ = need_flutes(id)
-  id
-}
 
 test "a manager gets a phone list, and records a substitute's acceptance" {
   with_server(() => {
@@ -32,21 +25,16 @@ test "a manager gets a phone list, and records a substitute's acceptance" {
   })
 }
 
-fn phone_list(service_id: Str) -> List<Text> {
-  listed = manager().get("/services/{service_id}/seats/1/substitutes")
-  List.filled_by(listed.int_at("substitutes.size"), i => listed.text_at("substitutes.{i}.name"))
-}
-
 test "a substitute from another section is phoned last, and sits in the seat's section" {
   with_server(() => {
     sam = hire(player_json("Sam", 1, role: "substitute", section: "oboes"))
     (_, concert) = (hire_substitute("Tia", 2), with_one_seat(5))
-    expect phone_list(concert) == ["Tia", "Sam"]
+    expect phone_list("/services/{concert}") == ["Tia", "Sam"]
 
     booked = phone(sam, concert)
     expect seated(booked) == ["Sam"] and booked.text_at("sections.0.section") == "flutes"
     expect booked.int_at("sections.size") == 1
-    expect phone_list(concert) == ["Tia"]
+    expect phone_list("/services/{concert}") == ["Tia"]
   })
 }
 

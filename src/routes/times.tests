@@ -1,6 +1,6 @@
 import server/scenarios { move_clock, Reply }
 import ../scenes {
-  answer, hire, manager, need_flutes, player_json, schedule, set_rate, with_server,
+  answer, hire, hire_doublers, manager, need_flutes, player_json, schedule, with_server,
 }
 
 with scenarios
@@ -12,8 +12,7 @@ fn unknown_name_in(reply: Reply) -> Text {
 
 test "a misspelled filter is refused, and doesn't give the all-time payroll" {
   with_server(() => {
-    ann = hire(player_json("Ann", 1, instruments: ["flute", "piccolo"]))
-    set_rate("piccolo", "35.50")
+    ann = hire_doublers(["Ann"])[0]
     concert = schedule(5)
     _ = (need_flutes(concert, doubles: ["piccolo"]), answer(ann, concert, "accept"))
     move_clock(24h * 7)
