@@ -1,4 +1,5 @@
-// What the players are owed for doubling, worked out from their stored calls.
+// The players' doubling fees, worked out from their stored calls: those that are owed, and those
+// that would be if an unanswered call were accepted.
 part of state
 
 // The fee of the player's call for that service, if the call doubles, has that status, and has
@@ -60,8 +61,8 @@ pub fn State.statement(
 }
 
 pub fn State.payroll(self, manager: Staff<Text>, period: Period, now: Moment) -> Payroll {
-  claim @are_true_lines(result.players, :accepted, period, now)
-  claim @are_true_lines(result.unanswered, :called, period, now)
+  claim @lists_each_payee_once(result.players, :accepted, period, now)
+  claim @lists_each_payee_once(result.unanswered, :called, period, now)
   claim result.total == result.players.sum(each => each.total)
 
   // Whoever held a doubling seat when its service began is on it somewhere, answered or not.
@@ -77,19 +78,23 @@ pub fn State.payroll(self, manager: Staff<Text>, period: Period, now: Moment) ->
   }
 
   everyone = @all_players(manager).map(((id, details)) => @lines_for(id, details, period, now))
-  (owed, waiting) = (everyone.map(each => each.0), everyone.map(each => each.1))
+  (owed, unanswered) = (everyone.map(each => each.owed), everyone.map(each => each.unanswered))
   prove every player_id: Text {
     @players.row(player_id) is none
       or (owed.any(each => each.player == player_id)
-        and waiting.any(each => each.player == player_id))
+        and unanswered.any(each => each.player == player_id))
   }
 
-  (players, unanswered) = (by_name(owed), by_name(waiting))
-  Payroll { players, total: players.sum(each => each.total), unanswered }
+  players = with_fees_by_name(owed)
+  Payroll {
+    players,
+    total: players.sum(each => each.total),
+    unanswered: with_fees_by_name(unanswered),
+  }
 }
 
-// Everyone who has such a fee has a line, and nobody has two.
-spec fn State.are_true_lines(
+// Everyone who has such a fee has a line that sums theirs up, and nobody has two.
+spec fn State.lists_each_payee_once(
   self,
   lines: [Payee],
   status: Status,
@@ -109,52 +114,58 @@ spec fn State.are_true_lines(
 
   has_everyone
     and has_nobody_twice
-    and every each in lines { @is_true_line(each, status, period, now) }
+    and every each in lines { @sums_up_fees_of(each, each.player, status, period, now) }
 }
 
-// It sums up that player's statement.
-spec fn State.is_true_line(self, line: Payee, status: Status, period: Period, now: Moment) -> Bool {
-  @players.row(line.player) is some(details)
-    and line.name == details.name
-    and any earned: Statement {
-      @is_statement_of(earned, line.player, status, period, now)
-        and line.services == earned.fees.size
-        and line.total == earned.total
-    }
-}
-
-// Leaves out those who have no fee, and puts the rest in order.
-fn by_name(everyone: [Payee]) -> List<Payee> {
-  everyone.filter(each => each.services > 0).sorted_by(each => text_search.fold(each.name))
-}
-
-// The player's lines for their accepted calls and their unanswered ones, from one read of them all.
-fn State.lines_for(self, id: Str, details: Player, period: Period, now: Moment) -> (Payee, Payee) {
-  claim if @players.row(id) == details {
-    @is_line_for(result.0, id, :accepted, period, now)
-      and @is_line_for(result.1, id, :called, period, now)
-  }
-
-  calls = @doubling_calls(id, period)
-  (earned, unanswered) =
-    (statement.draw_up(calls, :accepted, now), statement.draw_up(calls, :called, now))
-
-  // Each line sums up one of these statements.
-  prove @is_statement_of(earned, id, :accepted, period, now)
-  prove @is_statement_of(unanswered, id, :called, period, now)
-  (earned.summed_up(id, details.name), unanswered.summed_up(id, details.name))
-}
-
-spec fn State.is_line_for(
+// The line has that player's name, and the count and total of their statement.
+spec fn State.sums_up_fees_of(
   self,
   line: Payee,
-  id: Str,
+  player_id: Str,
   status: Status,
   period: Period,
   now: Moment,
 ) -> Bool {
-  line.player == id and @is_true_line(line, status, period, now) and every service_id: Text {
-    @fee_at(service_id, id, status, period, now) is none or line.services > 0
+  is_theirs = line.player == player_id
+    and @players.row(player_id) is some(details)
+    and line.name == details.name
+  matches_statement = any listed: Statement {
+    @is_statement_of(listed, player_id, status, period, now)
+      and line.services == listed.fees.size
+      and line.total == listed.total
+  }
+
+  counts_any_fee = every service_id: Text {
+    @fee_at(service_id, player_id, status, period, now) is none or line.services > 0
+  }
+
+  is_theirs and matches_statement and counts_any_fee
+}
+
+fn with_fees_by_name(everyone: [Payee]) -> List<Payee> {
+  everyone.filter(each => each.services > 0).sorted_by(each => text_search.fold(each.name))
+}
+
+// One player's line for each of the payroll's lists. Either may count no fees.
+data PayrollLines { owed: Payee, unanswered: Payee }
+
+// Both lines come from one read of the player's calls.
+fn State.lines_for(self, id: Str, details: Player, period: Period, now: Moment) -> PayrollLines {
+  claim if @players.row(id) == details {
+    @sums_up_fees_of(result.owed, id, :accepted, period, now)
+      and @sums_up_fees_of(result.unanswered, id, :called, period, now)
+  }
+
+  calls = @doubling_calls(id, period)
+  owed = statement.draw_up(calls, :accepted, now)
+  unanswered = statement.draw_up(calls, :called, now)
+
+  // Each line sums up one of these statements.
+  prove @is_statement_of(owed, id, :accepted, period, now)
+  prove @is_statement_of(unanswered, id, :called, period, now)
+  PayrollLines {
+    owed: owed.summed_up(id, details.name),
+    unanswered: unanswered.summed_up(id, details.name),
   }
 }
 

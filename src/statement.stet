@@ -1,4 +1,6 @@
-// What a player has earned by doubling.
+// Lists of doubling fees, and their totals. A statement has one player's fees for their calls of
+// one status, and they're owed only if that's `accepted`. The payroll also sums up a statement of
+// each player's unanswered calls.
 import json { Json }
 import ./call { Call, Status }
 import ./seat { Money, Rate }
@@ -14,8 +16,9 @@ pub data Payee { player: Text, name: Text, services: Int, total: Money }
 pub data Payroll { players: List<Payee>, total: Money, unanswered: List<Payee> }
 pub Payroll is Json
 
-// `calls` are one player's doubling calls, by the id of their service. Until a service begins it
-// could still be declined or canceled, so its fee doesn't count yet.
+// Lists the fees of those of `calls` that have that status. They're one player's doubling calls, by
+// the id of their service. Until a service begins it could still be declined or canceled, so its
+// fee doesn't count yet.
 pub fn draw_up(calls: Map<Text, Call>, status: Status, now: Moment) -> Statement {
   // Each call with that status has one fee once its service has begun, and no other has any.
   claim every id: Text {
