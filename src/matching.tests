@@ -1,4 +1,4 @@
-import ./player { Label }
+import ./label { Label }
 import ./samples
 
 // Which of three instruments someone plays, or a seat asks for, besides the flute.

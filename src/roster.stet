@@ -4,7 +4,8 @@ import format { Flat }
 import json { Json }
 import text_search
 import ./call { Call, Status }
-import ./player { Label, Player, Role }
+import ./label { Label }
+import ./player { Player, Role }
 import ./seat { Seat }
 
 pub data Occupant { id: Text, player: Player, call: Call }

@@ -1,4 +1,5 @@
-import ./player { Label, Rank }
+import ./label { Label }
+import ./player { Rank }
 import ./samples { flute }
 import ./seat { Seat }
 

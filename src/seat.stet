@@ -1,7 +1,9 @@
 // A seat at a service: what's played in it, and what that earns for doubling.
 import json { Json }
 import server/store
-import ./player { Label, LabelV1, LabelV2, Player, upgrade_label_v1, upgrade_label_v2 }
+import ./label { Label, upgrade_label_v2 }
+import ./older_rows { SeatV2 }
+import ./player { Player }
 
 pub type Money = Decimal(2)
 pub type Rate = Money where 0 <= it <= 1_000_000
@@ -67,32 +69,7 @@ pub fn doubling_fee(doubles: [Label], rates: Map<Text, Rate>) -> Rate? {
   highest
 }
 
-// ## Older rows
-
-type DoublesV1 = List<LabelV1> where it.size <= 8
-
-data SeatV1 { section: LabelV1, instrument: LabelV1, doubles: DoublesV1, doubling_fee: Rate }
-  where doubles.size > 0 or doubling_fee == 0
-
-type DoublesV2 = List<LabelV2> where it.size <= 8
-
-data SeatV2 { section: LabelV2, instrument: LabelV2, doubles: DoublesV2, doubling_fee: Rate }
-  where doubles.size > 0 or doubling_fee == 0
-
-pub SeatV1 is store.Row
-
-pub SeatV2 is store.Row {
-  version = 2
-  fn upgrade(take old: SeatV1) -> SeatV2 {
-    SeatV2 {
-      section: upgrade_label_v1(old.section),
-      instrument: upgrade_label_v1(old.instrument),
-      doubles: old.doubles.map(each => upgrade_label_v1(each)),
-      doubling_fee: old.doubling_fee,
-    }
-  }
-}
-
+// Versions 1 and 2 are in older_rows.stet.
 pub Seat is store.Row {
   version = 3
   fn upgrade(take old: SeatV2) -> Seat {

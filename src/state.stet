@@ -10,9 +10,10 @@ import server/http { Request, Response, SignedIn, Staff }
 import server/saved_state { Tx }
 import server/store
 import ./call { Call, Status }
+import ./label { Label }
 import ./matching { can_take, Candidate, fits, Vacancy }
 import ./offer { Occasion, Occasions, Offer, share_of_week }
-import ./player { Label, Player }
+import ./player { Player }
 import ./programme { Programme, ServiceIds }
 import ./roster { Chair, Occupant, Roster }
 import ./rotation

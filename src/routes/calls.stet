@@ -5,7 +5,7 @@ import json { Json }
 import server/http { Later, Request, Response, SignedIn }
 import server/verbs { Verbs }
 import ../call { Status }
-import ../player { Label }
+import ../label { Label }
 import ../seat { Seat }
 import ../slot { Period }
 import ../state { database, Engagement, State }

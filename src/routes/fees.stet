@@ -3,7 +3,7 @@ import error
 import json { Json }
 import server/http { Later, Request, Response, SignedIn, Staff }
 import server/verbs { Verbs }
-import ../player { Label }
+import ../label { Label }
 import ../seat { Rate }
 import ../slot { Period }
 import ../state { database, write_as_manager, State }
