@@ -1,38 +1,69 @@
 # Orchestra service call rota
 
-An HTTP service for calling an orchestra's players to rehearsals and concerts. A manager enters the
-instruments needed and gets a roster that rotates the work through each section. Members accept or
-decline, substitutes fill the seats that are left, and doubling earns a fee. A concert and its
-rehearsals can be booked as one programme, so that the same players are at all of them. NOTES.md has
-the choices that were made where the spec is silent.
+This is an HTTP service that shares out an orchestra's work among its players. Each rehearsal or
+concert is a *service*, and to *call* a player is to book them for one. A manager enters the seats
+that a service needs, and the *rotation* calls the members of each section in turn, so long as they
+are free and under their weekly cap. Members accept or decline, and the manager phones substitutes
+for any seats that are left. A player who *doubles*, by playing an extra instrument, earns a fee. A
+concert and its rehearsals can be booked as one *programme*, so that the same players are at all of
+them.
 
-## Running it
+NOTES.md lists the rules that must always hold, and the finer rules that this page leaves out.
+
+## Filling your first concert
+
+Build the server, and start it with a name and a token for each manager.
 
     stet build
     MANAGER_TOKENS=maria:change-this-long-random-token tmp/main
 
 `MANAGER_TOKENS` is a comma-separated list of `name:token` pairs. The server listens on `HOST` and
-`PORT` (127.0.0.1:8080), and keeps its data in the folder `DATA` (data/). In another shell:
+`PORT` (127.0.0.1:8080), and keeps its data in the folder `DATA` (data/). Run the rest in another
+shell. It needs curl and Python.
 
     api() { curl -sS -H "Authorization: Bearer ${TOKEN:-change-this-long-random-token}" "127.0.0.1:8080$@"; }
     field() { python3 -c "import json, sys; print(json.load(sys.stdin)['$1'])"; }
 
+    # Add two members and a substitute, and set the fee for doubling on the piccolo.
     ann=$(api /players --json '{"name": "Ann", "role": "member", "section": "flutes", "rank": 1,
+      "instruments": ["flute"], "weekly_cap": 8}' | field id)
+    bea=$(api /players --json '{"name": "Bea", "role": "member", "section": "flutes", "rank": 2,
       "instruments": ["flute", "piccolo"], "weekly_cap": 8}' | field id)
     sam=$(api /players --json '{"name": "Sam", "role": "substitute", "section": "flutes", "rank": 1,
       "instruments": ["flute"], "weekly_cap": 8, "phone": "555 0100"}' | field id)
-    api /rates --json '{"instrument": "piccolo", "rate": 35.50}'
+    api /rates --json '{"instrument": "piccolo", "rate": 35.50}' > /dev/null
+
+    # Schedule a concert, and ask for three flutes, one of whom doubles.
     concert=$(api /services --json '{"title": "Brahms 2", "kind": "concert", "venue": "Town Hall",
       "starts": "2035-03-05T19:30:00+01:00", "ends": "2035-03-05T22:00:00+01:00"}' | field id)
-
-    # Ann is called for the piccolo seat, and seat 1 is reported empty.
-    api /services/$concert/seats --json '{"needs": [{"section": "flutes", "instrument": "flute"},
+    api /services/$concert/seats --json '{"needs": [
+      {"section": "flutes", "instrument": "flute", "count": 2},
       {"section": "flutes", "instrument": "flute", "doubles": ["piccolo"]}]}'
 
-    # Ann accepts with her own token, and the manager records that Sam said yes on the phone.
+The reply is the concert's roster. It's shown here with line breaks, and without the players' random
+ids.
+
+    {"sections": [{"section": "flutes", "chairs": [
+       {"chair": 1, "player": "…", "name": "Ann", "role": "member", "rank": 1, "status": "called",
+        "seat": 1, "section": "flutes", "instrument": "flute", "doubles": [],
+        "doubling_fee": 0.00, "lacks": []},
+       {"chair": 2, "player": "…", "name": "Bea", "role": "member", "rank": 2, "status": "called",
+        "seat": 3, "section": "flutes", "instrument": "flute", "doubles": ["piccolo"],
+        "doubling_fee": 35.50, "lacks": []}]}],
+     "empty_seats": [
+       {"seat": 2, "section": "flutes", "instrument": "flute", "doubles": [], "doubling_fee": 0.00}]}
+
+A `seat` number says what's played, and a `chair` number says where its player sits. Ann and Bea
+have both been called, and Bea has the piccolo seat because only she can play it. No member is left
+for seat 2. Now Ann accepts with her own token, and the manager records that Sam said yes on the
+phone.
+
     anns_token=$(api /players/$ann/token -X POST | field token)
     TOKEN=$anns_token api /services/$concert/calls/$ann/accept -X POST
-    api /services/$concert/seats/1/substitute --json "{\"player\": \"$sam\"}"
+    api /services/$concert/seats/2/substitute --json "{\"player\": \"$sam\"}"
+
+The roster now has Sam in chair 3, and no empty seat. He and Ann are `accepted`, and Bea is still
+`called`.
 
 ## Routes
 
@@ -40,7 +71,7 @@ the choices that were made where the spec is silent.
 |-|-|-|
 | `POST /players`, `GET /players`, `PATCH /players/:id` | Managers | Adds, lists and changes players |
 | `POST /players/:id/token`, `DELETE /players/:id/token` | Managers | Issues a token in place of the last one, or revokes it |
-| `GET /me`, `GET /players/:id` | That player, and managers by id | A player's details |
+| `GET /me`, `GET /players/:id` | That player, and managers by id | A player's details. A manager isn't a player, so `/me` gives them 404 |
 | `POST /rates`, `GET /rates` | Managers | Sets and lists each instrument's doubling rate |
 | `POST /services`, `DELETE /services/:id` | Managers | Schedules or cancels a `rehearsal` or a `concert` |
 | `PATCH /services/:id` | Managers | Changes any of its `title`, `kind`, `venue`, `starts` and `ends`, until it begins |
@@ -63,176 +94,178 @@ the choices that were made where the spec is silent.
 | `GET /fees` | Managers | Each player's total, and in `unanswered`, what would be owed for doubling calls that were never answered |
 | `GET /healthz` | Anyone | Whether the server is up |
 
-Write each service's times with the hall's own UTC offset, since that decides its day and its week.
-**Writing a hall's time in UTC can move it into another week.** A Sunday evening in Los Angeles is
-Monday in UTC, so it would count toward the next week's cap, and its fee would be dated Monday.
+### Players
+A call is a *booking* until it's declined, so an unanswered call holds its seat and counts toward
+the player's cap.
 
-Make a programme before you enter any seats for its services. Its routes act on the *remaining*
-services, which are those that haven't begun, and a seat's *gap* is those of them at which it's
-empty. A gap that nobody can take whole stays empty. To split it, or to let someone miss one
-rehearsal, use that service's own routes. Each write to a programme, except an answer, replies as
-its `GET` does.
+If you lower a player's cap or take away an instrument, their calls stay, and can still be accepted.
+Each chair, and each of a player's calls, has `lacks`, which lists the seat's instruments that the
+player doesn't play now.
 
-Editing a service keeps its seats, its programme and everyone's answers, and doesn't run the
-rotation. What you leave out stays as it is, so to move a service, send both `starts` and `ends`. A
-move gets 409 `overlap` if it would overlap another service in its programme. It gets `busy` or
-`at_weekly_cap` if someone who's booked has no room at the new time, and the message names their
-seat. Decline one of their calls, or raise their cap, and try again.
+Nobody is ever removed. When a player leaves, set their `weekly_cap` to 0, revoke their token, and
+decline each of their upcoming calls. They stay on the list of players, with their past calls and
+fees.
 
+### Spelling instruments and sections
 Each instrument and section has one spelling, so a look-alike gets 400. A name has to be in lower
 case and in Unicode's NFKC form, which rules out separate accents, ligatures and full-width letters.
 `º`, `ª` and five ordinary letters of Armenian, Thai and Lao are let off that. Its apostrophes,
 quotes, hyphens and slashes have to be ASCII's, and it can have no hidden characters, and just one
-plain space between words. **The rule can't catch everything.** It accepts a letter or a mark from
-another script, such as a Cyrillic `о` in `oboe`, and a rare symbol that only resembles punctuation.
-It also takes `flûte` and `flute`, or `e♭` and `e-flat`, for different instruments.
+plain space between words.
 
-When a player leaves, set their `weekly_cap` to 0, revoke their token, and decline each of their
-upcoming calls. They stay on the list of players, with their past calls and fees.
+**The rule can't catch everything.** It accepts a letter or a mark from another script, such as a
+Cyrillic `о` in `oboe`, and a rare symbol that only resembles punctuation. It also takes `flûte` and
+`flute`, or `e♭` and `e-flat`, for different instruments, and nothing catches a typo or a synonym.
 
-Of the members whom a run calls, a doubling seat goes to whoever has waited longest for one.
+### Scheduling and moving services
+Write each service's times with the hall's own UTC offset, since that decides its day and its week.
+**Writing a hall's time in UTC can move it into another week.** A Sunday evening in Los Angeles is
+Monday in UTC, so it would count toward the next week's cap, and its fee would be dated Monday.
+
+Editing a service keeps its id, its seats, its programme and everyone's answers, fees and turns, and
+doesn't run the rotation anywhere. What you leave out stays as it is, so to move a service, send
+both `starts` and `ends`. A move gets 409 `overlap` if it would overlap another service in its
+programme, even one that has begun. It gets `busy` or `at_weekly_cap` if someone who's booked has no
+room at the new time, and the message names their seat. Decline one of their calls, or raise their
+cap, and try again.
+
+### Programmes
+Make a programme before you enter any seats for its services. Each of them then has a `programme`
+field, which other services don't. A programme's routes act on the *remaining* services, which are
+those that haven't begun, and a seat's *gap* is those of them at which it's empty. A gap that nobody
+can take whole stays empty. To split it, or to let someone miss one rehearsal, use that service's
+own routes, which act on it alone. Each write to a programme, except an answer, replies as its `GET`
+does. A programme is deleted when its last service is canceled.
+
+### Doubling and fees
+Of the members who are called together, a doubling seat goes to whoever has waited longest for one.
 **Shares can be uneven when the same players fill several doubling seats at every service.** If
 three flutes play 120 services that each have two piccolo seats and a plain one, they get 120, 60
 and 60 piccolo seats.
 
-On a roster, a `seat` number says what's played, and a `chair` number says where its player sits.
-Each chair, and each of a player's calls, has `lacks`, which lists the seat's instruments that the
-player doesn't play now. It's `[]` unless a manager has since changed their instruments.
+A fee is earned when a service begins, by a player who has accepted a doubling seat there. Several
+doubles earn one fee, at the highest of their rates. A statement that's read just at that moment may
+not yet reflect a change that's still being saved, such as a move or a decline that was sent a
+moment before the start.
 
-The lists of services, calls and fees take `?from=2035-03-01&to=2035-03-31`. Services and calls come
-in pages of up to `limit`, so pass a reply's `next` as `cursor`. A damaged cursor gives the first
+### Lists
+The lists of services, calls and fees are in order of time, and take
+`?from=2035-03-01&to=2035-03-31`. Services and calls come in pages of up to `limit`, which can be 1
+to 200 and is otherwise 50, so pass a reply's `next` as `cursor`. A damaged cursor gives the first
 page, so stop when a reply has no `next`. Those lists refuse any other name in the query with 400
 `unknown_name`, and put the name in `field`.
 
-A statement that's read just as a service begins may not yet reflect a change that's still being
-saved, such as a move or a decline that was sent a moment before the start.
+### Refusals, retries and limits
+A refusal looks like `{"error": "busy", "message": "…"}`.
 
 A write can be retried safely for a day under the same `Idempotency-Key` header, though a new token
 is only ever sent once. Nor is a reply of over 1 MiB kept, as for a very large programme, so its
-retry gets 409 `already_done`. A refusal looks like `{"error": "busy", "message": "…"}`.
+retry gets 409 `already_done`.
 
 There can be 2,000 players, 1,000 rates, and 300 seats at a service. A request's body can be 64 KiB.
 
-## How the rules are checked
+## What's proved, and what's only tested
 
-The proofs are about requests that finish, so they don't rule out one that ends in a 500. They
-take the store's word for how its tables and indexes behave. They also rely on sign-in, which is only
-tested, to say who is calling and whether they're a manager. A *booking* is a call that hasn't been
-declined, even if it's unanswered.
+A proof covers every possible case, and a test covers only those that it tries. `stet prove` checks
+the proofs, and `stet test --scripts` runs the tests. The numbers here are those of the rules in
+NOTES.md.
 
-**Proved for every route, including any that's added later** (src/rules.stet)
-- No new booking overlaps another of the player's, passes their cap, or asks for an instrument that
-  they don't play. One that's moved overlaps no other, and doesn't pass their cap if it goes to
-  another week.
-- A service that has begun keeps its time and details, and isn't removed. That its seats are fixed
-  too is only tested.
-- Only a manager changes players, tokens, rates, services, programmes or seats. A substitute changes
-  no call. A member can only accept or decline their own call, before its service begins. Any new
-  call that comes of their request starts out unanswered.
-- Starting from an empty store, nobody is ever booked for two services at once, no seat is held by
-  two people, each booking has its seat's instruments and fee, and each call has its service's time,
-  even a declined one. Once its service has begun, a booking isn't deleted. A call that has earned
-  a fee stays just as it is, unless a manager's request makes it a declined one. Nothing checks a
-  store's older rows against these.
+**1. Nobody is booked twice at once, or past their cap.** This is proved of every route, including
+any that's added later. A booking that's moved is held to the cap only if it goes to another week.
+That a booking stays when a cap is lowered is only tested.
 
-The rows that a change writes are also checked against those rules before they're saved.
+**2. Nobody gets a seat that they can't play, or that someone else has.** This is proved of every
+route too. That a booking stays when its player loses an instrument is only tested. It's proved that
+`lacks` then names just the missing instruments, and tested that it has each once and in order.
 
-Those rules can't tell one of a manager's requests from another. That only the route for declining
-turns an earned fee's call into a declined one is tested, with each of today's writes.
+**3. The work goes round in turn.** It's proved that the rotation offers every empty seat, and that
+a decline before the start offers just what was given up. Only members of the section are called,
+if they play the seat's instruments, are free and under their cap, and have no call there yet. Each
+gets one seat at most, and no other call changes. If such a member is left out, every offered seat
+that they fit has gone to someone who isn't behind them in the queue. The queue starts with whoever
+was called longest ago, a tie goes by rank, and whoever is called goes to the back.
 
-**Proved of the stored data**
-- *A service's rotation* (src/booking.stet). A run offers all of a service's empty seats, and a
-  decline before the service begins offers just the seat that was given up. The calls that are saved
-  go only to members of the section who play the seat's instruments, are free, are under their cap,
-  and have no call for that service yet. Nobody gets two seats, and no other call changes. If such a
-  member is left out, each offered seat that they fit has gone to someone who isn't behind them in
-  the queue. The queue starts with whoever was called longest ago, and a tie goes by rank. Whoever is
-  called goes to the back.
-- *A programme's rotation* (src/programmes.stet). A run offers each seat's whole gap. A player is
-  called to all of one gap, in one seat and with one turn, or to nothing, and no other call changes.
-  They're a member who fits the seat, has no call at any of those services, is free for them all,
-  and stays within their cap in each week. If such a member is given nothing, that gap has gone to
-  someone who isn't behind them.
-- *Doubling seats* (src/doubling.stet), in the plan that any run saves. If two of its players could
-  swap a doubling seat and a plain one, the doubler is the one whose latest doubling call is older,
-  or if those are equal, one who isn't behind the other. The plan calls the same players, with the
-  same turns, as it did before those seats were shared out.
-- *Answering a programme* changes just that player's bookings at the remaining services. A decline
-  offers each seat that was given up in the same way, for just the services at which it was.
-- *A programme's substitute* gets the seat's whole gap, as accepted, and no other call changes.
-- *One service's substitute* (src/booking.stet) gets the seat, as accepted. That no other call
-  changes is only tested.
-- *Reinstating* (src/booking.stet) succeeds just when the seat is empty, and the player is a member
-  who is in the seat's section, plays its instruments, is free and is under their cap. They have to
-  have declined that service, or to have no call at one that has begun. Their one call for the
-  service is then accepted, with that seat's instruments and fee. No other call changes. Someone who
-  had no call goes to the back of the queue, and nobody else's place in it changes.
-- *An edit* with valid fields (src/editing.stet) succeeds just when the old and new starts are both
-  in the future, and any move is allowed. A move can't overlap another service in the programme or
-  another booking of its players, or take one of them into a week in which they've reached their
-  cap. The service then has the new details and time, and its calls have that time. Nothing else
-  changes, including turns and earned fees. A refused edit changes nothing.
-- *What's always allowed.* Until a service begins, its rotation can be run, and a member can answer
-  their own booking. An empty seat can be given to any qualified substitute who is free and under
-  their cap, though for a programme's gap that's only tested.
-- *A roster* (src/seating.stet) has each booked player once, in their seat's section, with their
-  present name, role and rank and their call's status. Each section is in ranked order, with members
-  ahead of substitutes. The seats that it lists as empty are just those that nobody holds.
-- *`lacks`* (src/seat.stet), on a chair or a call, has just those of the seat's instruments that the
-  call's player doesn't play now.
-- *Fees* (src/earnings.stet). A statement has the stored fee exactly once for each of the player's
-  accepted doubling calls that's in the period and has begun, and nothing else. The payroll has one
-  line for each player who's owed a fee, with their statement's total, and adds those up. Its
-  `unanswered` has such a line for each player who has an unanswered doubling call in the period
-  that has begun, with just those calls' fees. That each list leaves out everyone else is only
-  tested.
-- *A doubling fee* (src/seat.stet) is worked out as the highest of the doubles' rates. That a new
-  seat is stored with that fee, from the rates of the moment, is only tested.
+It's also proved that sharing out the doubling seats changes neither who is called nor their turns,
+and that no swap of a doubling seat and a plain one would be fairer. That the rotation fills as many
+seats as any arrangement could, and as many doubling seats as any way of seating the same members
+could, is only tested. So is giving turns back when a service is canceled or a seat is removed.
 
-**Proved of a substitute's replies** (src/routes/privacy.stet)
-- Whether they're refused, and in what words, depends only on their own details and the engagements
-  that they've accepted. So does the whole reply about a player or a service.
-- Each item in their lists of services, calls and fees comes from an engagement that they've
-  accepted. Their roster has only their own chair. Its number does depend on who sits ahead of them
-  (NOTES.md), and the rest comes from their own details and booking.
-- A programme lists only services that they've accepted, each once, with only their own chair. That
-  the rest of the reply tells them nothing of its other services, or how many there are, is only
-  tested.
-- They can't answer a call. Every other route but /healthz is for managers only (src/main.stet).
+**4. Each section sits in ranked order.** This is proved, with members ahead of substitutes. A
+roster has each booked player once, in their seat's section, with their present details and answer,
+and its empty seats are just those that nobody holds. That equal ranks sit by name is only tested.
 
-These cover working out a reply, and not sending it.
+**5. Doubling is paid exactly once.** It's proved that a player's statement has one fee for each
+doubling seat at which they've earned one in those dates, and nothing else. The payroll has one line
+for each player who's owed a fee, with their statement's total, and adds those up. Its `unanswered`
+has such a line for the unanswered doubling calls at services that have begun. That these lists
+leave out everyone else, and go by name, is only tested. It's also proved that every booking has its
+seat's instruments and fee, and that a fee is worked out as the highest of the doubles' rates. That
+a new seat is stored with that fee, from the rates of the moment, is only tested.
 
-**Only checked on every change**
-- The limits on players and rates, and that the caller's token hasn't just been revoked.
-- That a programme's remaining services don't overlap each other, whenever its routes use them.
+**6. A substitute sees only what they've accepted.** It's proved that whether they're refused, and
+in what words, depends only on their own details and the engagements that they've accepted. So does
+the whole reply about a player or a service. Each item in their lists of services, calls and fees,
+and each service that a programme shows them, comes from one of those engagements, and a programme
+shows none twice. A roster shows only their own chair, though its number depends on who sits ahead
+of them. Every other route but /healthz is closed to them.
 
-**Only tested**
-- That each handler passes on its real caller, inputs and time, and sends the value that it gets.
-  That includes running the rotation when seats are added.
-- That a reply shows a service's details as they're stored, and that a player's list does so for
-  each call, including whether it's been accepted.
-- That a list leaves nothing out, its order, and its pages and cursors. For a substitute, these are
-  compared byte for byte with and without other people's bookings, answers and fees, at a shared
-  service and at another, and with and without a call of their own that they haven't accepted.
-  Nothing checks how long a reply takes.
-- That a list refuses a query name that it doesn't take, and has only the calls of the player that a
-  manager asked about.
-- Which refusal a reinstatement gets, and that `lacks` is in order and has nothing twice.
-- Making a programme, and that it goes with its last service. That its seats are added and removed
-  at just the remaining services, under one number, and never at one alone. That it lists all that
-  the caller may see, in order. Which refusal its routes give.
-- That an edit keeps the fields that it leaves out, that its fields are checked as a new service's
-  are, and which refusal it gets.
-- How times are read and shown, and which day and week a service falls in. The proofs about
-  overlaps, caps and dates rely on that.
-- That capitals and common look-alikes are refused in an instrument or a section, and that older
-  rows are read in the usual spelling. The proofs take two spellings for two instruments. Some
-  look-alikes get through (see above), and nothing catches a typo or a synonym.
-- That a booking stays when its player's cap is lowered, or they lose an instrument.
-- That the rotation fills as many of the empty seats as any arrangement could, and as many
-  doubling seats as any way of seating the same members could.
-- That a cancellation or a removed seat gives turns back, the phone list, and that equal ranks and
-  the payroll go by name.
-- Sign-in, requests at the same time, crashes and disk failures, and the limits above
-  (test/largest.py, and slow/largest_move.sh by hand). That includes a programme's booking, or a
-  service's move, being saved whole or not at all.
+Those proofs cover working out a reply, and not sending it. That the rest of a programme's reply
+tells them nothing of its other services is only tested. So are their lists' order, pages and
+cursors, which are compared byte for byte with and without other people's bookings, answers and
+fees, and with and without a call of their own that they haven't accepted. Nothing checks how long a
+reply takes.
+
+**7. Only a manager changes players, rates or the schedule.** This is proved of every route, and
+includes tokens, seats and programmes. A substitute changes no call. A member can only accept or
+decline their own, before its service begins, and whoever is called in their place starts out
+unanswered.
+
+**8. A programme is booked whole.** It's proved that a member is called to all of one seat's gap,
+with one turn, or to none of it, and that rule 3 holds for gaps. A substitute also gets the whole
+gap, as accepted, and no other call changes. Answering a programme answers just that player's
+bookings at its remaining services. That those services don't overlap is checked each time that the
+programme's routes use them. Making and deleting a programme are only tested. So is that it lists
+all that the caller may see, in order, and that its seats are added and removed at just the
+remaining services, under one number, and never at one alone.
+
+**9. An edit takes effect everywhere, or not at all.** It's proved of every route that each call has
+its service's time, even a declined one. An edit with valid fields succeeds just when the old and
+new starts are both in the future, and its programme and its players have room for any move. It then
+changes nothing but the service's details, and its own and its calls' time, and a refused edit
+changes nothing at all. That an edit keeps the fields that it leaves out, and checks the others as a
+new service's are, is only tested. So is that replies show a service's details, and a player's calls
+and answers, as they're stored.
+
+**10. What's been played stays on record.** It's proved of every route that a service that has begun
+keeps its time and details, and that neither it nor any of its bookings is deleted. A call that has
+earned a fee stays just as it is, unless a manager's request makes it a declined one. The proof
+can't tell one of a manager's requests from another, so it's only tested that just the route for
+declining does that. That the service's seats are fixed too is also only tested.
+
+**Some things are always allowed.** It's proved that until a service begins, its rotation can be
+run, and a member can answer their own booking. An empty seat can be given to any qualified
+substitute who is free and under their cap, and they then have it as accepted. That this is always
+allowed for a programme's gap is only tested, and so is that booking a substitute for one service
+changes no other call. Reinstating is proved to succeed just when NOTES.md says that it may, and to
+change only that member's call and, if they step in, their turn.
+
+### Where the proofs stop
+- They're about requests that finish, so they don't rule out one that ends in a 500. They take the
+  store's word for how its tables and indexes behave.
+- What they say of all of the stored data assumes that it began empty. Each change is also checked
+  against the rules for bookings and access before it's saved, but nothing checks older rows.
+- They rely on sign-in to say who is calling, and whether they're a manager. That's only tested. So
+  is that each route passes on its real caller, inputs and time, runs the rotation when seats are
+  added, and sends the answer that it gets.
+- They rely on how times are read and shown, and on which day and week a service falls in. Those are
+  only tested.
+- They take two spellings for two instruments. Refusing capitals and look-alikes, and reading older
+  rows in the usual spelling, are only tested.
+- The limits on players and rates, and that the caller's token hasn't just been revoked, are checked
+  on every change, and aren't proved.
+- The phone list is only tested. So is which refusal a reinstatement, an edit or a programme's route
+  gets, and that a list leaves nothing out, is in order, pages correctly, refuses an unknown query
+  name, and has only the calls of the player that a manager asked about.
+- Requests at the same time, crashes and disk failures are only tested. That includes saving a
+  programme's booking, or a move, whole or not at all. test/largest.py runs the server at its
+  limits, and slow/largest_move.sh, which is run by hand, adds the largest move.
