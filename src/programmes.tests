@@ -1,5 +1,5 @@
-// Compares programmes with a plain model of the rules in NOTES.md, which shares no code with the
-// rota. It keeps a list of every call in the order that they were made.
+// Compares programmes with a plain model of the rules in README.md and NOTES.md, which shares no
+// code with the rota. It keeps a list of every call in the order that they were made.
 import ./samples { concert_at, flautist, flute_need, monday, piccolo_need }
 
 // Players 0 to 3 are members, in order of rank, and 4 is a substitute.
