@@ -1,5 +1,5 @@
-// The questions that booking asks of the seats, and of the calls' indexes. Each answer is claimed
-// to be what terms.stet says of the rows.
+// The questions that booking asks of the seats, and of the calls' indexes. Their claims tie what an
+// index answers to what the rows say.
 part of state
 
 // ## Seats
