@@ -1,6 +1,5 @@
 // Helpers for the tests that run the real server on a simulated network, disk and clock. Each of
 // those starts on Monday 2027-03-01, just after 09:00 UTC.
-import arrays
 import json
 import time
 import server/scenarios { Reply, TestClient, as_user }
@@ -241,11 +240,13 @@ pub fn Series.rosters(self) -> List<Text> { rosters_in(manager().get(@path)) }
 
 // The first `size` of Ann, Bea, Cy and Di, in order of rank. Only Ann plays the piccolo.
 pub fn hire_section<size>() -> [Person; size] {
-  set_rate("piccolo", "35.50")
-  arrays.filled_by(i => {
-    instruments = if i == 0 { flute_and_piccolo } else { flute_and_piccolo[..1] }
-    hire(player_json(["Ann", "Bea", "Cy", "Di"][i], i + 1, instruments: instruments))
-  })
+  ann = hire_doublers(["Ann"])[0]
+  var section = [ann; size]
+  for at in 1..size {
+    section[at] = hire(player_json(["Bea", "Cy", "Di"][at - 1], at + 1))
+  }
+
+  section
 }
 
 // Adds members who play the flute and the piccolo, ranked in that order.
